@@ -1,0 +1,18 @@
+# Notes
+
+## Open questions about the spec
+- **May a crew repair an edge that has no supply yet?** The spec doesn't say. Here it may, at any time, and getting from one job to the next takes no time.
+- **What if no repair can reach a node?** Its delay would have no end, so planning fails and names every such node. A node of importance 0 adds no delay, so it may stay cut off. That is also how to plan for the rest.
+- **Do edges have a direction or a capacity?** Here they have neither, and any source can supply any number of nodes.
+
+## Rules that must always hold
+1. No crew does two jobs at once.
+2. Each job repairs one broken edge and takes its whole repair time, and no edge is repaired twice.
+3. A node counts as restored only when a whole working path reaches it from a source, and as soon as one does.
+4. The total delay is exactly the sum of each node's importance times the time that it's restored.
+5. For one crew on a tree with one source, no order does better.
+6. A plan leaves nobody waiting who could be reached.
+
+## Other rules
+- Times and importances are whole numbers from 0 up, so that every comparison and total is exact. A repair may take no time.
+- A source may be listed twice, an edge may join a node to itself, and several edges may join the same nodes.
