@@ -3,8 +3,17 @@
 
 pub module
 
+import ./src/crews
 import ./src/network as networks
+import ./src/schedule
 
 pub type Edge = networks.Edge
 pub type Network = networks.Network
 pub type NetworkError = networks.NetworkError
+
+pub type CrewCount = crews.CrewCount
+pub type Job = crews.Job
+pub type OrderError = crews.OrderError
+
+pub type Schedule = schedule.Schedule
+pub type CutOff = schedule.CutOff

@@ -1,0 +1,45 @@
+// What comes of repairing some edges in a given order.
+
+import ./crews { CrewCount, Job, OrderError, assign_jobs }
+import ./network { Network }
+import ./restoration { restoration_times }
+
+pub type Schedule {
+  // In the order that they start.
+  pub readonly jobs: List<Job>,
+  // For each node, when it comes back. That's 0 for one that never lost its supply, and none for
+  // one that's left cut off, which only a node of importance 0 may be.
+  pub readonly restored_at: List<Int?>,
+  // The sum of each node's importance times the time that it comes back.
+  pub readonly total_delay: i128,
+}
+
+// These nodes have some importance and would wait forever, so there's no total delay.
+pub data CutOff { nodes: List<Int> }
+
+CutOff is Shown {
+  fn text(self) -> Text { "no source ever reaches these nodes: {@nodes}" }
+}
+
+// Repairs the edges whose numbers are in `order`, giving each to the crew that's free first.
+pub fn Schedule.of(network: Network, order: [Int], crews: CrewCount = 1) -> Schedule
+    fails OrderError | CutOff {
+  jobs = assign_jobs(network, order, crews)
+  restored_at = restoration_times(network, jobs)
+  total_delay = weighted_sum(network.importance, restored_at)
+  Schedule { jobs, restored_at, total_delay }
+}
+
+fn weighted_sum(importance: [Int], restored_at: [Int?]) -> i128 fails CutOff {
+  var total = i128(0), cut_off = List<Int>()
+  for node, weight in importance {
+    if restored_at[node] is some(time) {
+      total += i128(weight) * time
+    } else if weight > 0 {
+      cut_off.push(node)
+    }
+  }
+
+  if not cut_off.is_empty() { fail CutOff { nodes: cut_off } }
+  total
+}

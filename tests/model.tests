@@ -1,0 +1,62 @@
+// A slow, plain reading of SPEC.md, which calls none of the package's code.
+
+import repair { Job, Network, Schedule }
+
+// Which nodes have a whole working path to a source, once these edges are repaired.
+pub fn supplied(network: Network, repaired: [Int]) -> List<Bool> {
+  var has_supply = List.filled_by(network.importance.size, node => network.sources.has(node))
+  for _ in network.importance {
+    for number, edge in network.edges {
+      works = edge.repair_time is none or repaired.has(number)
+      if works and (has_supply[edge.from] or has_supply[edge.to]) {
+        has_supply[edge.from] = true
+        has_supply[edge.to] = true
+      }
+    }
+  }
+
+  has_supply
+}
+
+pub fn times_restored(network: Network, jobs: [Job]) -> List<Int?> {
+  var times = List<Int?>.filled(network.importance.size, none)
+  for now in (jobs.map(job => job.finish) + [0]).sorted() {
+    repaired = jobs.filter(job => job.finish <= now).map(job => job.edge)
+    for node, has_supply in supplied(network, repaired) {
+      if has_supply and times[node] is none { times[node] = now }
+    }
+  }
+
+  times
+}
+
+// The nodes of some importance that these repairs leave waiting.
+pub fn left_waiting(network: Network, repaired: [Int]) -> List<Int> {
+  has_supply = supplied(network, repaired)
+  List
+    .filled_by(has_supply.size, node => Int(node))
+    .filter(node => not has_supply[node] and network.importance[node] > 0)
+}
+
+// Rules 1 to 4 of NOTES.md.
+pub fn expect_sound(network: Network, crews: Int, schedule: Schedule) {
+  for at, job in schedule.jobs {
+    expect 0 <= job.crew < crews and job.start >= 0
+    expect network.edges[job.edge].repair_time == job.finish - job.start
+    for earlier in schedule.jobs[..at] {
+      expect earlier.edge != job.edge and earlier.start <= job.start
+      expect earlier.crew != job.crew or earlier.finish <= job.start
+    }
+  }
+
+  expect schedule.restored_at == times_restored(network, schedule.jobs)
+
+  var total = i128(0)
+  for node, weight in network.importance {
+    if weight > 0 {
+      total += i128(weight) * (schedule.restored_at[node] else panic("node {node} waits forever"))
+    }
+  }
+
+  expect schedule.total_delay == total
+}

@@ -1,0 +1,31 @@
+// Small networks for tests to generate. They have few values, so that ties and zeros are common.
+
+import repair { Edge, Network }
+
+pub type Pick = Int where 0 <= it < 60
+pub type Weight = Int where 0 <= it <= 9
+pub type Hours = Int where 0 <= it <= 9
+pub type FewCrews = Int where 1 <= it <= 4
+
+// An edge that's usually broken. Its picks choose its ends from the nodes that there are.
+pub data Line { from: Pick, to: Pick, hours: Hours, luck: Pick }
+
+pub fn Line.joining(self, from: Int, to: Int) -> Edge {
+  if @luck % 5 == 4 { Edge.working(from, to) } else { Edge.broken(from, to, @hours) }
+}
+
+// Any network at all, which may have loops, doubled edges, islands, and several sources or none.
+pub data Tangle { importance: List<Weight>, lines: List<Line>, sources: List<Pick> }
+  where 1 <= importance.size <= 6, lines.size <= 7, sources.size <= 2
+
+pub fn Tangle.network(self) -> Network {
+  count = @importance.size
+  edges = @lines.map(line => line.joining(line.from % count, line.to % count))
+  Network.new(@importance.map(weight => Int(weight)), edges, @sources.map(pick => pick % count))
+}
+
+pub fn broken_edges(network: Network) -> List<Int> {
+  List
+    .filled_by(network.edges.size, edge => Int(edge))
+    .filter(edge => network.edges[edge].repair_time is not none)
+}
