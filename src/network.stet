@@ -48,6 +48,7 @@ pub type Network {
     0 <= edge.from < @importance.size and 0 <= edge.to < @importance.size
   }
   claim every edge in @edges { (edge.repair_time else 0) >= 0 }
+  claim lists_edges_by_node(@importance.size, @edges, @edges_at)
 
 pub fn Network.new(
   take importance: List<Int>,
@@ -82,11 +83,27 @@ pub fn Network.new(
 pub fn Network.node_count(self) -> Size { @importance.size }
 
 fn edges_by_node(node_count: Size, edges: [Edge]) -> List<List<Size>> {
+  claim lists_edges_by_node(node_count, edges, result)
+
   var edges_at = List.filled(node_count, List<Size>())
   for number, edge in edges {
+    invariant lists_edges_by_node(node_count, edges[..number], edges_at)
+
     edges_at[edge.from].push(number)
     edges_at[edge.to].push(number)
   }
 
   edges_at
 }
+
+// Each edge is listed at both of its ends, and nowhere else.
+spec fn lists_edges_by_node(node_count: Int, edges: [Edge], edges_at: [List<Size>]) -> Bool {
+  edges_at.size == node_count and every node, numbers in edges_at {
+    (every number in numbers { number < edges.size and edges[number].ends_at(node) })
+      and every number, edge in edges {
+        if edge.ends_at(node) { numbers.has(number) }
+      }
+  }
+}
+
+pub spec fn Edge.ends_at(self, node: Int) -> Bool { @from == node or @to == node }

@@ -3,6 +3,7 @@
 
 import ./crews { Job }
 import ./network { Network }
+import ./schedule { Schedule }
 
 // Each job is done by one of the crews, on a broken edge, and takes that edge's whole repair time.
 pub spec fn are_whole_repairs(network: Network, jobs: [Job], crews: Int) -> Bool {
@@ -36,4 +37,64 @@ pub spec fn is_workable(network: Network, jobs: [Job], crews: Int) -> Bool {
   are_whole_repairs(network, jobs, crews)
     and no_edge_is_repaired_twice(jobs)
     and no_crew_does_two_jobs_at_once(jobs)
+}
+
+// The edge never broke, or a job has finished with it by this time.
+pub spec fn works_at(network: Network, jobs: [Job], edge: Int, time: Int) -> Bool {
+  0 <= edge < network.edges.size
+    and (network.edges[edge].repair_time is none
+      or any job in jobs { job.edge == edge and job.finish <= time })
+}
+
+// The edges of a path from a source, in order. It may be of any length.
+pub spec data Route { edges: List<Int> }
+
+// These edges all work at this time, and lead from a source to the node.
+pub spec fn leads_to(network: Network, jobs: [Job], path: [Int], node: Int, time: Int) -> Bool {
+  last = path.last() else return network.sources.has(node)
+  if not works_at(network, jobs, last, time) { return false }
+  edge = network.edges[last]
+  rest = path[..path.size - 1]
+  (edge.to == node and leads_to(network, jobs, rest, edge.from, time))
+    or (edge.from == node and leads_to(network, jobs, rest, edge.to, time))
+}
+
+// A whole working path reaches the node at this time.
+pub spec fn has_supply(network: Network, jobs: [Job], node: Int, time: Int) -> Bool {
+  time >= 0 and any route: Route { leads_to(network, jobs, route.edges, node, time) }
+}
+
+pub spec fn counts_as_restored(restored_at: [Int?], node: Int, time: Int) -> Bool {
+  0 <= node < restored_at.size and restored_at[node] is some(restored) and restored <= time
+}
+
+// At every moment, the nodes that count as restored are exactly those that a working path reaches.
+pub spec fn are_restoration_times(network: Network, jobs: [Job], restored_at: [Int?]) -> Bool {
+  restored_at.size == network.importance.size and every node in 0..restored_at.size {
+    every time: Int {
+      counts_as_restored(restored_at, node, time) == has_supply(network, jobs, node, time)
+    }
+  }
+}
+
+// Every node that matters is restored, and `total` is the weighted sum of their times.
+pub spec fn is_total_delay(importance: [Int], restored_at: [Int?], total: Int) -> Bool {
+  restored_at.size == importance.size
+    and (every node, weight in importance { weight == 0 or restored_at[node] is not none })
+    and total == range_list(0, importance.size).sum(node => delay_of(importance, restored_at, node))
+}
+
+pub spec fn delay_of(importance: [Int], restored_at: [Int?], node: Int) -> Int {
+  if importance.get(node) is some(weight) and restored_at.get(node) is some(some(time)) {
+    weight * time
+  } else {
+    0
+  }
+}
+
+// Rules 1 to 4 of NOTES.md.
+pub spec fn is_sound(network: Network, crews: Int, schedule: Schedule) -> Bool {
+  is_workable(network, schedule.jobs, crews)
+    and are_restoration_times(network, schedule.jobs, schedule.restored_at)
+    and is_total_delay(network.importance, schedule.restored_at, schedule.total_delay)
 }

@@ -3,6 +3,7 @@
 import ./crews { CrewCount, Job, OrderError, assign_jobs }
 import ./network { Network }
 import ./restoration { restoration_times }
+import ./rules
 
 pub type Schedule {
   // In the order that they start.
@@ -24,6 +25,9 @@ CutOff is Shown {
 // Repairs the edges whose numbers are in `order`, giving each to the crew that's free first.
 pub fn Schedule.of(network: Network, order: [Int], crews: CrewCount = 1) -> Schedule
     fails OrderError | CutOff {
+  claim if succeeds { rules.is_sound(network, crews, result) }
+  claim if succeeds { result.jobs.map(job => job.edge) == order }
+
   jobs = assign_jobs(network, order, crews)
   restored_at = restoration_times(network, jobs)
   total_delay = weighted_sum(network.importance, restored_at)
@@ -31,8 +35,17 @@ pub fn Schedule.of(network: Network, order: [Int], crews: CrewCount = 1) -> Sche
 }
 
 fn weighted_sum(importance: [Int], restored_at: [Int?]) -> i128 fails CutOff {
+  proved require restored_at.size == importance.size, every weight in importance { weight >= 0 }
+  claim if succeeds { rules.is_total_delay(importance, restored_at, result) }
+
   var total = i128(0), cut_off = List<Int>()
   for node, weight in importance {
+    invariant total
+      == range_list(0, node).sum(done => rules.delay_of(importance, restored_at, done))
+    invariant if cut_off.is_empty() {
+      every done in 0..node { importance[done] == 0 or restored_at[done] is not none }
+    }
+
     if restored_at[node] is some(time) {
       total += i128(weight) * time
     } else if weight > 0 {

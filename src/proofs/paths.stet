@@ -1,0 +1,89 @@
+// Lemmas about working paths.
+
+import ../crews { Job }
+import ../network { Network }
+import ../rules { Route, counts_as_restored, has_supply, leads_to, works_at }
+
+// Whenever the edge works and one of its ends counts as restored, so does the other.
+pub spec fn is_settled_edge(network: Network, jobs: [Job], times: [Int?], edge: Int) -> Bool {
+  every time: Int {
+    if time >= 0 and works_at(network, jobs, edge, time) {
+      counts_as_restored(times, network.edges[edge].from, time)
+        == counts_as_restored(times, network.edges[edge].to, time)
+    }
+  }
+}
+
+// The times start at the sources, and no edge could bring one forward.
+pub spec fn is_settled(network: Network, jobs: [Job], times: [Int?]) -> Bool {
+  (every source in network.sources { counts_as_restored(times, source, 0) })
+    and every edge in 0..network.edges.size { is_settled_edge(network, jobs, times, edge) }
+}
+
+// No path reaches a node before its settled time.
+pub proof fn never_sooner(network: Network, jobs: [Job], times: [Int?], node: Int, time: Int) {
+  require is_settled(network, jobs, times), has_supply(network, jobs, node, time)
+  require time <= Int.max_value()
+  claim counts_as_restored(times, node, time)
+
+  prove every route: Route {
+    if leads_to(network, jobs, route.edges, node, time) { counts_as_restored(times, node, time) }
+  } by {
+    never_sooner_by(network, jobs, times, route.edges, node, time)
+  }
+}
+
+proof fn never_sooner_by(
+  network: Network,
+  jobs: [Job],
+  times: [Int?],
+  path: [Int],
+  node: Int,
+  time: Int,
+) {
+  require is_settled(network, jobs, times), leads_to(network, jobs, path, node, time)
+  require 0 <= time <= Int.max_value()
+  claim counts_as_restored(times, node, time)
+
+  if path.last() is some(last) {
+    rest = path[..path.size - 1]
+    edge = network.edges[last]
+    prove is_settled_edge(network, jobs, times, last)
+    if edge.to == node and leads_to(network, jobs, rest, edge.from, time) {
+      never_sooner_by(network, jobs, times, rest, edge.from, time)
+    } else {
+      never_sooner_by(network, jobs, times, rest, edge.to, time)
+    }
+  }
+}
+
+pub proof fn source_has_supply(network: Network, jobs: [Job], source: Int, time: Int) {
+  require network.sources.has(source), time >= 0
+  claim has_supply(network, jobs, source, time)
+
+  route = Route { edges: [] }
+  prove leads_to(network, jobs, route.edges, source, time)
+}
+
+// A working edge passes the supply on.
+pub proof fn supply_spreads(
+  network: Network,
+  jobs: [Job],
+  edge: Int,
+  from: Int,
+  to: Int,
+  time: Int,
+) {
+  require works_at(network, jobs, edge, time), has_supply(network, jobs, from, time)
+  require (network.edges[edge].from == from and network.edges[edge].to == to)
+    or (network.edges[edge].from == to and network.edges[edge].to == from)
+  claim has_supply(network, jobs, to, time)
+
+  prove every route: Route {
+    if leads_to(network, jobs, route.edges, from, time) { has_supply(network, jobs, to, time) }
+  } by {
+    longer = Route { edges: route.edges + [edge] }
+    prove longer.edges[..longer.edges.size - 1] == route.edges
+    prove leads_to(network, jobs, longer.edges, to, time)
+  }
+}
