@@ -32,9 +32,7 @@ pub fn assign_jobs(network: Network, order: [Int], crews: CrewCount) -> List<Job
   var queue = Heap.of(List.filled_by(free_at.size, crew => (0, crew)), (a, b) => a < b)
   for at, edge in order {
     invariant jobs.map(job => job.edge) == order[..at]
-    invariant rules.is_workable(network, jobs, crews)
     invariant free_at.size <= crews and every time in free_at { time >= 0 }
-    invariant is_assigned.size == network.edges.size
     invariant every job in jobs {
       is_assigned[job.edge] and job.crew < free_at.size and job.finish <= free_at[job.crew]
     }

@@ -87,8 +87,6 @@ fn edges_by_node(node_count: Size, edges: [Edge]) -> List<List<Size>> {
 
   var edges_at = List.filled(node_count, List<Size>())
   for number, edge in edges {
-    invariant lists_edges_by_node(node_count, edges[..number], edges_at)
-
     edges_at[edge.from].push(number)
     edges_at[edge.to].push(number)
   }

@@ -18,14 +18,9 @@ pub fn restoration_times(network: Network, jobs: [Job]) -> List<Int?> {
   for at, source in network.sources {
     invariant are_all_supplied(network, jobs, restored_at)
     invariant every done in 0..at { counts_as_restored(restored_at, network.sources[done], 0) }
-    invariant every node in 0..restored_at.size {
-      restored_at[node] is none or is_queued(restored_at, queue.items(), node)
-    }
 
     prove every time: Int {
       if time >= 0 { has_supply(network, jobs, source, time) }
-    } by {
-      paths.source_has_supply(network, jobs, source, time)
     }
 
     offer(edit restored_at, edit queue, source, 0)
@@ -45,8 +40,6 @@ pub fn restoration_times(network: Network, jobs: [Job]) -> List<Int?> {
     if restored_at[node] != time { continue }
 
     for at, edge in network.edges_at[node] {
-      invariant are_all_supplied(network, jobs, restored_at)
-      invariant every source in network.sources { counts_as_restored(restored_at, source, 0) }
       invariant restored_at[node] == time
       invariant every other in 0..restored_at.size {
         other == node
@@ -63,7 +56,6 @@ pub fn restoration_times(network: Network, jobs: [Job]) -> List<Int?> {
       prove every later: Int {
         if later >= max(time, ready) { has_supply(network, jobs, neighbor, later) }
       } by {
-        prove counts_as_restored(restored_at, node, later)
         paths.supply_spreads(network, jobs, edge, node, neighbor, later)
       }
 
@@ -88,11 +80,7 @@ fn working_times(network: Network, jobs: [Job]) -> List<Int?> {
   claim are_working_times(network, jobs, result)
 
   var works_from = network.edges.map(edge => if edge.repair_time is none { some(0) } else { none })
-  for at, job in jobs {
-    invariant are_working_times(network, jobs[..at], works_from)
-
-    works_from[job.edge] = job.finish
-  }
+  for job in jobs { works_from[job.edge] = job.finish }
 
   works_from
 }

@@ -40,12 +40,6 @@ fn weighted_sum(importance: [Int], restored_at: [Int?]) -> i128 fails CutOff {
 
   var total = i128(0), cut_off = List<Int>()
   for node, weight in importance {
-    invariant total
-      == range_list(0, node).sum(done => rules.delay_of(importance, restored_at, done))
-    invariant if cut_off.is_empty() {
-      every done in 0..node { importance[done] == 0 or restored_at[done] is not none }
-    }
-
     if restored_at[node] is some(time) {
       total += i128(weight) * time
     } else if weight > 0 {

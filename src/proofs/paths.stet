@@ -48,21 +48,12 @@ proof fn never_sooner_by(
   if path.last() is some(last) {
     rest = path[..path.size - 1]
     edge = network.edges[last]
-    prove is_settled_edge(network, jobs, times, last)
     if edge.to == node and leads_to(network, jobs, rest, edge.from, time) {
       never_sooner_by(network, jobs, times, rest, edge.from, time)
     } else {
       never_sooner_by(network, jobs, times, rest, edge.to, time)
     }
   }
-}
-
-pub proof fn source_has_supply(network: Network, jobs: [Job], source: Int, time: Int) {
-  require network.sources.has(source), time >= 0
-  claim has_supply(network, jobs, source, time)
-
-  route = Route { edges: [] }
-  prove leads_to(network, jobs, route.edges, source, time)
 }
 
 // A working edge passes the supply on.

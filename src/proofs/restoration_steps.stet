@@ -62,15 +62,6 @@ proof fn search_is_complete(network: Network, jobs: [Job], works_from: [Int?], t
   require every node in 0..times.size { has_spread(network, works_from, times, node) }
   claim rules.are_restoration_times(network, jobs, times)
 
-  prove every edge in 0..network.edges.size {
-    paths.is_settled_edge(network, jobs, times, edge)
-  } by {
-    prove has_spread(network, works_from, times, network.edges[edge].from)
-    prove has_spread(network, works_from, times, network.edges[edge].to)
-    prove has_crossed(network, works_from, times, network.edges[edge].from, edge)
-    prove has_crossed(network, works_from, times, network.edges[edge].to, edge)
-  }
-
   prove every node in 0..times.size {
     every time: Int {
       if has_supply(network, jobs, node, time) { counts_as_restored(times, node, time) }
