@@ -5,6 +5,7 @@ pub module
 
 import ./src/crews
 import ./src/network as networks
+import ./src/plan
 import ./src/schedule
 
 pub type Edge = networks.Edge
@@ -17,3 +18,6 @@ pub type OrderError = crews.OrderError
 
 pub type Schedule = schedule.Schedule
 pub type CutOff = schedule.CutOff
+
+pub type Plan = plan.Plan
+pub type Quality = plan.Quality

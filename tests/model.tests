@@ -1,6 +1,7 @@
 // A slow, plain reading of SPEC.md, which calls none of the package's code.
 
 import repair { Job, Network, Schedule }
+import ./samples
 
 // Which nodes have a whole working path to a source, once these edges are repaired.
 pub fn supplied(network: Network, repaired: [Int]) -> List<Bool> {
@@ -59,4 +60,27 @@ pub fn expect_sound(network: Network, crews: Int, schedule: Schedule) {
   }
 
   expect schedule.total_delay == total
+}
+
+// The least total delay of any order for one crew. While an edge is being repaired, all the nodes
+// that have no supply yet wait for it, so the best way on depends only on which edges are done.
+pub fn least_delay_for_one_crew(network: Network) -> Int {
+  broken = samples.broken_edges(network)
+  var least_from = List.filled(1 << broken.size, 0)
+  for done in reverse 0..least_from.size {
+    var repaired = List<Int>(), left = List<Int>()
+    for bit, edge in broken {
+      if (done >> bit) % 2 == 1 { repaired.push(edge) } else { left.push(bit) }
+    }
+
+    waiting = left_waiting(network, repaired).sum(node => network.importance[node])
+    choices = left.map(bit => {
+      time = network.edges[broken[bit]].repair_time else panic("it's broken")
+      waiting * time + least_from[done + (1 << bit)]
+    })
+
+    least_from[done] = choices.min() else 0
+  }
+
+  least_from[0]
 }

@@ -29,3 +29,19 @@ pub fn broken_edges(network: Network) -> List<Int> {
     .filled_by(network.edges.size, edge => Int(edge))
     .filter(edge => network.edges[edge].repair_time is not none)
 }
+
+// A tree with one source, which may be any of its nodes.
+pub data Feeder { first: Weight, others: List<(Weight, Line)>, source: Pick } where others.size <= 6
+
+pub fn Feeder.network(self) -> Network {
+  var importance: List<Int> = [@first], edges = List<Edge>()
+  for (weight, line) in @others {
+    (node, earlier) = (importance.size, line.from % importance.size)
+    edges.push(
+      if line.to % 2 == 0 { line.joining(node, earlier) } else { line.joining(earlier, node) }
+    )
+    importance.push(weight)
+  }
+
+  Network.new(importance, edges, [@source % importance.size])
+}

@@ -1,0 +1,54 @@
+import repair { CutOff, Edge, Network, Plan }
+import ./model
+import ./samples { Feeder, FewCrews, Tangle }
+
+test "a slow repair comes first because of the hospital behind it" {
+  edges = [Edge.broken(0, 1, 6), Edge.working(1, 2), Edge.broken(0, 3, 2)]
+  plan = Plan.of(Network.new([0, 1, 50, 5], edges, [0]))
+  expect plan.schedule.jobs.map(job => job.edge) == [0, 2]
+  expect plan.schedule.restored_at == [0, 6, 6, 8]
+  expect plan.schedule.total_delay == 346 and plan.quality == :optimal
+}
+
+test "for one crew on a tree, no order does better" (feeder: Feeder) {
+  network = feeder.network()
+  plan = Plan.of(network)
+  model.expect_sound(network, 1, plan.schedule)
+  expect plan.quality == :optimal
+  expect plan.schedule.total_delay == model.least_delay_for_one_crew(network)
+}
+
+test "any network's plan is sound, and restores all that it can" (tangle: Tangle, crews: FewCrews) {
+  network = tangle.network()
+  everything = samples.broken_edges(network)
+  waiting = model.left_waiting(network, everything)
+  if not waiting.is_empty() {
+    expect Plan.of(network, crews) fails CutOff { nodes } and nodes == waiting
+    return
+  }
+
+  schedule = Plan.of(network, crews).schedule
+  model.expect_sound(network, crews, schedule)
+  expect schedule.restored_at.map(time => time is not none) == model.supplied(network, everything)
+
+  // No job is wasted.
+  order = schedule.jobs.map(job => job.edge)
+  for spared in order {
+    expect model.supplied(network, order.filter(edge => edge != spared))
+      != model.supplied(network, order)
+  }
+}
+
+test "a network with nothing to repair has an empty plan" {
+  network = each(Network.new([], [], []), Network.new([3, 4], [Edge.working(0, 1)], [1]))
+  schedule = Plan.of(network, each(1, 2)).schedule
+  expect schedule.jobs == [] and schedule.total_delay == 0
+}
+
+test "the largest numbers don't overflow" {
+  third = Int.max_value() / 3
+  ring = [Edge.broken(0, 1, third), Edge.broken(1, 2, third), Edge.broken(2, 0, third)]
+  edges = ring[..each(2, 3)]
+  schedule = Plan.of(Network.new([third, third, third], edges, [0])).schedule
+  expect schedule.total_delay == i128(third) * third * 3
+}
