@@ -1,5 +1,6 @@
 // Small networks for tests to generate. They have few values, so that ties and zeros are common.
 
+import random
 import repair { Edge, Network }
 
 pub type Pick = Int where 0 <= it < 60
@@ -44,4 +45,31 @@ pub fn Feeder.network(self) -> Network {
   }
 
   Network.new(importance, edges, [@source % importance.size])
+}
+
+// A tree with some more edges, so that every node can be reached, and often in several ways.
+pub data Mesh { feeder: Feeder, ties: List<Line> } where ties.size <= 3
+
+pub fn Mesh.network(self) -> Network {
+  tree = @feeder.network()
+  count = tree.node_count()
+  ties = @ties.map(line => line.joining(line.from % count, line.to % count))
+  Network.new(tree.importance, tree.edges + ties, tree.sources)
+}
+
+// A connected network of a chosen size, with all its edges broken. Generated values tend to be too
+// small to give a search much to do.
+pub fn storm(seed: Int, node_count: Size, tie_count: Size) -> Network {
+  var rng = random.new(seed), edges = List<Edge>()
+  for node in 1..node_count {
+    edges.push(Edge.broken(rng.below(node), node, 1 + rng.below(12)))
+  }
+
+  for _ in 0..tie_count {
+    from = rng.below(node_count)
+    to = (from + 1 + rng.below(node_count - 1)) % node_count
+    edges.push(Edge.broken(from, to, 1 + rng.below(12)))
+  }
+
+  Network.new(List.filled_by(node_count, _ => Int(rng.below(5)).pow(3)), edges, [0])
 }
