@@ -25,7 +25,7 @@ pub type Plan { pub readonly schedule: Schedule, pub readonly quality: Quality }
 pub fn Plan.of(network: Network, crews: CrewCount = 1, effort: Size = default_effort) -> Plan
     fails CutOff {
   damage = Damage.of(network)
-  (best, is_finished) = search.improve(damage, effort)
+  (best, is_finished) = search.improve(damage, crews, effort)
   order = best.tree.edges(damage, best.zones)
   quality: Quality = if crews == 1 and damage.is_tree() {
     :optimal

@@ -1,26 +1,45 @@
-// Local search, for the networks where no quick rule gives the best plan.
+// Local search, for a mesh or for several crews, where no quick rule gives the best plan.
 
+import ./crews { CrewCount }
 import ./damage { Damage }
+import ./merge { Sequence }
 import ./tree { Tree }
 
 // A tree, the order in which to start on its zones' links, and the total delay that comes of that.
 pub data Candidate { tree: Tree, zones: List<Size>, delay: i128 }
 
-type Search { damage: read Damage, best: Candidate, effort: Int }
+type Search { damage: read Damage, crews: CrewCount, best: Candidate, effort: Int }
 
 type OutOfEffort {}
 
 type Exchanges = no_slower | all
 
+type Move = swap | advance | put_off
+
 // Returns the best candidate that it finds, and whether it tried all that it wanted to.
-pub fn improve(damage: Damage, effort: Size) -> (Candidate, Bool) {
-  var search = Search { damage, best: candidate(damage, Tree.grow(damage, 0)), effort }
-  search.run() catch _ { return (search.best, false) }
-  (search.best, true)
+pub fn improve(damage: Damage, crews: CrewCount, effort: Size) -> (Candidate, Bool) {
+  least_work = candidate(damage, crews, Tree.grow(damage, 0))
+
+  // With a crew for each job, they all start at once, and a zone waits for the slowest link on its
+  // way. No tree does better on that than the one with the least work.
+  if crews >= least_work.zones.size { return (least_work, true) }
+
+  // On a large mesh, choosing the tree would use all the effort, so half is kept for moving jobs.
+  kept = if crews > 1 { effort / 2 } else { 0 }
+  var search = Search { damage, crews, best: least_work, effort: effort - kept }, is_finished = true
+  if not damage.is_tree() {
+    search.choose_tree() catch _ { is_finished = false }
+  }
+
+  search.effort += kept
+  if crews > 1 {
+    search.move_jobs() catch _ { is_finished = false }
+  }
+
+  (search.best, is_finished)
 }
 
-fn Search.run(edit self) fails OutOfEffort {
-  if @damage.is_tree() { return }
+fn Search.choose_tree(edit self) fails OutOfEffort {
   for percentage in [0, 10, 25, 50, 100] { @settle(Tree.grow(@damage, percentage)) }
 
   // Most of the gain is in the few exchanges that add no work, so those come first.
@@ -34,7 +53,7 @@ fn Search.settle(edit self, take start: Tree) fails OutOfEffort {
   var tree = start, least: i128? = none
   loop {
     @spend(@damage.links.size)
-    tried = candidate(@damage, tree)
+    tried = candidate(@damage, @crews, tree)
     if least is some(delay) and delay <= tried.delay { return }
     least = tried.delay
     tree = Tree.for_order(@damage, tried.zones)
@@ -60,10 +79,44 @@ fn Search.bring_in(edit self, link: Size, which: Exchanges) -> Bool fails OutOfE
   for exchange in exchanges {
     if which is :no_slower and @damage.links[link].time > @best.tree.time[exchange.cut] { continue }
     @spend(@best.zones.size)
-    if @keep_if_better(candidate(@damage, @best.tree.after(@damage, exchange))) { return true }
+    if @keep_if_better(candidate(@damage, @crews, @best.tree.after(@damage, exchange))) {
+      return true
+    }
   }
 
   false
+}
+
+// One crew's best order can keep several crews waiting for a long job that should have started
+// sooner. So this moves and swaps jobs, over short distances first, until a whole round gains
+// nothing.
+fn Search.move_jobs(edit self) fails OutOfEffort {
+  top_down = @best.tree.best_sequence(@damage).zones
+  count = top_down.size
+  var distance = 1, fruitless = 0
+  while fruitless < count - 1 {
+    before = @best.delay
+    for first in 0..count - distance {
+      for move in Move.all { @try_move(move, first, first + distance, top_down) }
+    }
+
+    fruitless = if @best.delay < before { 0 } else { fruitless + 1 }
+    distance = distance % (count - 1) + 1
+  }
+}
+
+fn Search.try_move(edit self, move: Move, first: Size, last: Size, top_down: [Size])
+    fails OutOfEffort {
+  @spend(top_down.size)
+  var zones = copy @best.zones
+  match move {
+    :swap => zones.swap(first, last)
+    :advance => zones.insert(first, zones.remove(last))
+    :put_off => zones.insert(last, zones.remove(first))
+  }
+
+  delay = shared_delay(@damage, @crews, @best.tree, zones, top_down)
+  if delay < @best.delay { (@best.zones, @best.delay) = (zones, delay) }
 }
 
 fn Search.keep_if_better(edit self, take tried: Candidate) -> Bool {
@@ -78,7 +131,35 @@ fn Search.spend(edit self, steps: Int) fails OutOfEffort {
   @effort -= steps
 }
 
-fn candidate(damage: Damage, take tree: Tree) -> Candidate {
-  sequence = tree.best_sequence(damage)
-  Candidate { tree, zones: sequence.zones, delay: sequence.delay }
+// The tree with its best order for one crew, which is a good start for several too.
+fn candidate(damage: Damage, crews: CrewCount, take tree: Tree) -> Candidate {
+  Sequence { zones, delay } = tree.best_sequence(damage)
+  shared = if crews == 1 { delay } else { shared_delay(damage, crews, tree, zones, zones) }
+  Candidate { tree, zones, delay: shared }
+}
+
+// The total delay when each zone's link in turn goes to the crew that's free first. It's what
+// Schedule.of works out, but far quicker. `top_down` has each zone after the one that it hangs
+// from.
+fn shared_delay(
+  damage: Damage,
+  crews: CrewCount,
+  tree: Tree,
+  zones: [Size],
+  top_down: [Size],
+) -> i128 {
+  var back_at = List.filled(damage.zone_count(), 0)
+  var free_at = Heap.of(List.filled(min(crews, zones.size), 0), (a, b) => a < b)
+  for zone in zones {
+    back_at[zone] = tree.time[zone] + (free_at.peek() else panic("a job has a crew"))
+    free_at.replace_first(back_at[zone], (a, b) => a < b)
+  }
+
+  var delay = i128(0)
+  for zone in top_down {
+    back_at[zone] = max(back_at[zone], back_at[tree.parent[zone]])
+    delay += i128(damage.importance[zone]) * back_at[zone]
+  }
+
+  delay
 }

@@ -84,3 +84,31 @@ pub fn least_delay_for_one_crew(network: Network) -> Int {
 
   least_from[0]
 }
+
+// The least total delay of any schedule. A crew gains nothing by standing idle, and a repair too
+// many does no harm at the end, so it tries every order of all the jobs, each going to a crew
+// that's free first.
+pub fn least_delay(network: Network, crews: Int) -> Int {
+  least_delay_after(network, [], List.filled(crews, 0), samples.broken_edges(network))
+}
+
+fn least_delay_after(network: Network, jobs: [Job], free_at: [Int], left: [Int]) -> Int {
+  if left.is_empty() {
+    var total = 0
+    for node, time in times_restored(network, jobs) {
+      total += network.importance[node] * (time else panic("the network is connected"))
+    }
+
+    return total
+  }
+
+  crew = free_at.find_min_by(time => time) else panic("there's a crew")
+  delays = left.map(edge => {
+    var later = copy free_at
+    later[crew] += network.edges[edge].repair_time else panic("it's broken")
+    job = Job { edge, crew, start: free_at[crew], finish: later[crew] }
+    least_delay_after(network, jobs + [job], later, left.filter(other => other != edge))
+  })
+
+  delays.min() else panic("a job is left")
+}

@@ -49,6 +49,7 @@ test "the largest numbers don't overflow" {
   third = Int.max_value() / 3
   ring = [Edge.broken(0, 1, third), Edge.broken(1, 2, third), Edge.broken(2, 0, third)]
   edges = ring[..each(2, 3)]
-  schedule = Plan.of(Network.new([third, third, third], edges, [0])).schedule
-  expect schedule.total_delay == i128(third) * third * 3
+  network = Network.new([third, third, third], edges, [0])
+  expect Plan.of(network).schedule.total_delay == i128(third) * third * 3
+  expect Plan.of(network, crews: 2).schedule.total_delay == i128(third) * third * 2
 }

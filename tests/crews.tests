@@ -1,0 +1,62 @@
+import repair { Edge, Network, Plan, Schedule }
+import ./model
+import ./samples { Feeder, FewCrews, Mesh }
+
+test "a second crew starts early on a long job that's deep in the tree" {
+  edges = [Edge.broken(0, 1, 1), Edge.broken(1, 2, 1), Edge.broken(2, 3, 10)]
+  plan = Plan.of(Network.new([0, 1, 1, 100], edges, [0]), crews: 2)
+  expect plan.schedule.restored_at == [0, 1, 2, 10] and plan.quality == :locally_best
+}
+
+test "several crews do no worse on a tree than by sharing one crew's order" (
+  feeder: Feeder,
+  crews: FewCrews,
+) {
+  network = feeder.network()
+  order = Plan.of(network).schedule.jobs.map(job => job.edge)
+  expect Plan.of(network, crews).schedule.total_delay
+    <= Schedule.of(network, order, crews).total_delay
+}
+
+test "with crews to spare, each node is back as soon as it could be" (mesh: Mesh) {
+  network = mesh.network()
+  all_at_once = Schedule.of(network, samples.broken_edges(network), Int.max_value())
+  expect Plan.of(network, Int.max_value(), effort: 0).schedule.restored_at
+    == all_at_once.restored_at
+}
+
+test "no job of a locally best plan is better placed elsewhere" (seed: u8, crews: FewCrews) {
+  network = samples.storm(seed, 8, 2)
+  plan = Plan.of(network, crews)
+  expect plan.quality == :locally_best
+
+  order = plan.schedule.jobs.map(job => job.edge)
+  for from in 0..order.size {
+    for to in 0..order.size {
+      var moved = copy order, swapped = copy order
+      moved.insert(to, moved.remove(from))
+      swapped.swap(from, to)
+      expect Schedule.of(network, moved, crews).total_delay >= plan.schedule.total_delay
+      expect Schedule.of(network, swapped, crews).total_delay >= plan.schedule.total_delay
+    }
+  }
+}
+
+test "a plan for several crews says when its search was cut short" {
+  expect Plan.of(samples.storm(1, 8, each(0, 3)), crews: 2, effort: 20).quality == :out_of_effort
+}
+
+test "on small networks, several crews' plan is usually the best, and never far from it" {
+  set_time_limit(120s)
+  (crews, nodes, ties) = (each(2, 3), 6, each(0, 1))
+  var misses = 0
+  for seed in 0..50 {
+    network = samples.storm(seed, nodes, ties)
+    (found, least) =
+      (Plan.of(network, crews).schedule.total_delay, model.least_delay(network, crews))
+    expect least <= found and found * 100 <= i128(least) * 110
+    if found > least { misses += 1 }
+  }
+
+  expect misses <= 5
+}
