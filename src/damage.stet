@@ -27,6 +27,8 @@ pub type Damage {
 }
 
 pub fn Damage.of(network: Network) -> Damage fails CutOff {
+  claim if succeeds { result.has_importance_of(network) }
+
   (found, zone_count) = find_zones(network)
   var cut_off = List<Int>()
   for node, zone in found {
@@ -86,7 +88,31 @@ fn flood(network: Network, start: Int, zone: Size, edit zone_of: [Size?], edit b
 }
 
 fn importance_by_zone(importance: [Int], zone_of: [Size], zone_count: Size) -> List<Int> {
+  claim every zone, total in result {
+    total == importance_in(importance, zone_of, zone, importance.size)
+  }
+
   var totals = List.filled(zone_count, 0)
-  for node, weight in importance { totals[zone_of[node]] += weight }
+  for node, weight in importance {
+    invariant every zone, total in totals {
+      total == importance_in(importance, zone_of, zone, node)
+    }
+
+    totals[zone_of[node]] += weight
+  }
+
   totals
+}
+
+pub spec fn Damage.has_importance_of(self, network: Network) -> Bool {
+  every zone, total in @importance {
+    total == importance_in(network.importance, @zone_of, zone, network.importance.size)
+  }
+}
+
+// The importance of those of the first `nodes` nodes that are in the zone.
+pub spec fn importance_in(importance: [Int], zone_of: [Size], zone: Int, nodes: Int) -> Int {
+  if not (0 < nodes <= importance.size and nodes <= zone_of.size) { return 0 }
+  importance_in(importance, zone_of, zone, nodes - 1)
+    + if zone_of[nodes - 1] == zone { importance[nodes - 1] } else { 0 }
 }

@@ -3,6 +3,8 @@
 import ./crews { CrewCount }
 import ./damage { Damage }
 import ./network { Network }
+import ./optimal
+import ./rules
 import ./schedule { CutOff, Schedule }
 import ./search
 
@@ -24,20 +26,19 @@ pub type Plan { pub readonly schedule: Schedule, pub readonly quality: Quality }
 // better plan, where trying one costs about as much as it has jobs.
 pub fn Plan.of(network: Network, crews: CrewCount = 1, effort: Size = default_effort) -> Plan
     fails CutOff {
-  damage = Damage.of(network)
-  (best, is_finished) = search.improve(damage, crews, effort)
-  order = best.tree.edges(damage, best.zones)
-  quality: Quality = if crews == 1 and damage.is_tree() {
-    :optimal
-  } else if is_finished {
-    :locally_best
-  } else {
-    :out_of_effort
+  claim if succeeds { rules.is_sound(network, crews, result.schedule) }
+  claim if succeeds and result.quality is :optimal {
+    crews == 1 and rules.is_unbeatable(network, result.schedule.total_delay)
   }
 
-  Plan { schedule: carry_out(network, order, crews), quality }
-}
+  damage = Damage.of(network)
+  if crews == 1 and damage.is_tree() {
+    return Plan { schedule: optimal.best_schedule(network, damage), quality: :optimal }
+  }
 
-fn carry_out(network: Network, order: [Int], crews: CrewCount) -> Schedule {
-  Schedule.of(network, order, crews) catch _ { panic("a tree has one broken edge into each zone") }
+  (best, is_finished) = search.improve(damage, crews, effort)
+  Plan {
+    schedule: best.tree.schedule(network, damage, best.zones, crews),
+    quality: if is_finished { :locally_best } else { :out_of_effort },
+  }
 }

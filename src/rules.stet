@@ -98,3 +98,10 @@ pub spec fn is_sound(network: Network, crews: Int, schedule: Schedule) -> Bool {
     and are_restoration_times(network, schedule.jobs, schedule.restored_at)
     and is_total_delay(network.importance, schedule.restored_at, schedule.total_delay)
 }
+
+// Whatever one crew does, in any order and with any pauses, its total delay is no less than this.
+pub spec fn is_unbeatable(network: Network, total_delay: Int) -> Bool {
+  every rival: Schedule {
+    if is_sound(network, 1, rival) { total_delay <= rival.total_delay }
+  }
+}

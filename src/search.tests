@@ -1,5 +1,4 @@
 import ../tests/samples { FewCrews, Mesh }
-import ./schedule { Schedule }
 
 test "the search judges a candidate as its schedule will" (
   mesh: Mesh,
@@ -9,5 +8,5 @@ test "the search judges a candidate as its schedule will" (
   network = mesh.network()
   damage = Damage.of(network)
   (best, _) = improve(damage, crews, effort)
-  expect Schedule.of(network, best.tree.edges(damage, best.zones), crews).total_delay == best.delay
+  expect best.tree.schedule(network, damage, best.zones, crews).total_delay == best.delay
 }

@@ -1,7 +1,11 @@
 // A choice of links to repair, with just one way from the supplied zone to each of the others.
 
+import ./crews { CrewCount }
 import ./damage { Damage, supplied }
 import ./merge { Sequence, best_sequence }
+import ./network { Network }
+import ./rules
+import ./schedule { Schedule }
 
 // For each zone: the one that it hangs from, and the position and the repair time of the link
 // between them. The supplied zone has no link, and its entries are all 0.
@@ -111,9 +115,18 @@ pub fn Tree.best_sequence(self, damage: Damage) -> Sequence {
   best_sequence(damage.importance, @parent, @time)
 }
 
-// The edges to repair, to restore these zones.
-pub fn Tree.edges(self, damage: Damage, zones: [Size]) -> List<Int> {
-  zones.map(zone => damage.links[@link[zone]].edge)
+// The schedule that starts on the zones' links in this order.
+pub fn Tree.schedule(
+  self,
+  network: Network,
+  damage: Damage,
+  zones: [Size],
+  crews: CrewCount,
+) -> Schedule {
+  claim rules.is_sound(network, crews, result)
+
+  order = zones.map(zone => damage.links[@link[zone]].edge)
+  Schedule.of(network, order, crews) catch _ { panic("a tree has one broken edge into each zone") }
 }
 
 fn Tree.unlinked(damage: Damage) -> Tree {

@@ -1,4 +1,4 @@
-import ./network { Edge, Network }
+import ./network { Edge }
 
 // A ring of four zones, with a fifth on a spur. The zones are numbered as the nodes are.
 fn ring() -> Damage {

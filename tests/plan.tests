@@ -53,3 +53,18 @@ test "the largest numbers don't overflow" {
   expect Plan.of(network).schedule.total_delay == i128(third) * third * 3
   expect Plan.of(network, crews: 2).schedule.total_delay == i128(third) * third * 2
 }
+
+test "any plan that's called optimal is" (tangle: Tangle) {
+  network = tangle.network()
+  plan = Plan.of(network) catch _ { return }
+  least = model.least_delay_for_one_crew(network)
+  expect plan.schedule.total_delay >= least
+  expect plan.quality != :optimal or plan.schedule.total_delay == least
+}
+
+test "separate trees, and rings that are still working, are planned exactly too" {
+  ring = [Edge.working(1, 2), Edge.working(2, 3), Edge.working(3, 1), Edge.broken(1, 3, 1)]
+  edges = ring[..] + [Edge.broken(0, 1, 4), Edge.broken(4, 5, 1)]
+  plan = Plan.of(Network.new([0, 1, 1, 1, 0, 1], edges, [0, 4]))
+  expect plan.quality == :optimal and plan.schedule.restored_at == [0, 5, 5, 5, 0, 1]
+}

@@ -1,0 +1,78 @@
+// The schedule for one crew on a tree, which no other can beat.
+
+part proofs/rival_timing
+
+import ./crews { Job }
+import ./damage { Damage, importance_in, supplied }
+import ./merge {
+  Timing, best_sequence, is_lower_bound, is_outward_tree, is_within_reach, weighted_delay,
+  work_done,
+}
+import ./network { Network }
+import ./proofs/capacity
+import ./proofs/paths
+import ./rules
+import ./schedule { Schedule }
+import ./tree { Tree }
+
+// A tree of zones in the network's own terms. All but `zone_of` have an entry for each zone.
+data Outline { zone_of: List<Size>, parent: List<Size>, edge: List<Int?>, time: List<Int> }
+
+// `damage` has to be a tree. The merges' delay is proved to be a bound, and the two tests here
+// carry that over to the network and the schedule. Only a bug in this package could fail one.
+pub fn best_schedule(network: Network, damage: Damage) -> Schedule {
+  proved require damage.has_importance_of(network)
+  claim rules.is_sound(network, 1, result)
+  claim rules.is_unbeatable(network, result.total_delay)
+
+  tree = Tree.grow(damage, 0)
+  outline = Outline.of(damage, tree)
+  if not outline.is_only_way_through(network) { panic("the tree has every edge between zones") }
+
+  sequence = best_sequence(damage.importance, outline.parent, outline.time)
+  schedule = tree.schedule(network, damage, sequence.zones, 1)
+  if schedule.total_delay != sequence.delay { panic("the order has the delay that was added up") }
+
+  prove every rival: Schedule {
+    if rules.is_sound(network, 1, rival) { sequence.delay <= rival.total_delay }
+  } by {
+    no_rival_is_better(network, outline, damage.importance, sequence.delay, rival)
+  }
+
+  schedule
+}
+
+fn Outline.of(damage: Damage, tree: Tree) -> Outline {
+  claim result.zone_of == damage.zone_of and result.edge.size == damage.importance.size
+
+  edge = List<Int?>.filled_by(damage.zone_count(), zone => {
+    if zone == supplied { none } else { damage.links[tree.link[zone]].edge }
+  })
+
+  Outline { zone_of: damage.zone_of, parent: tree.parent, edge, time: tree.time }
+}
+
+// Whether supply can only get into each zone by its one broken edge, from the zone that it hangs
+// from.
+fn Outline.is_only_way_through(self, network: Network) -> Bool {
+  count = @edge.size
+  count > 0
+    and @parent.size == count
+    and @time.size == count
+    and @time[supplied] == 0
+    and @zone_of.size == network.node_count()
+    and (@zone_of.all(zone => zone < count))
+    and (network.sources.all(source => @zone_of[source] == supplied))
+    and (every zone in 1..count { @parent[zone] < zone and @hangs_by_its_edge(network, zone) })
+    and every number, edge in network.edges {
+      @zone_of[edge.from] == @zone_of[edge.to]
+        or @edge[max(@zone_of[edge.from], @zone_of[edge.to])] == number
+    }
+}
+
+fn Outline.hangs_by_its_edge(self, network: Network, zone: Size) -> Bool {
+  number = @edge[zone] else return false
+  edge = network.edges.get(number) else return false
+  (from, to) = (@zone_of[edge.from], @zone_of[edge.to])
+  edge.repair_time == @time[zone] and max(from, to) == zone and min(from, to) == @parent[zone]
+}

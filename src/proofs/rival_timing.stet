@@ -1,0 +1,217 @@
+// Why the merges' bound holds of every real schedule for one crew. A schedule gives each zone a
+// time, which is when the last edge on its way is repaired. Those times are within one crew's
+// reach, and no node is restored before its zone's.
+
+part of optimal
+
+proof fn no_rival_is_better(
+  network: Network,
+  outline: Outline,
+  importance: [Int],
+  delay: Int,
+  rival: Schedule,
+) {
+  require outline.is_only_way_through(network), rules.is_sound(network, 1, rival)
+  require importance.size == outline.edge.size
+  require every zone, total in importance {
+    total == importance_in(network.importance, outline.zone_of, zone, network.importance.size)
+  }
+
+  require is_lower_bound(importance, outline.parent, outline.time, delay)
+  claim delay <= rival.total_delay
+
+  count = importance.size
+  finish = range_list(0, count).map(zone => finish_of(outline, rival.jobs, zone))
+  timing = Timing {
+    back_at: range_list(0, count).map(zone => last_on_way(outline.parent, finish, zone)),
+  }
+
+  prove are_finishes(outline, rival.jobs, finish)
+  prove follows_tree(outline.parent, finish, timing.back_at)
+  timing_is_within_reach(network, outline, rival.jobs, finish, timing.back_at)
+  prove delay <= weighted_delay(importance, timing.back_at, count)
+
+  no_node_is_sooner(network, outline, rival, finish, timing.back_at)
+  delay_by_zone(network.importance, outline.zone_of, importance, timing.back_at, count)
+  delay_by_node(
+    network.importance, outline.zone_of, timing.back_at, rival.restored_at, network.importance.size,
+  )
+}
+
+// When the zone's edge is repaired. One that never is counts as done when all the work could have
+// been.
+spec fn finish_of(outline: Outline, jobs: [Job], zone: Int) -> Int {
+  if zone == supplied { return 0 }
+  if outline.edge.get(zone) is some(some(edge))
+      and jobs.find_where(job => job.edge == edge) is some(at) {
+    return jobs[at].finish
+  }
+
+  all_work(outline.time, outline.time.size)
+}
+
+spec fn all_work(time: [Int], count: Int) -> Int {
+  claim result >= 0
+
+  if 0 < count <= time.size { all_work(time, count - 1) + max(time[count - 1], 0) } else { 0 }
+}
+
+spec fn last_on_way(parent: [Size], finish: [Int], zone: Int) -> Int {
+  decreases max(zone, 0)
+
+  if not (0 < zone < parent.size and zone < finish.size and parent[zone] < zone) { return 0 }
+  max(finish[zone], last_on_way(parent, finish, parent[zone]))
+}
+
+spec fn are_finishes(outline: Outline, jobs: [Job], finish: [Int]) -> Bool {
+  finish.size == outline.edge.size
+    and every zone in 0..finish.size { finish[zone] == finish_of(outline, jobs, zone) }
+}
+
+spec fn follows_tree(parent: [Size], finish: [Int], back_at: [Int]) -> Bool {
+  finish.size == parent.size
+    and back_at.size == parent.size
+    and back_at.size > 0
+    and back_at[0] == 0
+    and every zone in 1..parent.size {
+      back_at[zone] >= 0
+        and parent[zone] < zone
+        and back_at[zone] == max(finish[zone], back_at[parent[zone]])
+    }
+}
+
+proof fn timing_is_within_reach(
+  network: Network,
+  outline: Outline,
+  jobs: [Job],
+  finish: [Int],
+  back_at: [Int],
+) {
+  require outline.is_only_way_through(network), rules.is_workable(network, jobs, 1)
+  require are_finishes(outline, jobs, finish), follows_tree(outline.parent, finish, back_at)
+  claim is_within_reach(outline.parent, outline.time, back_at)
+
+  prove every moment in back_at {
+    work_done(outline.time, back_at, moment, back_at.size) <= moment
+  } by {
+    if moment >= all_work(outline.time, back_at.size) {
+      no_more_than_all(outline.time, back_at, moment, back_at.size)
+    } else {
+      repairs_take_turns(network, outline, jobs, finish, moment)
+      capacity.work_fits(outline.time, finish, back_at, moment)
+    }
+  }
+}
+
+proof fn no_more_than_all(time: [Int], back_at: [Int], moment: Int, count: Int) {
+  require back_at.size == time.size, 0 <= count <= time.size
+  claim work_done(time, back_at, moment, count) <= all_work(time, count)
+
+  if count > 0 { no_more_than_all(time, back_at, moment, count - 1) }
+}
+
+// Each zone that's finished by then had a job of its own, and the one crew did those one at a time.
+proof fn repairs_take_turns(
+  network: Network,
+  outline: Outline,
+  jobs: [Job],
+  finish: [Int],
+  moment: Int,
+) {
+  require outline.is_only_way_through(network), rules.is_workable(network, jobs, 1)
+  require are_finishes(outline, jobs, finish), moment < all_work(outline.time, outline.time.size)
+  claim capacity.take_turns(outline.time, finish, moment)
+}
+
+proof fn no_node_is_sooner(
+  network: Network,
+  outline: Outline,
+  rival: Schedule,
+  finish: [Int],
+  back_at: [Int],
+) {
+  require outline.is_only_way_through(network), rules.is_sound(network, 1, rival)
+  require are_finishes(outline, rival.jobs, finish), follows_tree(outline.parent, finish, back_at)
+  claim every node, restored in rival.restored_at {
+    if restored is some(time) { back_at[outline.zone_of[node]] <= time }
+  }
+
+  times = outline.zone_of.map(zone => back_at.get(zone))
+  prove every edge in 0..network.edges.size {
+    paths.is_settled_edge(network, rival.jobs, times, edge)
+  }
+
+  prove every node, restored in rival.restored_at {
+    if restored is some(time) { rules.counts_as_restored(times, node, time) }
+  } by {
+    if restored is some(time) {
+      prove rules.counts_as_restored(rival.restored_at, node, time)
+      paths.never_sooner(network, rival.jobs, times, node, time)
+    }
+  }
+}
+
+// The delay of the first `nodes` nodes, if each is back with its zone, and only the first `zones`
+// zones count.
+spec fn node_delay(weights: [Int], zone_of: [Size], back_at: [Int], zones: Int, nodes: Int) -> Int {
+  if not (0 < nodes <= weights.size and nodes <= zone_of.size) { return 0 }
+  zone = zone_of[nodes - 1]
+  node_delay(weights, zone_of, back_at, zones, nodes - 1)
+    + if zone < zones and zone < back_at.size { weights[nodes - 1] * back_at[zone] } else { 0 }
+}
+
+proof fn delay_by_zone(
+  weights: [Int],
+  zone_of: [Size],
+  importance: [Int],
+  back_at: [Int],
+  zones: Int,
+) {
+  require zone_of.size == weights.size,
+    back_at.size == importance.size,
+    0 <= zones <= importance.size
+  require every zone, total in importance {
+    total == importance_in(weights, zone_of, zone, weights.size)
+  }
+
+  claim weighted_delay(importance, back_at, zones)
+    == node_delay(weights, zone_of, back_at, zones, weights.size)
+
+  if zones > 0 {
+    delay_by_zone(weights, zone_of, importance, back_at, zones - 1)
+    one_more_zone(weights, zone_of, back_at, zones - 1, weights.size)
+  } else {
+    prove every nodes in 0..=weights.size { node_delay(weights, zone_of, back_at, 0, nodes) == 0 }
+  }
+}
+
+proof fn one_more_zone(weights: [Int], zone_of: [Size], back_at: [Int], zone: Int, nodes: Int) {
+  require zone_of.size == weights.size, 0 <= zone < back_at.size, 0 <= nodes <= weights.size
+  claim node_delay(weights, zone_of, back_at, zone + 1, nodes)
+    == node_delay(weights, zone_of, back_at, zone, nodes)
+      + importance_in(weights, zone_of, zone, nodes) * back_at[zone]
+
+  if nodes > 0 { one_more_zone(weights, zone_of, back_at, zone, nodes - 1) }
+}
+
+proof fn delay_by_node(
+  weights: [Int],
+  zone_of: [Size],
+  back_at: [Int],
+  restored_at: [Int?],
+  nodes: Int,
+) {
+  require zone_of.size == weights.size, restored_at.size == weights.size, 0 <= nodes <= weights.size
+  require every node, weight in weights {
+    weight >= 0
+      and zone_of[node] < back_at.size
+      and (weight == 0 or (restored_at[node] is some(time) and back_at[zone_of[node]] <= time))
+  }
+
+  claim node_delay(weights, zone_of, back_at, back_at.size, nodes)
+    <= range_list(0, nodes).sum(node => rules.delay_of(weights, restored_at, node))
+
+  if nodes > 0 {
+    delay_by_node(weights, zone_of, back_at, restored_at, nodes - 1)
+  }
+}
