@@ -93,13 +93,7 @@ fn importance_by_zone(importance: [Int], zone_of: [Size], zone_count: Size) -> L
   }
 
   var totals = List.filled(zone_count, 0)
-  for node, weight in importance {
-    invariant every zone, total in totals {
-      total == importance_in(importance, zone_of, zone, node)
-    }
-
-    totals[zone_of[node]] += weight
-  }
+  for node, weight in importance { totals[zone_of[node]] += weight }
 
   totals
 }

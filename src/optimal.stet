@@ -61,8 +61,8 @@ fn Outline.is_only_way_through(self, network: Network) -> Bool {
     and @time.size == count
     and @time[supplied] == 0
     and @zone_of.size == network.node_count()
-    and (@zone_of.all(zone => zone < count))
-    and (network.sources.all(source => @zone_of[source] == supplied))
+    and @zone_of.all(zone => zone < count)
+    and network.sources.all(source => @zone_of[source] == supplied)
     and (every zone in 1..count { @parent[zone] < zone and @hangs_by_its_edge(network, zone) })
     and every number, edge in network.edges {
       @zone_of[edge.from] == @zone_of[edge.to]

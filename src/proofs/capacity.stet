@@ -33,7 +33,6 @@ pub proof fn work_fits(time: [Int], finish: [Int], back_at: [Int], deadline: Int
   claim work_done(time, back_at, deadline, time.size) <= deadline
 
   hours_fit(time, finish, deadline, deadline)
-  work_is_hours(time, finish, back_at, deadline, time.size)
 }
 
 // The hours before `hour` that went on the first `count` tasks.
@@ -49,19 +48,10 @@ proof fn hours_fit(time: [Int], finish: [Int], deadline: Int, hour: Int) {
   require take_turns(time, finish, deadline), hour >= 0
   claim hours_worked(time, finish, deadline, hour, time.size) <= hour
 
-  if hour == 0 {
-    none_at_first(time, finish, deadline, time.size)
-  } else {
+  if hour > 0 {
     hours_fit(time, finish, deadline, hour - 1)
     one_at_a_time(time, finish, deadline, hour - 1, time.size)
   }
-}
-
-proof fn none_at_first(time: [Int], finish: [Int], deadline: Int, count: Int) {
-  require take_turns(time, finish, deadline), 0 <= count <= time.size
-  claim hours_worked(time, finish, deadline, 0, count) == 0
-
-  if count > 0 { none_at_first(time, finish, deadline, count - 1) }
 }
 
 proof fn one_at_a_time(time: [Int], finish: [Int], deadline: Int, hour: Int, count: Int) {
@@ -70,19 +60,5 @@ proof fn one_at_a_time(time: [Int], finish: [Int], deadline: Int, hour: Int, cou
     <= hours_worked(time, finish, deadline, hour, count)
       + if any task in 0..count { is_busy(time, finish, deadline, task, hour) } { 1 } else { 0 }
 
-  if count > 0 {
-    one_at_a_time(time, finish, deadline, hour, count - 1)
-    prove if is_busy(time, finish, deadline, count - 1, hour) {
-      every task in 0..count - 1 { not is_busy(time, finish, deadline, task, hour) }
-    }
-  }
-}
-
-proof fn work_is_hours(time: [Int], finish: [Int], back_at: [Int], deadline: Int, count: Int) {
-  require take_turns(time, finish, deadline), back_at.size == time.size, 0 <= count <= time.size
-  require every task in 0..time.size { finish[task] <= back_at[task] }
-  claim work_done(time, back_at, deadline, count)
-    <= hours_worked(time, finish, deadline, deadline, count)
-
-  if count > 0 { work_is_hours(time, finish, back_at, deadline, count - 1) }
+  if count > 0 { one_at_a_time(time, finish, deadline, hour, count - 1) }
 }

@@ -26,10 +26,7 @@ proof fn no_rival_is_better(
     back_at: range_list(0, count).map(zone => last_on_way(outline.parent, finish, zone)),
   }
 
-  prove are_finishes(outline, rival.jobs, finish)
-  prove follows_tree(outline.parent, finish, timing.back_at)
   timing_is_within_reach(network, outline, rival.jobs, finish, timing.back_at)
-  prove delay <= weighted_delay(importance, timing.back_at, count)
 
   no_node_is_sooner(network, outline, rival, finish, timing.back_at)
   delay_by_zone(network.importance, outline.zone_of, importance, timing.back_at, count)
@@ -94,20 +91,12 @@ proof fn timing_is_within_reach(
   prove every moment in back_at {
     work_done(outline.time, back_at, moment, back_at.size) <= moment
   } by {
-    if moment >= all_work(outline.time, back_at.size) {
-      no_more_than_all(outline.time, back_at, moment, back_at.size)
-    } else {
+    if moment < all_work(outline.time, back_at.size) {
+      // This is where it matters that there's only one crew.
       repairs_take_turns(network, outline, jobs, finish, moment)
       capacity.work_fits(outline.time, finish, back_at, moment)
     }
   }
-}
-
-proof fn no_more_than_all(time: [Int], back_at: [Int], moment: Int, count: Int) {
-  require back_at.size == time.size, 0 <= count <= time.size
-  claim work_done(time, back_at, moment, count) <= all_work(time, count)
-
-  if count > 0 { no_more_than_all(time, back_at, moment, count - 1) }
 }
 
 // Each zone that's finished by then had a job of its own, and the one crew did those one at a time.
@@ -180,8 +169,6 @@ proof fn delay_by_zone(
   if zones > 0 {
     delay_by_zone(weights, zone_of, importance, back_at, zones - 1)
     one_more_zone(weights, zone_of, back_at, zones - 1, weights.size)
-  } else {
-    prove every nodes in 0..=weights.size { node_delay(weights, zone_of, back_at, 0, nodes) == 0 }
   }
 }
 
