@@ -1,0 +1,53 @@
+// Plans large networks of awkward shapes, to catch work that grows too fast. To time other sizes,
+// build it and give it a number of nodes and an effort.
+
+import random
+import repair { Edge, Network, Plan }
+
+type Shape = line | star | tree | ring | ladder | grid | dense
+
+data Unsound { shape: Shape, crews: Int }
+
+// The nodes that this one has an edge to. They all come before it.
+fn neighbors(shape: Shape, node: Int, count: Int, edit rng: random.Rng) -> List<Int> {
+  side = count.isqrt()
+  match shape {
+    :line => [node - 1]
+    :star => [0]
+    :tree => [rng.below(node)]
+    :ring => if node == count - 1 { [node - 1, 0] } else { [node - 1] }
+    :ladder => if node % 2 == 0 { [node - 2] } else { [node - 1, max(node - 2, 0)] }
+    :grid => [if node % side == 0 { -1 } else { node - 1 }, node - side].filter(other => other >= 0)
+    :dense => List.filled_by(5, _ => Int(rng.below(node)))
+  }
+}
+
+fn storm(shape: Shape, count: Size) -> Network {
+  var rng = random.new(1), edges = List<Edge>()
+  for node in 1..count {
+    for other in neighbors(shape, node, count, edit rng) {
+      edges.push(Edge.broken(other, node, 1 + rng.below(48)))
+    }
+  }
+
+  Network.new(List.filled_by(count, _ => Int(rng.below(100))), edges, [0])
+}
+
+fn main() {
+  numbers = Env.args().map(arg => arg.to_int() else panic("the arguments are numbers"))
+  (count, effort) = (numbers.get(0) else 100_000, numbers.get(1) else 1_000_000)
+  for shape in Shape.all {
+    network = storm(shape, count)
+    for crews in [1, 20] {
+      start = Clock.monotonic()
+      plan = Plan.of(network, crews, effort)
+      Console.print(
+        "{shape}, {crews.with_noun("crew", "crews")}: {plan.quality} in {Clock.monotonic() - start}"
+      )
+
+      is_exact = crews == 1 and network.edges.size == count - 1
+      is_complete = plan.schedule.jobs.size == count - 1 and not plan.schedule.restored_at.has(none)
+      if not is_complete or is_exact != (plan.quality is :optimal) { fail Unsound { shape, crews } }
+    }
+  }
+}
