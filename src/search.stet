@@ -48,7 +48,7 @@ fn Search.choose_tree(edit self) fails OutOfEffort {
 }
 
 // Takes turns at finding the best order for a tree and the best tree for that order, while that
-// helps. A turn can change the whole tree, so this does most of the work on a large mesh.
+// helps. A turn can change the whole tree, so it's a cheap start, however large the mesh is.
 fn Search.settle(edit self, take start: Tree) fails OutOfEffort {
   var tree = start, least: i128? = none
   loop {

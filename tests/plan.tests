@@ -68,3 +68,22 @@ test "separate trees, and rings that are still working, are planned exactly too"
   plan = Plan.of(Network.new([0, 1, 1, 1, 0, 1], edges, [0, 4]))
   expect plan.quality == :optimal and plan.schedule.restored_at == [0, 5, 5, 5, 0, 1]
 }
+
+test "numbers of any size give a sound plan, or are refused" (
+  weights: [Int; 4],
+  times: [Int; 5],
+  crews: FewCrews,
+) {
+  ends = [(0, 1), (1, 2), (0, 3), (2, 3), (1, 3)]
+  edges = List.filled_by(each(3, 5), at => Edge.broken(ends[at].0, ends[at].1, times[at]))
+  all_times = times[..edges.size]
+  if [weights[..], all_times].any(
+    numbers => numbers.any(n => n < 0) or numbers.sum(n => i128(n)) > Int.max_value()
+  ) {
+    expect Network.new(weights, edges, [0]) fails _
+    return
+  }
+
+  network = Network.new(weights, edges, [0])
+  model.expect_sound(network, crews, Plan.of(network, crews).schedule)
+}
