@@ -1,3 +1,69 @@
 # What to Repair First
 
-A Stet package that orders the repair or building of edges, so that waiting nodes are connected to a source with the least total weighted delay.
+A Stet package that orders the repair or building of edges, so that waiting nodes are connected to a source with the least total weighted delay. After a storm, a slow repair may be worth doing first because of everything behind it.
+
+## Using it
+Add it to your program with `stet add PATH/TO/THIS/FOLDER local/repair`.
+
+```stet
+import local/repair { Edge, Network, Plan }
+
+fn main() {
+  // Node 0 is a substation, 1 a farm, 2 a hospital and 3 a village.
+  network = Network.new(
+    importance: [0, 1, 50, 5],
+    edges: [Edge.broken(0, 1, repair_time: 6), Edge.working(1, 2), Edge.broken(0, 3, repair_time: 2)],
+    sources: [0],
+  )
+
+  plan = Plan.of(network, crews: 1)
+  for job in plan.schedule.jobs {
+    Console.print("crew {job.crew} repairs edge {job.edge} from {job.start} to {job.finish}")
+  }
+
+  if plan.schedule.restored_at[2] is some(hour) { Console.print("the hospital is back at {hour}") }
+  Console.print("total delay {plan.schedule.total_delay}, {plan.quality}")
+}
+```
+```text
+crew 0 repairs edge 0 from 0 to 6
+crew 0 repairs edge 2 from 6 to 8
+the hospital is back at 6
+total delay 346, optimal
+```
+[demo/main.stet](demo/main.stet) goes further, with two crews and a line that could be built. Build it with `stet build demo/main.stet -o tmp/demo`.
+
+Nodes and edges are numbered by their positions in the lists, and crews from 0. Times and importances are whole numbers from 0 up, in any units, and each kind has to add up to no more than an Int holds. An edge that's yet to be built is a broken one. Edges work in both directions, and a crew may start on any of them, with no time for travel.
+
+| Call | What it does |
+|-|-|
+| `Network.new(importance, edges, sources)` | Checks the input, or fails with a `NetworkError` that says what's wrong. |
+| `Plan.of(network, crews, effort)` | Returns a `schedule` and its `quality`. If no repairs could reach some nodes, it fails with `CutOff`, which names them. Give those an importance of 0 to plan for the rest. |
+| `Schedule.of(network, order, crews)` | Works out an order of your own, giving each edge in turn to the crew that's free first. It fails with `CutOff` too, or with an `OrderError` for an edge that isn't broken or comes twice. |
+
+`crews` is 1 unless you give it. Less than 1 is a panic, so check a number from outside with `CrewCount.of(n)`.
+
+A schedule has its `jobs` in the order that they start, `restored_at` for each node, and the `total_delay`, which is an i128. A node's time is 0 if it never lost its supply, and none if it has no importance and is left cut off.
+
+| Quality | When | Meaning |
+|-|-|-|
+| `optimal` | One crew on a tree | No schedule does better. Jobs are merged by benefit per hour (Horn's rule). Only the damage has to be a tree, so rings of working edges are fine, and so are separate trees with a source each. |
+| `locally_best` | A mesh, or several crews | The search exchanged one edge for another until that gained nothing, and then moved and swapped several crews' jobs in the same way. A better plan may exist. |
+| `out_of_effort` | The same | The search was cut short, and this is its best so far. A larger `effort` than the default of 20,000,000 lets it go on. |
+
+On one core, a tree of 100,000 broken edges took 0.1 s for one crew, and one of a million took 2.5 s. With the default effort, a search took up to 2.5 s on 1,000 nodes, 6 s on 100,000 and 35 s on a million. It finished on a grid of some 300 repairs for one crew, and of 75 for several. Beyond that, expect `out_of_effort`.
+
+## What's proved
+These hold for every schedule that `Plan.of` or `Schedule.of` returns. [src/rules.stet](src/rules.stet) has the definitions.
+- No crew does two jobs at once. Each job takes the whole repair time of a broken edge, and no edge is repaired twice.
+- A node counts as restored exactly when a whole working path reaches it from a source.
+- Every node of some importance is restored, and the total delay is exactly the weighted sum of the times.
+- If a plan is called `optimal`, no schedule for one crew has a smaller total delay, whatever its order or its pauses.
+
+The last is partly **checked on every call**. It's proved that no schedule beats the delay that the merges add up, given that the tree has every way between the network's parts. The package checks that it has, and that the schedule has just that delay, and would panic otherwise.
+
+## What's only tested
+- That one crew on a tree always gets an `optimal` plan, and that no call panics or runs forever.
+- That input is refused only when it should be, and that `CutOff` names the right nodes.
+- That a plan also restores the nodes of no importance that it can reach, and has no needless job.
+- How good the other plans are. Against an exhaustive search of networks of six or seven nodes, the tests ask that nine plans in ten are the best possible, and that none is more than 10% worse. Nothing bounds that for larger ones.
