@@ -10,3 +10,61 @@ test "the search judges a candidate as its schedule will" (
   (best, _) = improve(damage, crews, effort)
   expect best.tree.schedule(network, damage, best.zones, crews).total_delay == best.delay
 }
+
+test "once the search has finished, no exchange of links helps several crews" {
+  (crews, seed) = (each(2, 3), each(0..10))
+  damage = Damage.of(samples.grid(seed, 4))
+  (best, is_finished) = improve(damage, crews, 1_000_000)
+  expect is_finished
+  for link in 0..damage.links.size {
+    if best.tree.has(damage, link) { continue }
+    for exchange in best.tree.exchanges_for(damage, link).0 {
+      expect best.delay <= candidate(damage, crews, best.tree.after(damage, exchange)).delay
+    }
+  }
+}
+
+// Given more effort, exchanges would catch up and hide a start that was left out.
+test "the first effort goes on five starts, from least work to shortest paths" {
+  (crews, seed) = (each(1, 3), each(0..10))
+  damage = Damage.of(samples.grid(seed, 8))
+  var starts = search_from(damage, crews, Tree.grow(damage, 0), 100_000)
+  for percentage in [0, 10, 25, 50, 100] { starts.settle(Tree.grow(damage, percentage)) }
+
+  var search = search_from(damage, crews, Tree.grow(damage, 0), 100_000 - starts.effort)
+  expect search.choose_tree() fails OutOfEffort {}
+  expect search.best.delay == starts.best.delay
+}
+
+test "settling improves a start, until the best tree for its order gains nothing" {
+  damage = Damage.of(samples.grid(each(0..10), 8))
+  var search = search_from(damage, 1, Tree.grow(damage, 100), 100_000)
+  start = search.best.delay
+  search.settle(Tree.grow(damage, 100))
+  expect search.best.delay < start
+  expect candidate(damage, 1, Tree.for_order(damage, search.best.zones)).delay == search.best.delay
+}
+
+test "jobs are still moved when choosing the tree could use all the effort" {
+  damage = Damage.of(samples.grid(each(0..5), 8))
+  var greedy = search_from(damage, 3, Tree.grow(damage, 0), 20_000)
+  expect greedy.choose_tree() fails OutOfEffort {}
+
+  (best, _) = improve(damage, 3, 20_000)
+  expect best.delay < candidate(damage, 3, best.tree).delay
+}
+
+test "the effort that's given is all used, and no more" {
+  (crews, ties) = each((1, 6), (2, 0), (2, 1))
+  damage = Damage.of(samples.storm(1, 12, ties))
+  var search = search_from(damage, crews, Tree.grow(damage, 0), 1_000_000)
+  if ties > 0 { search.choose_tree() }
+  if crews > 1 { search.move_jobs() }
+
+  needed = 1_000_000 - search.effort
+  expect improve(damage, crews, needed).1 and not improve(damage, crews, needed - 1).1
+}
+
+fn search_from(damage: Damage, crews: CrewCount, take tree: Tree, effort: Int) -> Search {
+  Search { damage, crews, best: candidate(damage, crews, tree), effort }
+}

@@ -60,3 +60,18 @@ test "on small networks, several crews' plan is usually the best, and never far 
 
   expect misses <= 5
 }
+
+// With many ties, choosing the tree is the last to finish, and with few, moving the jobs is.
+test "a plan is only called locally best if more effort would change nothing" {
+  (crews, ties, seed) = (each(1, 2, 3), each(1, 25), each(0..3))
+  network = samples.storm(seed, 6, ties)
+  finished = Plan.of(network, crews)
+  expect finished.quality == :locally_best
+
+  var effort = 0
+  while Plan.of(network, crews, effort).quality == :out_of_effort { effort += 25 }
+  expect Plan.of(network, crews, effort).schedule.jobs == finished.schedule.jobs
+
+  // Any search has to weigh each spare edge, and trying a plan costs as much as it has jobs.
+  expect effort >= ties * finished.schedule.jobs.size
+}

@@ -73,3 +73,16 @@ pub fn storm(seed: Int, node_count: Size, tie_count: Size) -> Network {
 
   Network.new(List.filled_by(node_count, _ => Int(rng.below(5)).pow(3)), edges, [0])
 }
+
+// A square grid with all its edges broken, and its source in a corner.
+pub fn grid(seed: Int, side: Size) -> Network {
+  var rng = random.new(seed), edges = List<Edge>()
+  for node in 0..side * side {
+    if node % side > 0 { edges.push(Edge.broken(node - 1, node, 1 + rng.below(48))) }
+    if node >= side {
+      edges.push(Edge.broken(node - side, node, 1 + rng.below(48)))
+    }
+  }
+
+  Network.new(List.filled_by(side * side, _ => Int(rng.below(5)).pow(3)), edges, [0])
+}
