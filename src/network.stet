@@ -48,6 +48,7 @@ pub type Network {
     0 <= edge.from < @importance.size and 0 <= edge.to < @importance.size
   }
   claim every edge in @edges { (edge.repair_time else 0) >= 0 }
+  claim @importance.sum() <= Int.max_value() and total_repair_time(@edges) <= Int.max_value()
   claim lists_edges_by_node(@importance.size, @edges, @edges_at)
 
 pub fn Network.new(
@@ -58,6 +59,12 @@ pub fn Network.new(
   claim if succeeds {
     result.importance == importance and result.edges == edges and result.sources == sources
   }
+
+  // It's refused just when something is wrong with it, and the error says what is.
+  claim succeeds == is_valid_input(importance, edges, sources)
+  claim if fails NetworkError(error) { error.is_true_of(importance, edges, sources) }
+  claim never panics
+  claim terminates
 
   node_count = importance.size
   if importance.find_where(weight => weight < 0) is some(node) { fail :negative_importance(node) }
@@ -105,3 +112,30 @@ spec fn lists_edges_by_node(node_count: Int, edges: [Edge], edges_at: [List<Size
 }
 
 pub spec fn Edge.ends_at(self, node: Int) -> Bool { @from == node or @to == node }
+
+pub spec fn total_repair_time(edges: [Edge]) -> Int { edges.sum(edge => edge.repair_time else 0) }
+
+spec fn is_valid_input(importance: [Int], edges: [Edge], sources: [Int]) -> Bool {
+  (every weight in importance { weight >= 0 })
+    and (every source in sources { 0 <= source < importance.size })
+    and (every edge in edges {
+      0 <= edge.from < importance.size
+        and 0 <= edge.to < importance.size
+        and (edge.repair_time else 0) >= 0
+    })
+    and importance.sum() <= Int.max_value()
+    and total_repair_time(edges) <= Int.max_value()
+}
+
+spec fn NetworkError.is_true_of(self, importance: [Int], edges: [Edge], sources: [Int]) -> Bool {
+  match self {
+    :negative_importance(node) => importance.get(node) is some(weight) and weight < 0
+    :unknown_source(node) => sources.has(node) and not 0 <= node < importance.size
+    :unknown_end(number) => edges.get(number) is some(edge)
+      and not (0 <= edge.from < importance.size and 0 <= edge.to < importance.size)
+    :negative_repair_time(number) =>
+      edges.get(number) is some(edge) and (edge.repair_time else 0) < 0
+    :too_much_importance => importance.sum() > Int.max_value()
+    :too_much_repair_time => total_repair_time(edges) > Int.max_value()
+  }
+}
