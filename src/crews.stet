@@ -24,6 +24,8 @@ OrderError is Shown {
 pub fn assign_jobs(network: Network, order: [Int], crews: CrewCount) -> List<Job> fails OrderError {
   claim if succeeds { rules.is_workable(network, result, crews) }
   claim if succeeds { result.map(job => job.edge) == order }
+  claim succeeds == rules.is_valid_order(network, order)
+  claim if fails OrderError(error) { rules.is_fault_of_order(network, order, error) }
 
   var jobs = List<Job>(), is_assigned = List.filled(network.edges.size, false)
 
@@ -32,6 +34,8 @@ pub fn assign_jobs(network: Network, order: [Int], crews: CrewCount) -> List<Job
   var queue = Heap.of(List.filled_by(free_at.size, crew => (0, crew)), (a, b) => a < b)
   for at, edge in order {
     invariant jobs.map(job => job.edge) == order[..at]
+    invariant is_assigned.size == network.edges.size
+      and every number, is_taken in is_assigned { is_taken == order[..at].has(number) }
     invariant free_at.size <= crews and every time in free_at { time >= 0 }
     invariant every job in jobs {
       is_assigned[job.edge] and job.crew < free_at.size and job.finish <= free_at[job.crew]

@@ -1,7 +1,7 @@
 // The package's rules, as definitions for its claims. None of this is compiled, and it calls none
 // of the code that it judges.
 
-import ./crews { Job }
+import ./crews { Job, OrderError }
 import ./network { Network }
 import ./schedule { Schedule }
 
@@ -62,6 +62,48 @@ pub spec fn leads_to(network: Network, jobs: [Job], path: [Int], node: Int, time
 // A whole working path reaches the node at this time.
 pub spec fn has_supply(network: Network, jobs: [Job], node: Int, time: Int) -> Bool {
   time >= 0 and any route: Route { leads_to(network, jobs, route.edges, node, time) }
+}
+
+// These edges lead from a source to the node, and each works already or is among those repaired.
+pub spec fn would_lead_to(network: Network, repaired: [Int], path: [Int], node: Int) -> Bool {
+  last = path.last() else return network.sources.has(node)
+  edge = network.edges.get(last) else return false
+  if edge.repair_time is not none and not repaired.has(last) { return false }
+  rest = path[..path.size - 1]
+  (edge.to == node and would_lead_to(network, repaired, rest, edge.from))
+    or (edge.from == node and would_lead_to(network, repaired, rest, edge.to))
+}
+
+// A whole working path reaches the node once these edges are repaired.
+pub spec fn is_connected(network: Network, repaired: [Int], node: Int) -> Bool {
+  any route: Route { would_lead_to(network, repaired, route.edges, node) }
+}
+
+// The nodes of some importance that these repairs leave without supply, from the lowest up.
+pub spec fn left_waiting(network: Network, repaired: [Int]) -> [Int] {
+  range_list(0, network.importance.size).filter(node => is_left_waiting(network, repaired, node))
+}
+
+pub spec fn is_left_waiting(network: Network, repaired: [Int], node: Int) -> Bool {
+  network.importance.get(node) is some(weight)
+    and weight > 0
+    and not is_connected(network, repaired, node)
+}
+
+// The order names only broken edges, and none twice.
+pub spec fn is_valid_order(network: Network, order: [Int]) -> Bool {
+  order.all_distinct(edge => edge) and every edge in order {
+    0 <= edge < network.edges.size and network.edges[edge].repair_time is not none
+  }
+}
+
+pub spec fn is_fault_of_order(network: Network, order: [Int], error: OrderError) -> Bool {
+  match error {
+    :unknown_edge(edge) => order.has(edge) and not 0 <= edge < network.edges.size
+    :not_broken(edge) =>
+      order.has(edge) and network.edges.get(edge) is some(named) and named.repair_time is none
+    :repeated(edge) => order.count_of(edge) > 1
+  }
 }
 
 pub spec fn counts_as_restored(restored_at: [Int?], node: Int, time: Int) -> Bool {

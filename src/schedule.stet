@@ -2,6 +2,7 @@
 
 import ./crews { CrewCount, Job, OrderError, assign_jobs }
 import ./network { Network }
+import ./proofs/paths
 import ./restoration { restoration_times }
 import ./rules
 
@@ -28,8 +29,21 @@ pub fn Schedule.of(network: Network, order: [Int], crews: CrewCount = 1) -> Sche
   claim if succeeds { rules.is_sound(network, crews, result) }
   claim if succeeds { result.jobs.map(job => job.edge) == order }
 
+  // It's refused just when the order is at fault or leaves someone waiting, and it says which.
+  claim (fails OrderError(_)) == not rules.is_valid_order(network, order)
+  claim if fails OrderError(error) { rules.is_fault_of_order(network, order, error) }
+  claim if fails CutOff(cut_off) { cut_off.nodes == rules.left_waiting(network, order) }
+  claim succeeds
+    == (rules.is_valid_order(network, order) and rules.left_waiting(network, order).is_empty())
+
   jobs = assign_jobs(network, order, crews)
   restored_at = restoration_times(network, jobs)
+  proof paths.restored_if_connected(network, order, jobs, restored_at)
+  proof filter_same(
+    range_list(0, restored_at.size),
+    node => is_missed(network.importance, restored_at, node),
+    node => rules.is_left_waiting(network, order, node),
+  )
   total_delay = weighted_sum(network.importance, restored_at)
   Schedule { jobs, restored_at, total_delay }
 }
@@ -38,8 +52,16 @@ fn weighted_sum(importance: [Int], restored_at: [Int?]) -> i128 fails CutOff {
   proved require restored_at.size == importance.size, every weight in importance { weight >= 0 }
   claim if succeeds { rules.is_total_delay(importance, restored_at, result) }
 
+  spec missed =
+    range_list(0, importance.size).filter(node => is_missed(importance, restored_at, node))
+  claim succeeds == missed.is_empty()
+  claim if fails CutOff(cut_off) { cut_off.nodes == missed }
+
   var total = i128(0), cut_off = List<Int>()
   for node, weight in importance {
+    invariant cut_off
+      == range_list(0, node).filter(done => is_missed(importance, restored_at, done))
+
     if restored_at[node] is some(time) {
       total += i128(weight) * time
     } else if weight > 0 {
@@ -49,4 +71,8 @@ fn weighted_sum(importance: [Int], restored_at: [Int?]) -> i128 fails CutOff {
 
   if not cut_off.is_empty() { fail CutOff { nodes: cut_off } }
   total
+}
+
+spec fn is_missed(importance: [Int], restored_at: [Int?], node: Int) -> Bool {
+  importance.get(node) is some(weight) and weight > 0 and restored_at.get(node) is some(none)
 }

@@ -2,7 +2,10 @@
 
 import ../crews { Job }
 import ../network { Network }
-import ../rules { Route, counts_as_restored, has_supply, leads_to, works_at }
+import ../rules {
+  Route, are_restoration_times, counts_as_restored, has_supply, is_connected, leads_to, works_at,
+  would_lead_to,
+}
 
 // Whenever the edge works and one of its ends counts as restored, so does the other.
 pub spec fn is_settled_edge(network: Network, jobs: [Job], times: [Int?], edge: Int) -> Bool {
@@ -76,5 +79,35 @@ pub proof fn supply_spreads(
     longer = Route { edges: route.edges + [edge] }
     prove longer.edges[..longer.edges.size - 1] == route.edges
     prove leads_to(network, jobs, longer.edges, to, time)
+  }
+}
+
+// A node is restored in the end just when the jobs' edges connect it.
+pub proof fn restored_if_connected(network: Network, order: [Int], jobs: [Job], times: [Int?]) {
+  require jobs.map(job => job.edge) == order, are_restoration_times(network, jobs, times)
+  claim every node, time in times { (time is not none) == is_connected(network, order, node) }
+
+  prove every node in 0..times.size {
+    every route: Route {
+      would_lead_to(network, order, route.edges, node)
+        == leads_to(network, jobs, route.edges, node, Int.max_value())
+    }
+  } by {
+    leads_in_the_end(network, order, jobs, route.edges, node)
+  }
+
+  prove every node, time in times {
+    (time is not none) == counts_as_restored(times, node, Int.max_value())
+  }
+}
+
+proof fn leads_in_the_end(network: Network, order: [Int], jobs: [Job], path: [Int], node: Int) {
+  require jobs.map(job => job.edge) == order
+  claim would_lead_to(network, order, path, node)
+    == leads_to(network, jobs, path, node, Int.max_value())
+
+  if path.last() is some(last) and network.edges.get(last) is some(edge) {
+    leads_in_the_end(network, order, jobs, path[..path.size - 1], edge.from)
+    leads_in_the_end(network, order, jobs, path[..path.size - 1], edge.to)
   }
 }
