@@ -1,7 +1,11 @@
 // The network as the planner sees it. Nodes that working edges join come back together, so they
 // form one zone, and only the broken edges between zones are worth repairing.
 
-import ./network { Network }
+part proofs/zones
+
+import ./network { Edge, Network }
+import ./proofs/paths
+import ./rules
 import ./schedule { CutOff }
 
 // The zone that has nothing to wait for. It has every node that still has its supply, and also
@@ -29,9 +33,16 @@ pub type Damage {
 pub fn Damage.of(network: Network) -> Damage fails CutOff {
   claim if succeeds { result.has_importance_of(network) }
 
+  spec stranded = rules.left_waiting(network, rules.every_edge(network))
+  claim succeeds == stranded.is_empty()
+  claim if fails CutOff(error) { error.nodes == stranded }
+
   (found, zone_count) = find_zones(network)
   var cut_off = List<Int>()
   for node, zone in found {
+    invariant cut_off == range_list(0, node)
+      .filter(done => rules.is_left_waiting(network, rules.every_edge(network), done))
+
     if zone is none and network.importance[node] > 0 { cut_off.push(node) }
   }
 
@@ -59,31 +70,100 @@ pub fn Damage.is_tree(self) -> Bool { @links.size == @zone_count() - 1 }
 
 // Returns the zone of each node that repairs could reach, and the number of zones.
 fn find_zones(network: Network) -> (List<Size?>, Size) {
+  claim result.1 > 0 and is_zoning(network, result.0, result.1 - 1)
+  claim has_sources(network, result.0, network.sources.size) and is_closed(network, result.0, [])
+  claim every node, zone in result.0 { (zone is not none) == rules.is_reachable(network, node) }
+
   var zone_of = List<Size?>.filled(network.node_count(), none), beyond = Deque<Int>()
-  for source in network.sources { flood(network, source, supplied, edit zone_of, edit beyond) }
+  for at, source in network.sources {
+    invariant is_zoning(network, zone_of, supplied) and has_sources(network, zone_of, at)
+    invariant is_frontier(network, zone_of, beyond.items())
+      and is_closed(network, zone_of, beyond.items())
+
+    flood(network, source, supplied, edit zone_of, edit beyond)
+  }
 
   var zone_count: Size = 1
   while beyond.pop_front() is some(node) {
+    invariant zone_count > 0
+      and is_zoning(network, zone_of, zone_count - 1)
+      and has_sources(network, zone_of, network.sources.size)
+    invariant is_frontier(network, zone_of, beyond.items())
+      and is_closed(network, zone_of, beyond.items())
+
     if zone_of[node] is none {
       flood(network, node, zone_count, edit zone_of, edit beyond)
       zone_count += 1
     }
   }
 
+  proof reachable_nodes_have_zones(network, zone_of)
   (zone_of, zone_count)
 }
 
 // Puts all that working edges join to `start` in a zone, and queues what's across its broken edges.
 fn flood(network: Network, start: Int, zone: Size, edit zone_of: [Size?], edit beyond: Deque<Int>) {
+  proved require can_start(network, zone_of, start, zone)
+  proved require is_frontier(network, zone_of, beyond.items()),
+    is_closed(network, zone_of, beyond.items() + [start])
+  claim is_zoning(network, zone_of, zone)
+    and extends(old zone_of, zone_of)
+    and zone_of[start] == zone
+  claim is_frontier(network, zone_of, beyond.items())
+    and is_closed(network, zone_of, beyond.items())
+
   var stack: List<Int> = [start]
   while stack.pop() is some(node) {
+    invariant extends(old zone_of, zone_of) and is_frontier(network, zone_of, beyond.items())
+    invariant (stack == [start]
+        and zone_of == old zone_of
+        and beyond.items() == (old beyond).items())
+      or (zone_of[start] == zone and is_flooding(network, zone_of, zone, stack, beyond.items()))
+
     if zone_of[node] is not none { continue }
+    spec (before, stacked, queued) = (zone_of[..], stack, beyond.items())
     zone_of[node] = zone
-    for number in network.edges_at[node] {
-      edge = network.edges[number]
-      neighbor = edge.other_end(node)
-      if edge.repair_time is none { stack.push(neighbor) } else { beyond.push_back(neighbor) }
-    }
+    queue_neighbors(network, node, edit stack, edit beyond)
+    proof flood_goes_on(
+      network,
+      before,
+      zone_of,
+      node,
+      zone,
+      stacked,
+      stack,
+      queued,
+      beyond.items(),
+    )
+  }
+}
+
+fn queue_neighbors(network: Network, node: Int, edit stack: List<Int>, edit beyond: Deque<Int>) {
+  proved require 0 <= node < network.importance.size
+  claim adds_neighbors(network, node, network.edges_at[node], true, old stack, stack)
+  claim adds_neighbors(
+    network,
+    node,
+    network.edges_at[node],
+    false,
+    (old beyond).items(),
+    beyond.items(),
+  )
+
+  for at, number in network.edges_at[node] {
+    invariant adds_neighbors(network, node, network.edges_at[node][..at], true, old stack, stack)
+    invariant adds_neighbors(
+      network,
+      node,
+      network.edges_at[node][..at],
+      false,
+      (old beyond).items(),
+      beyond.items(),
+    )
+
+    edge = network.edges[number]
+    neighbor = edge.other_end(node)
+    if edge.repair_time is none { stack.push(neighbor) } else { beyond.push_back(neighbor) }
   }
 }
 

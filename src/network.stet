@@ -113,6 +113,10 @@ spec fn lists_edges_by_node(node_count: Int, edges: [Edge], edges_at: [List<Size
 
 pub spec fn Edge.ends_at(self, node: Int) -> Bool { @from == node or @to == node }
 
+pub spec fn Edge.joins(self, a: Int, b: Int) -> Bool {
+  (@from == a and @to == b) or (@from == b and @to == a)
+}
+
 pub spec fn total_repair_time(edges: [Edge]) -> Int { edges.sum(edge => edge.repair_time else 0) }
 
 spec fn is_valid_input(importance: [Int], edges: [Edge], sources: [Int]) -> Bool {

@@ -31,6 +31,11 @@ pub fn Plan.of(network: Network, crews: CrewCount = 1, effort: Size = default_ef
     crews == 1 and rules.is_unbeatable(network, result.schedule.total_delay)
   }
 
+  // It fails just when no repairs could reach some nodes that matter, and it names those.
+  spec stranded = rules.left_waiting(network, rules.every_edge(network))
+  claim succeeds == stranded.is_empty()
+  claim if fails CutOff(cut_off) { cut_off.nodes == stranded }
+
   damage = Damage.of(network)
   if crews == 1 and damage.is_tree() {
     return Plan { schedule: optimal.best_schedule(network, damage), quality: :optimal }

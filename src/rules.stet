@@ -79,6 +79,13 @@ pub spec fn is_connected(network: Network, repaired: [Int], node: Int) -> Bool {
   any route: Route { would_lead_to(network, repaired, route.edges, node) }
 }
 
+pub spec fn every_edge(network: Network) -> [Int] { range_list(0, network.edges.size) }
+
+// Some repairs could bring the node back.
+pub spec fn is_reachable(network: Network, node: Int) -> Bool {
+  is_connected(network, every_edge(network), node)
+}
+
 // The nodes of some importance that these repairs leave without supply, from the lowest up.
 pub spec fn left_waiting(network: Network, repaired: [Int]) -> [Int] {
   range_list(0, network.importance.size).filter(node => is_left_waiting(network, repaired, node))

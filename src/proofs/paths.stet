@@ -111,3 +111,35 @@ proof fn leads_in_the_end(network: Network, order: [Int], jobs: [Job], path: [In
     leads_in_the_end(network, order, jobs, path[..path.size - 1], edge.to)
   }
 }
+
+// The sources are connected, and so is what's across a working or repaired edge from a node that
+// is.
+pub proof fn connection_spreads(network: Network, repaired: [Int]) {
+  claim every source in network.sources { is_connected(network, repaired, source) }
+  claim every number, edge in network.edges {
+    if edge.repair_time is none or repaired.has(number) {
+      is_connected(network, repaired, edge.from) == is_connected(network, repaired, edge.to)
+    }
+  }
+
+  prove every source in network.sources {
+    would_lead_to(network, repaired, Route { edges: [] }.edges, source)
+  }
+
+  prove every number, edge in network.edges {
+    every route: Route {
+      if (edge.repair_time is none or repaired.has(number))
+          and (would_lead_to(network, repaired, route.edges, edge.from)
+            or would_lead_to(network, repaired, route.edges, edge.to)) {
+        is_connected(network, repaired, edge.from) and is_connected(network, repaired, edge.to)
+      }
+    }
+  } by {
+    longer = Route { edges: route.edges + [number] }
+    prove longer.edges[..longer.edges.size - 1] == route.edges
+    prove would_lead_to(network, repaired, longer.edges, edge.from)
+      or would_lead_to(network, repaired, route.edges, edge.from)
+    prove would_lead_to(network, repaired, longer.edges, edge.to)
+      or would_lead_to(network, repaired, route.edges, edge.to)
+  }
+}
