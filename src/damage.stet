@@ -29,9 +29,11 @@ pub type Damage {
   // For each zone, the positions in `links` of those that end there.
   pub readonly links_at: List<List<Size>>,
 }
+  claim @importance.size > 0 and leads_outward(@links, @importance.size)
 
 pub fn Damage.of(network: Network) -> Damage fails CutOff {
   claim if succeeds { result.has_importance_of(network) }
+  claim if rules.is_forest(network) { succeeds and result.is_tree() }
 
   spec stranded = rules.left_waiting(network, rules.every_edge(network))
   claim succeeds == stranded.is_empty()
@@ -51,6 +53,9 @@ pub fn Damage.of(network: Network) -> Damage fails CutOff {
   zone_of: List<Size> = found.map(zone => zone else supplied)
   var links = List<Link>(), links_at = List.filled(zone_count, List<Size>())
   for number, edge in network.edges {
+    invariant are_links_of(network, zone_of, links, number)
+    invariant links.size <= network.edges[..number].count(done => done.repair_time is not none)
+
     time = edge.repair_time else continue
     link = Link { edge: number, from: zone_of[edge.from], to: zone_of[edge.to], time }
     if link.from == link.to { continue }
@@ -59,6 +64,9 @@ pub fn Damage.of(network: Network) -> Damage fails CutOff {
     links.push(link)
   }
 
+  proof zones_are_linked(network, found, zone_of, zone_count, links)
+  proof enough_links(links, zone_count)
+  proof few_broken_edges(network, found, zone_count)
   importance = importance_by_zone(network.importance, zone_of, zone_count)
   Damage { zone_of, importance, links, links_at }
 }
@@ -189,4 +197,30 @@ pub spec fn importance_in(importance: [Int], zone_of: [Size], zone: Int, nodes: 
   if not (0 < nodes <= importance.size and nodes <= zone_of.size) { return 0 }
   importance_in(importance, zone_of, zone, nodes - 1)
     + if zone_of[nodes - 1] == zone { importance[nodes - 1] } else { 0 }
+}
+
+// The links are those of the first `count` edges that are between different zones, in order.
+pub spec fn are_links_of(network: Network, zone_of: [Size], links: [Link], count: Int) -> Bool {
+  zone_of.size == network.importance.size
+    and count <= network.edges.size
+    and links.all_distinct(link => link.edge)
+    and (every link in links {
+      0 <= link.edge < count
+        and network.edges[link.edge].repair_time == link.time
+        and zone_of[network.edges[link.edge].from] == link.from
+        and zone_of[network.edges[link.edge].to] == link.to
+        and link.from != link.to
+    })
+    and every number in 0..count {
+      network.edges[number].repair_time is none
+        or zone_of[network.edges[number].from] == zone_of[network.edges[number].to]
+        or any link in links { link.edge == number }
+    }
+}
+
+// Each zone but the supplied one has a link to one with a lower number.
+pub spec fn leads_outward(links: [Link], zone_count: Int) -> Bool {
+  every zone in 1..zone_count {
+    any link in links { link.from != link.to and max(link.from, link.to) == zone }
+  }
 }

@@ -31,6 +31,8 @@ pub fn Plan.of(network: Network, crews: CrewCount = 1, effort: Size = default_ef
     crews == 1 and rules.is_unbeatable(network, result.schedule.total_delay)
   }
 
+  claim if crews == 1 and rules.is_forest(network) { succeeds and result.quality is :optimal }
+
   // It fails just when no repairs could reach some nodes that matter, and it names those.
   spec stranded = rules.left_waiting(network, rules.every_edge(network))
   claim succeeds == stranded.is_empty()

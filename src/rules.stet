@@ -86,6 +86,13 @@ pub spec fn is_reachable(network: Network, node: Int) -> Bool {
   is_connected(network, every_edge(network), node)
 }
 
+// A tree with one source, or several separate trees with a source each. It takes this many edges
+// to reach every node, so there's none to spare for a ring.
+pub spec fn is_forest(network: Network) -> Bool {
+  network.edges.size == network.importance.size - network.sources.size
+    and every node in 0..network.importance.size { is_reachable(network, node) }
+}
+
 // The nodes of some importance that these repairs leave without supply, from the lowest up.
 pub spec fn left_waiting(network: Network, repaired: [Int]) -> [Int] {
   range_list(0, network.importance.size).filter(node => is_left_waiting(network, repaired, node))

@@ -18,6 +18,12 @@ test "for one crew on a tree, no order does better" (feeder: Feeder) {
   expect plan.schedule.total_delay == model.least_delay_for_one_crew(network)
 }
 
+test "no order does better on a tree of a dozen broken edges either" {
+  set_time_limit(120s)
+  network = samples.storm(each(0..4), 13, 0)
+  expect Plan.of(network).schedule.total_delay == model.least_delay_for_one_crew(network)
+}
+
 test "any network's plan is sound, and restores all that it can" (tangle: Tangle, crews: FewCrews) {
   network = tangle.network()
   everything = samples.broken_edges(network)

@@ -15,9 +15,39 @@ spec fn extends(before: [Size?], after: [Size?]) -> Bool {
 
 // What's true of the nodes that have a zone so far, where `last` is the latest zone.
 spec fn is_zoning(network: Network, zone_of: [Size?], last: Int) -> Bool {
-  zone_of.size == network.importance.size and every node, found in zone_of {
-    if found is some(zone) { zone <= last and rules.is_reachable(network, node) }
-  }
+  zone_of.size == network.importance.size
+    and (every node, found in zone_of {
+      if found is some(zone) { zone <= last and rules.is_reachable(network, node) }
+    })
+    and (every zone in 1..last + 1 {
+      any edge in network.edges { enters(zone_of, edge, zone) }
+    })
+    // Each is a source, or the first of its zone, or was found by a working edge of its own.
+    and zone_of.count(found => found is not none)
+      <= sources_found(network.sources, zone_of)
+        + last
+        + working_edges_found(network.edges, zone_of)
+}
+
+// The edge is a broken one between this zone and an earlier one.
+spec fn enters(zone_of: [Size?], edge: Edge, zone: Int) -> Bool {
+  edge.repair_time is not none
+    and zone_of.get(edge.from) is some(some(from))
+    and zone_of.get(edge.to) is some(some(to))
+    and from != to
+    and max(from, to) == zone
+}
+
+spec fn sources_found(sources: [Int], zone_of: [Size?]) -> Int {
+  sources.count(source => has_zone(zone_of, source))
+}
+
+spec fn working_edges_found(edges: [Edge], zone_of: [Size?]) -> Int {
+  edges.count(edge => is_found_working(zone_of, edge))
+}
+
+spec fn is_found_working(zone_of: [Size?], edge: Edge) -> Bool {
+  edge.repair_time is none and has_zone(zone_of, edge.from) and has_zone(zone_of, edge.to)
 }
 
 // The first `count` sources are in the supplied zone.
@@ -26,11 +56,12 @@ spec fn has_sources(network: Network, zone_of: [Size?], count: Int) -> Bool {
     and every at in 0..count { is_in(zone_of, network.sources[at], supplied) }
 }
 
-// An edge joins the node to one that has a zone.
+// A broken edge joins the node to one that has a zone.
 spec fn is_on_border(network: Network, zone_of: [Size?], node: Int) -> Bool {
   any edge in network.edges {
-    (edge.from == node and has_zone(zone_of, edge.to))
-      or (edge.to == node and has_zone(zone_of, edge.from))
+    edge.repair_time is not none
+      and ((edge.from == node and has_zone(zone_of, edge.to))
+        or (edge.to == node and has_zone(zone_of, edge.from)))
   }
 }
 
@@ -160,6 +191,8 @@ proof fn zoning_goes_on(network: Network, before: [Size?], after: [Size?], node:
   claim is_zoning(network, after, zone)
 
   paths.connection_spreads(network, rules.every_edge(network))
+  more_sources_found(network.sources, before, after)
+  more_edges_found(network.edges, before, after)
 }
 
 proof fn reachable_nodes_have_zones(network: Network, zone_of: [Size?]) {
@@ -189,4 +222,81 @@ proof fn path_stays_in_zones(network: Network, zone_of: [Size?], path: [Int], no
     path_stays_in_zones(network, zone_of, path[..path.size - 1], edge.from)
     path_stays_in_zones(network, zone_of, path[..path.size - 1], edge.to)
   }
+}
+
+proof fn more_sources_found(sources: [Int], before: [Size?], after: [Size?]) {
+  require extends(before, after)
+  claim sources_found(sources, after)
+    >= sources_found(sources, before)
+      + if any source in sources { has_zone(after, source) and not has_zone(before, source) } {
+        1
+      } else {
+        0
+      }
+
+  if sources.size > 0 {
+    more_sources_found(sources[..sources.size - 1], before, after)
+  }
+}
+
+proof fn more_edges_found(edges: [Edge], before: [Size?], after: [Size?]) {
+  require extends(before, after)
+  claim working_edges_found(edges, after)
+    >= working_edges_found(edges, before)
+      + if any edge in edges {
+        is_found_working(after, edge) and not is_found_working(before, edge)
+      } {
+        1
+      } else {
+        0
+      }
+
+  if edges.size > 0 { more_edges_found(edges[..edges.size - 1], before, after) }
+}
+
+// A forest has so few edges that, beside those inside its zones, there's one at most for each.
+proof fn few_broken_edges(network: Network, found: [Size?], zone_count: Int) {
+  require is_zoning(network, found, zone_count - 1)
+  require every node, zone in found { (zone is not none) == rules.is_reachable(network, node) }
+  claim if rules.is_forest(network) {
+    network.edges.count(edge => edge.repair_time is not none) < zone_count
+  }
+
+  prove if rules.is_forest(network) { found.count(zone => zone is not none) == found.size } by {
+    prove every zone in found { zone is not none }
+  }
+
+  prove sources_found(network.sources, found) <= network.sources.size
+  prove working_edges_found(network.edges, found)
+      + network.edges.count(edge => edge.repair_time is not none)
+    <= network.edges.size
+}
+
+proof fn zones_are_linked(
+  network: Network,
+  found: [Size?],
+  zone_of: [Size],
+  zone_count: Int,
+  links: [Link],
+) {
+  require is_zoning(network, found, zone_count - 1),
+    are_links_of(network, zone_of, links, network.edges.size)
+  require every node, zone in found { zone_of[node] == (zone else supplied) }
+  claim leads_outward(links, zone_count)
+}
+
+// The position of a link from this zone to an earlier one.
+pub spec fn way_in(links: [Link], zone: Int) -> Int {
+  links.find_where(link => link.from != link.to and max(link.from, link.to) == zone) else -1
+}
+
+// Each zone has its own way in, so a tree has no other links.
+pub proof fn enough_links(links: [Link], zone_count: Int) {
+  require zone_count > 0, leads_outward(links, zone_count)
+  claim links.size >= zone_count - 1
+  claim if links.size == zone_count - 1 {
+    every at, link in links { way_in(links, max(link.from, link.to)) == at }
+  }
+
+  pigeonhole_in_range(range_list(1, zone_count), zone => way_in(links, zone), 0, links.size)
 }
