@@ -1,6 +1,7 @@
 // Turns an order of repairs into jobs, by giving each in turn to the crew that's free first.
 
 import ./network { Network }
+import ./proofs/sums { picked_sum, picks_fit }
 import ./rules
 
 pub type CrewCount = Int where it >= 1
@@ -26,7 +27,10 @@ pub fn assign_jobs(network: Network, order: [Int], crews: CrewCount) -> List<Job
   claim if succeeds { result.map(job => job.edge) == order }
   claim succeeds == rules.is_valid_order(network, order)
   claim if fails OrderError(error) { rules.is_fault_of_order(network, order, error) }
+  claim never panics
+  claim terminates
 
+  spec times = network.edges.map(edge => edge.repair_time else 0)
   var jobs = List<Job>(), is_assigned = List.filled(network.edges.size, false)
 
   // Crews beyond one for each job would have nothing to do.
@@ -36,6 +40,9 @@ pub fn assign_jobs(network: Network, order: [Int], crews: CrewCount) -> List<Job
     invariant jobs.map(job => job.edge) == order[..at]
     invariant is_assigned.size == network.edges.size
       and every number, is_taken in is_assigned { is_taken == order[..at].has(number) }
+    invariant queue.size == free_at.size
+      and every entry in queue.items() { 0 <= entry.1 < free_at.size }
+    invariant every time in free_at { time <= picked_sum(times, order[..at]) }
     invariant free_at.size <= crews and every time in free_at { time >= 0 }
     invariant every job in jobs {
       is_assigned[job.edge] and job.crew < free_at.size and job.finish <= free_at[job.crew]
@@ -48,6 +55,7 @@ pub fn assign_jobs(network: Network, order: [Int], crews: CrewCount) -> List<Job
 
     (_, crew) = queue.peek() else panic("an order that has a job has a crew")
     start = free_at[crew]
+    proof picks_fit(times, order[..at + 1])
     finish = start + repair_time
     jobs.push(Job { edge, crew, start, finish })
     free_at[crew] = finish

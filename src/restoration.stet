@@ -12,10 +12,13 @@ import ./rules { counts_as_restored, has_supply, works_at }
 pub fn restoration_times(network: Network, jobs: [Job]) -> List<Int?> {
   proved require repairs_broken_edges_once(network, jobs)
   claim rules.are_restoration_times(network, jobs, result)
+  claim never panics
+  claim terminates
 
   works_from = working_times(network, jobs)
   var restored_at = List<Int?>.filled(network.node_count(), none), queue = Heap<(Int, Int)>()
   for at, source in network.sources {
+    invariant every entry in queue.items() { 0 <= entry.1 < restored_at.size }
     invariant are_all_supplied(network, jobs, restored_at)
     invariant every done in 0..at { counts_as_restored(restored_at, network.sources[done], 0) }
 
@@ -27,6 +30,8 @@ pub fn restoration_times(network: Network, jobs: [Job]) -> List<Int?> {
   }
 
   while not queue.is_empty() {
+    decreases slack(restored_at) + queue.size
+    invariant every entry in queue.items() { 0 <= entry.1 < restored_at.size }
     invariant are_all_supplied(network, jobs, restored_at)
     invariant every source in network.sources { counts_as_restored(restored_at, source, 0) }
     invariant every node in 0..restored_at.size {
@@ -39,7 +44,10 @@ pub fn restoration_times(network: Network, jobs: [Job]) -> List<Int?> {
     // The node was reached sooner after this entry was queued.
     if restored_at[node] != time { continue }
 
+    spec left = slack(restored_at) + queue.size
     for at, edge in network.edges_at[node] {
+      invariant slack(restored_at) + queue.size <= left
+      invariant every entry in queue.items() { 0 <= entry.1 < restored_at.size }
       invariant restored_at[node] == time
       invariant every other in 0..restored_at.size {
         other == node

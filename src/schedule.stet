@@ -35,6 +35,8 @@ pub fn Schedule.of(network: Network, order: [Int], crews: CrewCount = 1) -> Sche
   claim if fails CutOff(cut_off) { cut_off.nodes == rules.left_waiting(network, order) }
   claim succeeds
     == (rules.is_valid_order(network, order) and rules.left_waiting(network, order).is_empty())
+  claim never panics
+  claim terminates
 
   jobs = assign_jobs(network, order, crews)
   restored_at = restoration_times(network, jobs)
@@ -50,15 +52,20 @@ pub fn Schedule.of(network: Network, order: [Int], crews: CrewCount = 1) -> Sche
 
 fn weighted_sum(importance: [Int], restored_at: [Int?]) -> i128 fails CutOff {
   proved require restored_at.size == importance.size, every weight in importance { weight >= 0 }
+  proved require importance.sum() <= Int.max_value()
   claim if succeeds { rules.is_total_delay(importance, restored_at, result) }
 
   spec missed =
     range_list(0, importance.size).filter(node => is_missed(importance, restored_at, node))
   claim succeeds == missed.is_empty()
   claim if fails CutOff(cut_off) { cut_off.nodes == missed }
+  claim never panics
 
   var total = i128(0), cut_off = List<Int>()
   for node, weight in importance {
+    invariant importance[..node].sum() * Int.min_value()
+      <= total
+      <= importance[..node].sum() * Int.max_value()
     invariant cut_off
       == range_list(0, node).filter(done => is_missed(importance, restored_at, done))
 

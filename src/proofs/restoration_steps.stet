@@ -70,3 +70,14 @@ proof fn search_is_complete(network: Network, jobs: [Job], works_from: [Int?], t
     paths.never_sooner(network, jobs, times, node, time)
   }
 }
+
+// How far the times could still fall. Each entry that's queued takes at least one off it.
+spec fn slack(times: [Int?]) -> Int {
+  claim result >= 0
+
+  times.sum(time => if time is some(known) {
+    max(known - Int.min_value(), 0)
+  } else {
+    2 * (Int.max_value() + 1)
+  })
+}
