@@ -3,7 +3,7 @@
 
 part proofs/zones
 
-import ./network { Edge, Network }
+import ./network { Edge, Network, total_repair_time }
 import ./proofs/paths
 import ./rules
 import ./schedule { CutOff }
@@ -30,14 +30,28 @@ pub type Damage {
   pub readonly links_at: List<List<Size>>,
 }
   claim @importance.size > 0 and leads_outward(@links, @importance.size)
+  claim (every total in @importance { total >= 0 }) and @importance.sum() <= Int.max_value()
+  claim every link in @links {
+    link.from < @importance.size
+      and link.to < @importance.size
+      and link.from != link.to
+      and link.time >= 0
+  }
+  claim @links.sum(link => link.time) <= Int.max_value()
+  claim lists_links_by_zone(@importance.size, @links, @links_at)
 
 pub fn Damage.of(network: Network) -> Damage fails CutOff {
-  claim if succeeds { result.has_importance_of(network) }
+  claim if succeeds {
+    result.has_importance_of(network) and result.describes(network)
+  }
+
   claim if rules.is_forest(network) { succeeds and result.is_tree() }
 
   spec stranded = rules.left_waiting(network, rules.every_edge(network))
   claim succeeds == stranded.is_empty()
   claim if fails CutOff(error) { error.nodes == stranded }
+  claim never panics
+  claim terminates
 
   (found, zone_count) = find_zones(network)
   var cut_off = List<Int>()
@@ -54,6 +68,8 @@ pub fn Damage.of(network: Network) -> Damage fails CutOff {
   var links = List<Link>(), links_at = List.filled(zone_count, List<Size>())
   for number, edge in network.edges {
     invariant are_links_of(network, zone_of, links, number)
+    invariant lists_links_by_zone(zone_count, links, links_at)
+    invariant links.sum(link => link.time) <= total_repair_time(network.edges[..number])
     invariant links.size <= network.edges[..number].count(done => done.repair_time is not none)
 
     time = edge.repair_time else continue
@@ -65,6 +81,7 @@ pub fn Damage.of(network: Network) -> Damage fails CutOff {
   }
 
   proof zones_are_linked(network, found, zone_of, zone_count, links)
+  proof zones_match_nodes(network, found, zone_of, zone_count)
   proof enough_links(links, zone_count)
   proof few_broken_edges(network, found, zone_count)
   importance = importance_by_zone(network.importance, zone_of, zone_count)
@@ -81,6 +98,8 @@ fn find_zones(network: Network) -> (List<Size?>, Size) {
   claim result.1 > 0 and is_zoning(network, result.0, result.1 - 1)
   claim has_sources(network, result.0, network.sources.size) and is_closed(network, result.0, [])
   claim every node, zone in result.0 { (zone is not none) == rules.is_reachable(network, node) }
+  claim never panics
+  claim terminates
 
   var zone_of = List<Size?>.filled(network.node_count(), none), beyond = Deque<Int>()
   for at, source in network.sources {
@@ -93,6 +112,8 @@ fn find_zones(network: Network) -> (List<Size?>, Size) {
 
   var zone_count: Size = 1
   while beyond.pop_front() is some(node) {
+    decreases (unzoned(zone_of), beyond.size)
+    invariant zone_count + unzoned(zone_of) <= zone_of.size + 1
     invariant zone_count > 0
       and is_zoning(network, zone_of, zone_count - 1)
       and has_sources(network, zone_of, network.sources.size)
@@ -119,9 +140,15 @@ fn flood(network: Network, start: Int, zone: Size, edit zone_of: [Size?], edit b
     and zone_of[start] == zone
   claim is_frontier(network, zone_of, beyond.items())
     and is_closed(network, zone_of, beyond.items())
+  claim unzoned(zone_of) <= unzoned(old zone_of) - if (old zone_of)[start] is none { 1 } else { 0 }
+  claim never panics
+  claim terminates
 
   var stack: List<Int> = [start]
   while stack.pop() is some(node) {
+    decreases (unzoned(zone_of), stack.size)
+    invariant unzoned(zone_of)
+      <= unzoned(old zone_of) - if (old zone_of)[start] != zone_of[start] { 1 } else { 0 }
     invariant extends(old zone_of, zone_of) and is_frontier(network, zone_of, beyond.items())
     invariant (stack == [start]
         and zone_of == old zone_of
@@ -176,15 +203,71 @@ fn queue_neighbors(network: Network, node: Int, edit stack: List<Int>, edit beyo
 }
 
 fn importance_by_zone(importance: [Int], zone_of: [Size], zone_count: Size) -> List<Int> {
+  proved require zone_of.size == importance.size, every zone in zone_of { zone < zone_count }
+  proved require importance.sum() <= Int.max_value(), every weight in importance { weight >= 0 }
+  claim result.size == zone_count
+    and result.sum() == importance.sum()
+    and every total in result { total >= 0 }
+  claim never panics
   claim every zone, total in result {
     total == importance_in(importance, zone_of, zone, importance.size)
   }
 
   var totals = List.filled(zone_count, 0)
-  for node, weight in importance { totals[zone_of[node]] += weight }
+  for node, weight in importance {
+    invariant totals.size == zone_count
+      and totals.sum() == importance[..node].sum()
+      and every total in totals { total >= 0 }
+    invariant every zone, total in totals {
+      total == importance_in(importance, zone_of, zone, node)
+    }
+
+    totals[zone_of[node]] += weight
+  }
 
   totals
 }
+
+// The zones are the network's parts that working edges join, and the links are the edges between.
+pub spec fn Damage.describes(self, network: Network) -> Bool {
+  are_links_of(network, @zone_of, @links, network.edges.size)
+    and are_zones_of(network, @zone_of, @importance.size)
+}
+
+pub spec fn are_zones_of(network: Network, zone_of: [Size], zone_count: Int) -> Bool {
+  zone_of.size == network.importance.size
+    and (every zone in zone_of { zone < zone_count })
+    and (every source in network.sources { zone_of[source] == supplied })
+    and (every edge in network.edges {
+      edge.repair_time is not none or zone_of[edge.from] == zone_of[edge.to]
+    })
+    // The supplied zone also has the nodes that nothing reaches, and they're the only exception.
+    and (every edge in network.edges {
+      rules.is_reachable(network, edge.from) == rules.is_reachable(network, edge.to)
+    })
+    and (every node, zone in zone_of { zone == supplied or rules.is_reachable(network, node) })
+    and every a, zone in zone_of {
+      if rules.is_reachable(network, a) {
+        (zone != supplied or paths.never_waits(network, a)) and every b, other in zone_of {
+          if other == zone and rules.is_reachable(network, b) {
+            paths.come_back_together(network, a, b)
+          }
+        }
+      }
+    }
+}
+
+// Each link is listed at both of its ends, and nowhere else.
+spec fn lists_links_by_zone(zone_count: Int, links: [Link], links_at: [List<Size>]) -> Bool {
+  links_at.size == zone_count and every zone, listed in links_at {
+    (every at in listed { at < links.size and links[at].ends_at(zone) })
+      and every at, link in links {
+        if link.ends_at(zone) { listed.has(at) }
+      }
+  }
+}
+
+pub spec fn Link.ends_at(self, zone: Int) -> Bool { @from == zone or @to == zone }
 
 pub spec fn Damage.has_importance_of(self, network: Network) -> Bool {
   every zone, total in @importance {

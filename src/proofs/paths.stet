@@ -143,3 +143,26 @@ pub proof fn connection_spreads(network: Network, repaired: [Int]) {
       or would_lead_to(network, repaired, route.edges, edge.to)
   }
 }
+
+// A time for each node, or none.
+pub spec data Times { of: List<Int?> }
+
+// What's true of the restoration times of any schedule.
+pub spec fn respects_working_edges(network: Network, times: [Int?]) -> Bool {
+  (every source in network.sources { times.get(source) is some(some(0)) })
+    and every edge in network.edges {
+      edge.repair_time is not none or times.get(edge.from) == times.get(edge.to)
+    }
+}
+
+pub spec fn come_back_together(network: Network, a: Int, b: Int) -> Bool {
+  every times: Times {
+    if respects_working_edges(network, times.of) { times.of.get(a) == times.of.get(b) }
+  }
+}
+
+pub spec fn never_waits(network: Network, node: Int) -> Bool {
+  every times: Times {
+    if respects_working_edges(network, times.of) { times.of.get(node) is some(some(0)) }
+  }
+}

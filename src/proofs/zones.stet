@@ -8,6 +8,8 @@ spec fn is_in(zone_of: [Size?], node: Int, zone: Int) -> Bool {
   zone_of.get(node) is some(some(found)) and found == zone
 }
 
+spec fn unzoned(zone_of: [Size?]) -> Int { zone_of.count(zone => zone is none) }
+
 // No node has lost or changed its zone.
 spec fn extends(before: [Size?], after: [Size?]) -> Bool {
   after.size == before.size and every node, zone in before { zone is none or after[node] == zone }
@@ -22,11 +24,25 @@ spec fn is_zoning(network: Network, zone_of: [Size?], last: Int) -> Bool {
     and (every zone in 1..last + 1 {
       any edge in network.edges { enters(zone_of, edge, zone) }
     })
+    and (every times: paths.Times {
+      if paths.respects_working_edges(network, times.of) { is_even_in_zones(zone_of, times.of) }
+    })
     // Each is a source, or the first of its zone, or was found by a working edge of its own.
     and zone_of.count(found => found is not none)
       <= sources_found(network.sources, zone_of)
         + last
         + working_edges_found(network.edges, zone_of)
+}
+
+// Nodes in the same zone have the same time, which is 0 in the supplied one.
+spec fn is_even_in_zones(zone_of: [Size?], times: [Int?]) -> Bool {
+  every a, found in zone_of {
+    if found is some(zone) {
+      (zone != supplied or times.get(a) is some(some(0))) and every b, other in zone_of {
+        if other == found { times.get(a) == times.get(b) }
+      }
+    }
+  }
 }
 
 // The edge is a broken one between this zone and an earlier one.
@@ -270,6 +286,20 @@ proof fn few_broken_edges(network: Network, found: [Size?], zone_count: Int) {
   prove working_edges_found(network.edges, found)
       + network.edges.count(edge => edge.repair_time is not none)
     <= network.edges.size
+}
+
+proof fn zones_match_nodes(network: Network, found: [Size?], zone_of: [Size], zone_count: Int) {
+  require zone_count > 0,
+    is_zoning(network, found, zone_count - 1),
+    is_closed(network, found, []),
+    has_sources(network, found, network.sources.size)
+  require zone_of.size == found.size,
+    every node, zone in found {
+      zone_of[node] == (zone else supplied)
+        and (zone is not none) == rules.is_reachable(network, node)
+    }
+
+  claim are_zones_of(network, zone_of, zone_count)
 }
 
 proof fn zones_are_linked(
