@@ -2,7 +2,7 @@
 
 import ./crews { CrewCount }
 import ./damage { Damage, supplied }
-import ./merge { Sequence, best_sequence }
+import ./merge { Sequence, best_sequence, is_rooted_tree }
 import ./network { Network }
 import ./rules
 import ./schedule { Schedule }
@@ -112,6 +112,8 @@ fn Tree.way_up(self, start: Size) -> List<Size> {
 }
 
 pub fn Tree.best_sequence(self, damage: Damage) -> Sequence {
+  proved require is_rooted_tree(damage.importance, @parent, @time)
+
   best_sequence(damage.importance, @parent, @time)
 }
 
