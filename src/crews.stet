@@ -25,6 +25,7 @@ OrderError is Shown {
 pub fn assign_jobs(network: Network, order: [Int], crews: CrewCount) -> List<Job> fails OrderError {
   claim if succeeds { rules.is_workable(network, result, crews) }
   claim if succeeds { result.map(job => job.edge) == order }
+  claim if succeeds and crews == 1 { rules.has_no_pause(result) }
   claim succeeds == rules.is_valid_order(network, order)
   claim if fails OrderError(error) { rules.is_fault_of_order(network, order, error) }
   claim never panics
@@ -43,6 +44,12 @@ pub fn assign_jobs(network: Network, order: [Int], crews: CrewCount) -> List<Job
     invariant queue.size == free_at.size
       and every entry in queue.items() { 0 <= entry.1 < free_at.size }
     invariant every time in free_at { time <= picked_sum(times, order[..at]) }
+    invariant if crews == 1 {
+      rules.has_no_pause(jobs) and every time in free_at {
+        time == if at == 0 { 0 } else { jobs[at - 1].finish }
+      }
+    }
+
     invariant free_at.size <= crews and every time in free_at { time >= 0 }
     invariant every job in jobs {
       is_assigned[job.edge] and job.crew < free_at.size and job.finish <= free_at[job.crew]

@@ -1,36 +1,51 @@
 // The schedule for one crew on a tree, which no other can beat.
 
-part proofs/rival_timing
+part proofs/own_timing, proofs/rival_timing
 
 import ./crews { Job }
-import ./damage { Damage, importance_in, supplied }
+import ./damage { Damage, enough_links, importance_in, supplied, way_in }
 import ./merge {
-  Timing, best_sequence, is_lower_bound, is_outward_tree, is_within_reach, weighted_delay,
-  work_done,
+  Timing, best_sequence, is_back_to_back, is_lower_bound, is_outward_tree, is_within_reach,
+  weighted_delay, work_done,
 }
 import ./network { Network }
 import ./proofs/capacity
 import ./proofs/paths
 import ./rules
 import ./schedule { Schedule }
-import ./tree { Tree }
+import ./tree { Tree, back_by_deadline, spanning_tree_is_rooted }
 
 // A tree of zones in the network's own terms. All but `zone_of` have an entry for each zone.
 data Outline { zone_of: List<Size>, parent: List<Size>, edge: List<Int?>, time: List<Int> }
 
-// `damage` has to be a tree. The merges' delay is proved to be a bound, and the two tests here
-// carry that over to the network and the schedule. Only a bug in this package could fail one.
+// The merges' delay is a bound, and the two tests here carry that over to the network and the
+// schedule. Both are proved to pass.
 pub fn best_schedule(network: Network, damage: Damage) -> Schedule {
-  proved require damage.has_importance_of(network)
-  claim rules.is_sound(network, 1, result)
+  proved require damage.is_tree(), damage.describes(network), damage.has_importance_of(network)
+  proved require rules.left_waiting(network, rules.every_edge(network)).is_empty()
+  claim rules.is_sound(network, 1, result) and rules.restores_all_in_reach(network, result)
   claim rules.is_unbeatable(network, result.total_delay)
+  claim never panics
+  claim terminates
 
   tree = Tree.grow(damage, 0)
   outline = Outline.of(damage, tree)
+  proof tree_is_only_way(network, damage, tree, outline)
   if not outline.is_only_way_through(network) { panic("the tree has every edge between zones") }
 
+  proof spanning_tree_is_rooted(damage, tree)
   sequence = best_sequence(damage.importance, outline.parent, outline.time)
   schedule = tree.schedule(network, damage, sequence.zones, 1)
+  proof no_rival_is_better(network, outline, damage.importance, sequence.delay, schedule)
+  prove every timing: Timing {
+    if is_back_to_back(tree.parent, tree.time, sequence.zones, timing.back_at) {
+      schedule.total_delay
+        <= weighted_delay(damage.importance, timing.back_at, damage.importance.size)
+    }
+  } by {
+    schedule_keeps_time(network, damage, tree, sequence.zones, schedule, timing.back_at)
+  }
+
   if schedule.total_delay != sequence.delay { panic("the order has the delay that was added up") }
 
   prove every rival: Schedule {
@@ -43,7 +58,9 @@ pub fn best_schedule(network: Network, damage: Damage) -> Schedule {
 }
 
 fn Outline.of(damage: Damage, tree: Tree) -> Outline {
-  claim result.zone_of == damage.zone_of and result.edge.size == damage.importance.size
+  proved require tree.spans(damage)
+  claim result.outlines(damage, tree)
+  claim never panics
 
   edge = List<Int?>.filled_by(damage.zone_count(), zone => {
     if zone == supplied { none } else { damage.links[tree.link[zone]].edge }

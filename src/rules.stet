@@ -39,6 +39,13 @@ pub spec fn is_workable(network: Network, jobs: [Job], crews: Int) -> Bool {
     and no_crew_does_two_jobs_at_once(jobs)
 }
 
+// Each job starts as the one before it ends, and the first at 0.
+pub spec fn has_no_pause(jobs: [Job]) -> Bool {
+  every at, job in jobs {
+    job.start == if at == 0 { 0 } else { jobs[at - 1].finish }
+  }
+}
+
 // The edge never broke, or a job has finished with it by this time.
 pub spec fn works_at(network: Network, jobs: [Job], edge: Int, time: Int) -> Bool {
   0 <= edge < network.edges.size
@@ -153,6 +160,11 @@ pub spec fn is_sound(network: Network, crews: Int, schedule: Schedule) -> Bool {
   is_workable(network, schedule.jobs, crews)
     and are_restoration_times(network, schedule.jobs, schedule.restored_at)
     and is_total_delay(network.importance, schedule.restored_at, schedule.total_delay)
+}
+
+// Rule 6 of NOTES.md, which covers the nodes of no importance too.
+pub spec fn restores_all_in_reach(network: Network, schedule: Schedule) -> Bool {
+  every node, time in schedule.restored_at { (time is not none) == is_reachable(network, node) }
 }
 
 // Whatever one crew does, in any order and with any pauses, its total delay is no less than this.

@@ -28,6 +28,7 @@ pub fn Schedule.of(network: Network, order: [Int], crews: CrewCount = 1) -> Sche
     fails OrderError | CutOff {
   claim if succeeds { rules.is_sound(network, crews, result) }
   claim if succeeds { result.jobs.map(job => job.edge) == order }
+  claim if succeeds and crews == 1 { rules.has_no_pause(result.jobs) }
 
   // It's refused just when the order is at fault or leaves someone waiting, and it says which.
   claim (fails OrderError(_)) == not rules.is_valid_order(network, order)

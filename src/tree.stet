@@ -1,6 +1,6 @@
 // A choice of links to repair, with just one way from the supplied zone to each of the others.
 
-part proofs/tree_shape
+part proofs/tree_shape, proofs/tree_supply
 
 import ./crews { CrewCount }
 import ./damage { Damage, supplied, way_in }
@@ -9,6 +9,7 @@ import ./merge {
   is_rooted_tree, is_top_down,
 }
 import ./network { Network }
+import ./proofs/paths
 import ./proofs/sums
 import ./rules
 import ./schedule { Schedule }
@@ -25,6 +26,10 @@ pub type Tree {
 // Each zone hangs by one of its own links, and in the end from the supplied zone.
 pub spec fn Tree.spans(self, damage: Damage) -> Bool {
   @is_for(damage) and every zone in 1..@parent.size { @is_hung(damage, zone) }
+}
+
+pub spec fn Tree.edge_into(self, damage: Damage, zone: Int) -> Int {
+  if @link.get(zone) is some(at) and damage.links.get(at) is some(link) { link.edge } else { -1 }
 }
 
 // Each zone has a link to the supplied zone or to an earlier one.
@@ -236,10 +241,23 @@ pub fn Tree.schedule(
   zones: [Size],
   crews: CrewCount,
 ) -> Schedule {
-  claim rules.is_sound(network, crews, result)
+  proved require @spans(damage), damage.describes(network), has_each_zone(zones, @parent.size)
+  proved require rules.left_waiting(network, rules.every_edge(network)).is_empty()
+  claim rules.is_sound(network, crews, result) and rules.restores_all_in_reach(network, result)
+  claim result.jobs.size == zones.size
+    and every at, job in result.jobs { job.edge == @edge_into(damage, zones[at]) }
+  claim if crews == 1 { rules.has_no_pause(result.jobs) }
+  claim never panics
+  claim terminates
 
   order = zones.map(zone => damage.links[@link[zone]].edge)
-  Schedule.of(network, order, crews) catch _ { panic("a tree has one broken edge into each zone") }
+  proof tree_connects_all(network, damage, self, zones, order)
+  schedule = Schedule.of(network, order, crews) catch _ {
+    panic("a tree has one broken edge into each zone")
+  }
+
+  proof paths.restored_if_connected(network, order, schedule.jobs, schedule.restored_at)
+  schedule
 }
 
 fn Tree.unlinked(damage: Damage) -> Tree {

@@ -3,9 +3,10 @@
 import ../crews { Job }
 import ../network { Network }
 import ../rules {
-  Route, are_restoration_times, counts_as_restored, has_supply, is_connected, leads_to, works_at,
-  would_lead_to,
+  Route, are_restoration_times, counts_as_restored, has_supply, every_edge, is_connected,
+  is_reachable, leads_to, works_at, would_lead_to,
 }
+import ../schedule { Schedule }
 
 // Whenever the edge works and one of its ends counts as restored, so does the other.
 pub spec fn is_settled_edge(network: Network, jobs: [Job], times: [Int?], edge: Int) -> Bool {
@@ -164,5 +165,76 @@ pub spec fn come_back_together(network: Network, a: Int, b: Int) -> Bool {
 pub spec fn never_waits(network: Network, node: Int) -> Bool {
   every times: Times {
     if respects_working_edges(network, times.of) { times.of.get(node) is some(some(0)) }
+  }
+}
+
+pub proof fn connected_is_reachable(network: Network, repaired: [Int], node: Int) {
+  claim if is_connected(network, repaired, node) { is_reachable(network, node) }
+
+  prove every route: Route {
+    if would_lead_to(network, repaired, route.edges, node) {
+      would_lead_to(network, every_edge(network), route.edges, node)
+    }
+  } by {
+    more_repairs_keep_path(network, repaired, route.edges, node)
+  }
+}
+
+proof fn more_repairs_keep_path(network: Network, repaired: [Int], path: [Int], node: Int) {
+  claim if would_lead_to(network, repaired, path, node) {
+    would_lead_to(network, every_edge(network), path, node)
+  }
+
+  if path.last() is some(last) and network.edges.get(last) is some(edge) {
+    prove every_edge(network)[last] == last
+    more_repairs_keep_path(network, repaired, path[..path.size - 1], edge.from)
+    more_repairs_keep_path(network, repaired, path[..path.size - 1], edge.to)
+  }
+}
+
+pub proof fn restoration_is_settled(network: Network, schedule: Schedule) {
+  require are_restoration_times(network, schedule.jobs, schedule.restored_at)
+  claim is_settled(network, schedule.jobs, schedule.restored_at)
+  claim respects_working_edges(network, schedule.restored_at)
+
+  (jobs, times) = (schedule.jobs, schedule.restored_at)
+  prove every node, restored in times {
+    if restored is some(time) { time >= 0 }
+  } by {
+    if restored is some(time) { prove counts_as_restored(times, node, time) }
+  }
+
+  prove every source in network.sources { counts_as_restored(times, source, 0) } by {
+    prove leads_to(network, jobs, Route { edges: [] }.edges, source, 0)
+  }
+
+  prove every number, edge in network.edges {
+    every time: Int {
+      if works_at(network, jobs, number, time) {
+        counts_as_restored(times, edge.from, time) == counts_as_restored(times, edge.to, time)
+      }
+    }
+  } by {
+    if has_supply(network, jobs, edge.from, time) {
+      supply_spreads(network, jobs, number, edge.from, edge.to, time)
+    }
+
+    if has_supply(network, jobs, edge.to, time) {
+      supply_spreads(network, jobs, number, edge.to, edge.from, time)
+    }
+  }
+
+  prove every number, edge in network.edges {
+    edge.repair_time is not none or times[edge.from] == times[edge.to]
+  } by {
+    if edge.repair_time is none {
+      if times[edge.from] is some(time) {
+        prove works_at(network, jobs, number, time) and counts_as_restored(times, edge.to, time)
+      }
+
+      if times[edge.to] is some(time) {
+        prove works_at(network, jobs, number, time) and counts_as_restored(times, edge.from, time)
+      }
+    }
   }
 }

@@ -1,0 +1,102 @@
+// Why repairing a tree's links brings back every node that can be reached.
+
+part of tree
+
+// By each zone's deadline, its link carries the supply, and its parent's deadline has passed.
+pub spec fn Tree.meets(
+  self,
+  network: Network,
+  damage: Damage,
+  times: [Int?],
+  deadline: [Int],
+) -> Bool {
+  paths.respects_working_edges(network, times)
+    and deadline.size == @parent.size
+    and deadline.get(supplied) == 0
+    and every zone in 1..deadline.size {
+      network.edges.get(@edge_into(damage, zone)) is some(edge)
+        and @parent[zone] < deadline.size
+        and deadline[@parent[zone]] <= deadline[zone]
+        and rules.counts_as_restored(times, edge.from, deadline[zone])
+          == rules.counts_as_restored(times, edge.to, deadline[zone])
+    }
+}
+
+pub proof fn back_by_deadline(
+  network: Network,
+  damage: Damage,
+  tree: Tree,
+  times: paths.Times,
+  deadline: [Int],
+  node: Int,
+) {
+  require tree.spans(damage),
+    damage.describes(network),
+    tree.meets(network, damage, times.of, deadline)
+  require 0 <= node < network.importance.size, rules.is_reachable(network, node)
+  claim rules.counts_as_restored(times.of, node, deadline[damage.zone_of[node]])
+  decreases tree.depths.of[damage.zone_of[node]]
+
+  zone = damage.zone_of[node]
+  if zone == supplied {
+    prove paths.never_waits(network, node)
+  } else {
+    prove tree.is_hung(damage, zone)
+    edge = network.edges[tree.edge_into(damage, zone)]
+    (inside, outside) = if damage.zone_of[edge.from] == zone {
+      (edge.from, edge.to)
+    } else {
+      (edge.to, edge.from)
+    }
+
+    prove damage.zone_of[inside] == zone and damage.zone_of[outside] == tree.parent[zone]
+    prove rules.is_reachable(network, inside) and rules.is_reachable(network, outside)
+    back_by_deadline(network, damage, tree, times, deadline, outside)
+    prove paths.come_back_together(network, node, inside)
+  }
+}
+
+proof fn tree_connects_all(
+  network: Network,
+  damage: Damage,
+  tree: Tree,
+  zones: [Size],
+  order: [Int],
+) {
+  require tree.spans(damage), damage.describes(network), has_each_zone(zones, tree.parent.size)
+  require order.size == zones.size,
+    every at, edge in order { edge == tree.edge_into(damage, zones[at]) }
+  claim rules.is_valid_order(network, order)
+  claim every node in 0..network.importance.size {
+    rules.is_connected(network, order, node) == rules.is_reachable(network, node)
+  }
+
+  claim rules.left_waiting(network, order) == rules.left_waiting(network, rules.every_edge(network))
+
+  nodes = range_list(0, network.importance.size)
+  times = paths.Times {
+    of: nodes.map(node => if rules.is_connected(network, order, node) { some(0) } else { none }),
+  }
+
+  deadline = tree.parent.map(_ => 0)
+  paths.connection_spreads(network, order)
+  prove every zone in 1..tree.parent.size {
+    tree.is_hung(damage, zone) and order.has(tree.edge_into(damage, zone))
+  }
+
+  prove tree.meets(network, damage, times.of, deadline)
+  prove every node in 0..network.importance.size {
+    rules.is_connected(network, order, node) == rules.is_reachable(network, node)
+  } by {
+    paths.connected_is_reachable(network, order, node)
+    if rules.is_reachable(network, node) {
+      back_by_deadline(network, damage, tree, times, deadline, node)
+    }
+  }
+
+  filter_same(
+    nodes,
+    node => rules.is_left_waiting(network, order, node),
+    node => rules.is_left_waiting(network, rules.every_edge(network), node),
+  )
+}
