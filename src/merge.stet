@@ -43,7 +43,7 @@ data Merges {
 // the link between them. Zone 0 is the root, whose time is 0.
 pub fn best_sequence(importance: [Int], parent: [Size], time: [Int]) -> Sequence {
   proved require is_rooted_tree(importance, parent, time)
-  claim is_top_down(parent, result.zones)
+  claim is_top_down(parent, result.zones) and result.delay >= 0
   claim any timing: Timing {
     is_back_to_back(parent, time, result.zones, timing.back_at)
       and result.delay == weighted_delay(importance, timing.back_at, importance.size)
@@ -60,6 +60,7 @@ pub fn best_sequence(importance: [Int], parent: [Size], time: [Int]) -> Sequence
   var merges = Merges.new(importance, parent, time), queue = merges.first_queue()
   while not queue.is_empty() {
     decreases (unmerged(merges.merged_into), queue.size)
+    invariant merges.delay >= 0
     invariant merges.is_laid_out(importance, parent, time) and merges.are_all_queued(queue.items())
     invariant is_heap(queue.items(), is_more_urgent)
       and every rate in queue.items() { 0 < rate.zone < parent.size }
@@ -94,7 +95,7 @@ pub fn best_sequence(importance: [Int], parent: [Size], time: [Int]) -> Sequence
 
 fn Merges.new(importance: [Int], parent: [Size], time: [Int]) -> Merges {
   proved require is_rooted_tree(importance, parent, time)
-  claim result.is_laid_out(importance, parent, time)
+  claim result.is_laid_out(importance, parent, time) and result.delay >= 0
   claim never panics
   claim result.merged_into.size == result.groups.size
     and every zone, host in result.merged_into { host == zone }

@@ -27,6 +27,7 @@ pub type Plan { pub readonly schedule: Schedule, pub readonly quality: Quality }
 pub fn Plan.of(network: Network, crews: CrewCount = 1, effort: Size = default_effort) -> Plan
     fails CutOff {
   claim if succeeds { rules.is_sound(network, crews, result.schedule) }
+  claim if succeeds { rules.restores_all_in_reach(network, result.schedule) }
   claim if succeeds and result.quality is :optimal {
     crews == 1 and rules.is_unbeatable(network, result.schedule.total_delay)
   }
@@ -37,6 +38,8 @@ pub fn Plan.of(network: Network, crews: CrewCount = 1, effort: Size = default_ef
   spec stranded = rules.left_waiting(network, rules.every_edge(network))
   claim succeeds == stranded.is_empty()
   claim if fails CutOff(cut_off) { cut_off.nodes == stranded }
+  claim never panics
+  claim terminates
 
   damage = Damage.of(network)
   if crews == 1 and damage.is_tree() {

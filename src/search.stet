@@ -2,13 +2,21 @@
 
 import ./crews { CrewCount }
 import ./damage { Damage }
-import ./merge { Sequence }
-import ./tree { Tree }
+import ./merge { Sequence, has_each_zone, is_top_down }
+import ./proofs/sums { picked_sum, picks_fit }
+import ./tree { Tree, spanning_tree_is_rooted, top_down_can_be_restored }
 
 // A tree, the order in which to start on its zones' links, and the total delay that comes of that.
 pub data Candidate { tree: Tree, zones: List<Size>, delay: i128 }
 
+// The tree reaches every zone, and the order has them all.
+pub spec fn Candidate.is_whole(self, damage: Damage) -> Bool {
+  @tree.spans(damage) and has_each_zone(@zones, damage.importance.size) and @delay >= 0
+}
+
 type Search { damage: read Damage, crews: CrewCount, best: Candidate, effort: Int }
+  claim @best.is_whole(@damage)
+  claim every method { @effort <= old @effort and @best.delay <= old @best.delay }
 
 type OutOfEffort {}
 
@@ -18,6 +26,10 @@ type Move = swap | advance | put_off
 
 // Returns the best candidate that it finds, and whether it tried all that it wanted to.
 pub fn improve(damage: Damage, crews: CrewCount, effort: Size) -> (Candidate, Bool) {
+  claim result.0.is_whole(damage)
+  claim never panics
+  claim terminates
+
   least_work = candidate(damage, crews, Tree.grow(damage, 0))
 
   // With a crew for each job, they all start at once, and a zone waits for the slowest link on its
@@ -40,6 +52,9 @@ pub fn improve(damage: Damage, crews: CrewCount, effort: Size) -> (Candidate, Bo
 }
 
 fn Search.choose_tree(edit self) fails OutOfEffort {
+  claim never panics
+  claim terminates
+
   for percentage in [0, 10, 25, 50, 100] { @settle(Tree.grow(@damage, percentage)) }
 
   // Most of the gain is in the few exchanges that add no work, so those come first.
@@ -50,12 +65,20 @@ fn Search.choose_tree(edit self) fails OutOfEffort {
 // Takes turns at finding the best order for a tree and the best tree for that order, while that
 // helps. A turn can change the whole tree, so it's a cheap start, however large the mesh is.
 fn Search.settle(edit self, take start: Tree) fails OutOfEffort {
+  proved require start.spans(@damage)
+  claim never panics
+  claim terminates
+
   var tree = start, least: i128? = none
   loop {
+    decreases (if least is none { 1 } else { 0 }, least else 0)
+    invariant tree.spans(@damage) and (least else 0) >= 0
+
     @spend(@damage.links.size)
     tried = candidate(@damage, @crews, tree)
     if least is some(delay) and delay <= tried.delay { return }
     least = tried.delay
+    proof top_down_can_be_restored(@damage, tried.tree, tried.zones)
     tree = Tree.for_order(@damage, tried.zones)
     _ = @keep_if_better(tried)
   }
@@ -64,19 +87,31 @@ fn Search.settle(edit self, take start: Tree) fails OutOfEffort {
 // Goes round the links, trying each in place of the others on its ring, until a whole round gains
 // nothing.
 fn Search.exchange_links(edit self, which: Exchanges) fails OutOfEffort {
+  claim never panics
+  claim terminates
+
   count = @damage.links.size
   var link = 0, fruitless = 0
   while fruitless < count {
+    decreases (@best.delay, count - fruitless)
+
     fruitless = if @bring_in(link, which) { 0 } else { fruitless + 1 }
     link = (link + 1) % count
   }
 }
 
 fn Search.bring_in(edit self, link: Size, which: Exchanges) -> Bool fails OutOfEffort {
+  proved require link < @damage.links.size
+  claim if succeeds and result { @best.delay < old @best.delay }
+  claim never panics
+  claim terminates
+
   if @best.tree.has(@damage, link) { return false }
   (exchanges, steps) = @best.tree.exchanges_for(@damage, link)
   @spend(steps)
   for exchange in exchanges {
+    invariant identical(@best, old @best)
+
     if which is :no_slower and @damage.links[link].time > @best.tree.time[exchange.cut] { continue }
     @spend(@best.zones.size)
     if @keep_if_better(candidate(@damage, @crews, @best.tree.after(@damage, exchange))) {
@@ -91,10 +126,15 @@ fn Search.bring_in(edit self, link: Size, which: Exchanges) -> Bool fails OutOfE
 // sooner. So this moves and swaps jobs, over short distances first, until a whole round gains
 // nothing.
 fn Search.move_jobs(edit self) fails OutOfEffort {
+  claim never panics
+  claim terminates
+
   top_down = @best.tree.best_sequence(@damage).zones
   count = top_down.size
   var distance = 1, fruitless = 0
   while fruitless < count - 1 {
+    decreases (@best.delay, count - fruitless)
+
     before = @best.delay
     for first in 0..count - distance {
       for move in Move.all { @try_move(move, first, first + distance, top_down) }
@@ -107,6 +147,10 @@ fn Search.move_jobs(edit self) fails OutOfEffort {
 
 fn Search.try_move(edit self, move: Move, first: Size, last: Size, top_down: [Size])
     fails OutOfEffort {
+  proved require first < last < top_down.size, has_each_zone(top_down, @damage.importance.size)
+  claim never panics
+  claim terminates
+
   @spend(top_down.size)
   var zones = copy @best.zones
   match move {
@@ -115,11 +159,14 @@ fn Search.try_move(edit self, move: Move, first: Size, last: Size, top_down: [Si
     :put_off => zones.insert(last, zones.remove(first))
   }
 
+  proof reordering_keeps_zones(@best.zones, zones, @damage.importance.size)
   delay = shared_delay(@damage, @crews, @best.tree, zones, top_down)
   if delay < @best.delay { (@best.zones, @best.delay) = (zones, delay) }
 }
 
 fn Search.keep_if_better(edit self, take tried: Candidate) -> Bool {
+  proved require tried.is_whole(@damage)
+
   if tried.delay >= @best.delay { return false }
   @best = tried
   true
@@ -127,12 +174,19 @@ fn Search.keep_if_better(edit self, take tried: Candidate) -> Bool {
 
 // Effort is counted in links handled, so that the same input gives the same plan on any machine.
 fn Search.spend(edit self, steps: Int) fails OutOfEffort {
+  proved require steps >= 0
+
   if @effort < steps { fail OutOfEffort {} }
   @effort -= steps
 }
 
 // The tree with its best order for one crew, which is a good start for several too.
 fn candidate(damage: Damage, crews: CrewCount, take tree: Tree) -> Candidate {
+  proved require tree.spans(damage)
+  claim result.is_whole(damage) and is_top_down(result.tree.parent, result.zones)
+  claim never panics
+  claim terminates
+
   Sequence { zones, delay } = tree.best_sequence(damage)
   shared = if crews == 1 { delay } else { shared_delay(damage, crews, tree, zones, zones) }
   Candidate { tree, zones, delay: shared }
@@ -148,18 +202,41 @@ fn shared_delay(
   zones: [Size],
   top_down: [Size],
 ) -> i128 {
+  proved require tree.spans(damage)
+  proved require has_each_zone(zones, damage.importance.size),
+    has_each_zone(top_down, damage.importance.size)
+  claim result >= 0
+  claim never panics
+  claim terminates
+
+  proof spanning_tree_is_rooted(damage, tree)
+  spec (started, counted) = (zones.map(zone => Int(zone)), top_down.map(zone => Int(zone)))
   var back_at = List.filled(damage.zone_count(), 0)
   var free_at = Heap.of(List.filled(min(crews, zones.size), 0), (a, b) => a < b)
-  for zone in zones {
+  for at, zone in zones {
+    invariant free_at.size == min(crews, zones.size) and every time in back_at { time >= 0 }
+    invariant every time in free_at.items() { 0 <= time <= picked_sum(tree.time, started[..at]) }
+
+    proof picks_fit(tree.time, started[..at])
+    proof picks_fit(tree.time, started[..at + 1])
     back_at[zone] = tree.time[zone] + (free_at.peek() else panic("a job has a crew"))
     free_at.replace_first(back_at[zone], (a, b) => a < b)
   }
 
   var delay = i128(0)
-  for zone in top_down {
+  for at, zone in top_down {
+    invariant every time in back_at { time >= 0 }
+    invariant 0 <= delay <= picked_sum(damage.importance, counted[..at]) * Int.max_value()
+
+    proof picks_fit(damage.importance, counted[..at + 1])
     back_at[zone] = max(back_at[zone], back_at[tree.parent[zone]])
     delay += i128(damage.importance[zone]) * back_at[zone]
   }
 
   delay
+}
+
+proof fn reordering_keeps_zones(before: [Size], after: [Size], zone_count: Int) {
+  require has_each_zone(before, zone_count), is_permutation(after, before)
+  claim has_each_zone(after, zone_count)
 }

@@ -225,7 +225,7 @@ fn Tree.way_up(self, start: Size) -> List<Size> {
 
 pub fn Tree.best_sequence(self, damage: Damage) -> Sequence {
   proved require @spans(damage)
-  claim is_top_down(@parent, result.zones)
+  claim is_top_down(@parent, result.zones) and result.delay >= 0
   claim never panics
   claim terminates
 

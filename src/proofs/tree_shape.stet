@@ -199,3 +199,14 @@ proof fn under_one_child(tree: Tree, zone: Int, a: Int, b: Int) {
     under_one_child(tree, tree.parent[zone], a, b)
   }
 }
+
+pub proof fn top_down_can_be_restored(damage: Damage, tree: Tree, zones: [Size]) {
+  require tree.spans(damage), is_top_down(tree.parent, zones)
+  claim can_be_restored(damage, zones)
+
+  prove every at, zone in zones {
+    tree.is_hung(damage, zone)
+      and damage.links[tree.link[zone]].other_end(zone) == tree.parent[zone]
+      and (tree.parent[zone] == supplied or zones[..at].has(tree.parent[zone]))
+  }
+}
