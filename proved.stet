@@ -1,9 +1,55 @@
 // Laws about several calls. This file is only here for its proofs.
 
 import ./repair { CrewCount, Network, Plan, Schedule }
+import ./src/proofs/paths
 import ./src/rules
 
 // Rule 5 of NOTES.md, in terms of the package's own calls.
+pub proof fn no_order_does_better_on_a_tree(network: Network, effort: Size, order: [Int]) {
+  require rules.is_forest(network)
+  claim Plan.of(network, 1, effort) returns plan
+    and plan.quality is :optimal
+    and if Schedule.of(network, order, 1) returns rival {
+      plan.schedule.total_delay <= rival.total_delay
+    }
+}
+
+// A check on `is_forest` itself. It's true of any tree that's built by joining each new node to an
+// earlier one, wherever the source is.
+pub proof fn trees_are_forests(network: Network) {
+  require network.sources.size == 1, network.edges.size == network.node_count() - 1
+  require every number, edge in network.edges {
+    edge.from != edge.to and max(edge.from, edge.to) == number + 1
+  }
+
+  claim rules.is_forest(network)
+
+  paths.connection_spreads(network, rules.every_edge(network))
+  prove every node in 0..network.node_count() {
+    rules.is_reachable(network, node) == rules.is_reachable(network, 0)
+  } by {
+    reached_with_first(network, node)
+  }
+}
+
+proof fn reached_with_first(network: Network, node: Int) {
+  require 0 <= node <= network.edges.size
+  require every number, edge in network.edges {
+    edge.from != edge.to and max(edge.from, edge.to) == number + 1
+  }
+
+  claim rules.is_reachable(network, node) == rules.is_reachable(network, 0)
+  decreases node
+
+  if node > 0 {
+    edge = network.edges[node - 1]
+    paths.connection_spreads(network, rules.every_edge(network))
+    prove rules.every_edge(network)[node - 1] == node - 1
+    reached_with_first(network, min(edge.from, edge.to))
+  }
+}
+
+// On any other network too, a plan is only called optimal if it is.
 pub proof fn no_order_does_better(network: Network, effort: Size, order: [Int]) {
   claim if Plan.of(network, 1, effort) returns plan
       and plan.quality is :optimal
@@ -23,5 +69,23 @@ pub proof fn nobody_is_left_in_the_dark(
   claim if Plan.of(network, crews, effort) returns plan {
     plan.schedule.restored_at[node] is some(time)
       and rules.has_supply(network, plan.schedule.jobs, node, time)
+  }
+}
+
+// If any order at all can restore the nodes that matter, a plan is never refused.
+pub proof fn no_possible_plan_is_refused(
+  network: Network,
+  crews: CrewCount,
+  effort: Size,
+  order: [Int],
+) {
+  claim if Schedule.of(network, order, crews) returns _ {
+    not (Plan.of(network, crews, effort) fails _)
+  }
+
+  prove every node in 0..network.node_count() {
+    if rules.is_connected(network, order, node) { rules.is_reachable(network, node) }
+  } by {
+    paths.connected_is_reachable(network, order, node)
   }
 }
