@@ -39,7 +39,7 @@ pub fn left_waiting(network: Network, repaired: [Int]) -> List<Int> {
     .filter(node => not has_supply[node] and network.importance[node] > 0)
 }
 
-// Rules 1 to 4 of NOTES.md.
+// Rules 1 to 4 of NOTES.md, and how jobs are given out.
 pub fn expect_sound(network: Network, crews: Int, schedule: Schedule) {
   for at, job in schedule.jobs {
     expect 0 <= job.crew < crews and job.start >= 0
@@ -48,6 +48,13 @@ pub fn expect_sound(network: Network, crews: Int, schedule: Schedule) {
       expect earlier.edge != job.edge and earlier.start <= job.start
       expect earlier.crew != job.crew or earlier.finish <= job.start
     }
+  }
+
+  // Each job goes at once to the crew that's free first, and a tie goes to the lowest number.
+  var free_at = List.filled(min(crews, schedule.jobs.size), 0)
+  for job in schedule.jobs {
+    expect free_at.find_min_by(time => time) == job.crew and job.start == free_at[job.crew]
+    free_at[job.crew] = job.finish
   }
 
   expect schedule.restored_at == times_restored(network, schedule.jobs)

@@ -1,6 +1,6 @@
 import repair { CutOff, Edge, Network, Plan }
 import ./model
-import ./samples { Feeder, FewCrews, Tangle }
+import ./samples { Feeder, FewCrews, Mesh, Tangle }
 
 test "a slow repair comes first because of the hospital behind it" {
   edges = [Edge.broken(0, 1, 6), Edge.working(1, 2), Edge.broken(0, 3, 2)]
@@ -73,6 +73,17 @@ test "separate trees, and rings that are still working, are planned exactly too"
   edges = ring[..] + [Edge.broken(0, 1, 4), Edge.broken(4, 5, 1)]
   plan = Plan.of(Network.new([0, 1, 1, 1, 0, 1], edges, [0, 4]))
   expect plan.quality == :optimal and plan.schedule.restored_at == [0, 5, 5, 5, 0, 1]
+}
+
+test "edges inside the parts that still work never stop a plan from being optimal" (mesh: Mesh) {
+  (tree, whole) = (mesh.feeder.network(), mesh.network())
+  inside = whole.edges[tree.edges.size..].filter(tie => {
+    model.supplied(Network.new(tree.importance, tree.edges, [tie.from]), [])[tie.to]
+  })
+
+  plan = Plan.of(Network.new(tree.importance, tree.edges + inside, tree.sources))
+  expect plan.quality == :optimal
+  expect plan.schedule.total_delay == model.least_delay_for_one_crew(tree)
 }
 
 test "numbers of any size give a sound plan, or are refused" (
