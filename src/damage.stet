@@ -185,17 +185,7 @@ fn queue_neighbors(network: Network, node: Int, edit stack: List<Int>, edit beyo
     beyond.items(),
   )
 
-  for at, number in network.edges_at[node] {
-    invariant adds_neighbors(network, node, network.edges_at[node][..at], true, old stack, stack)
-    invariant adds_neighbors(
-      network,
-      node,
-      network.edges_at[node][..at],
-      false,
-      (old beyond).items(),
-      beyond.items(),
-    )
-
+  for number in network.edges_at[node] {
     edge = network.edges[number]
     neighbor = edge.other_end(node)
     if edge.repair_time is none { stack.push(neighbor) } else { beyond.push_back(neighbor) }
@@ -218,9 +208,6 @@ fn importance_by_zone(importance: [Int], zone_of: [Size], zone_count: Size) -> L
     invariant totals.size == zone_count
       and totals.sum() == importance[..node].sum()
       and every total in totals { total >= 0 }
-    invariant every zone, total in totals {
-      total == importance_in(importance, zone_of, zone, node)
-    }
 
     totals[zone_of[node]] += weight
   }

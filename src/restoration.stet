@@ -47,7 +47,6 @@ pub fn restoration_times(network: Network, jobs: [Job]) -> List<Int?> {
     spec left = slack(restored_at) + queue.size
     for at, edge in network.edges_at[node] {
       invariant slack(restored_at) + queue.size <= left
-      invariant every entry in queue.items() { 0 <= entry.1 < restored_at.size }
       invariant restored_at[node] == time
       invariant every other in 0..restored_at.size {
         other == node

@@ -4,7 +4,7 @@ import ./crews { CrewCount }
 import ./damage { Damage }
 import ./merge { Sequence, has_each_zone, is_top_down }
 import ./proofs/sums { picked_sum, picks_fit }
-import ./tree { Tree, spanning_tree_is_rooted, top_down_can_be_restored }
+import ./tree { Tree, spanning_tree_is_rooted }
 
 // A tree, the order in which to start on its zones' links, and the total delay that comes of that.
 pub data Candidate { tree: Tree, zones: List<Size>, delay: i128 }
@@ -72,13 +72,11 @@ fn Search.settle(edit self, take start: Tree) fails OutOfEffort {
   var tree = start, least: i128? = none
   loop {
     decreases (if least is none { 1 } else { 0 }, least else 0)
-    invariant tree.spans(@damage) and (least else 0) >= 0
 
     @spend(@damage.links.size)
     tried = candidate(@damage, @crews, tree)
     if least is some(delay) and delay <= tried.delay { return }
     least = tried.delay
-    proof top_down_can_be_restored(@damage, tried.tree, tried.zones)
     tree = Tree.for_order(@damage, tried.zones)
     _ = @keep_if_better(tried)
   }

@@ -3,7 +3,7 @@
 part proofs/tree_shape, proofs/tree_supply
 
 import ./crews { CrewCount }
-import ./damage { Damage, supplied, way_in }
+import ./damage { Damage, supplied }
 import ./merge {
   Depths, Sequence, are_amounts, best_sequence, has_each_zone, is_deeper_than_parent,
   is_rooted_tree, is_top_down,
@@ -118,12 +118,6 @@ pub fn Tree.grow(damage: Damage, percentage: Int) -> Tree {
         ends.ends_at(zone) or is_offered(damage, distance, queue.items(), other)
       }
 
-      invariant every other, ends in damage.links {
-        if ends.ends_at(zone) and distance[ends.other_end(zone)] is not none {
-          is_offered(damage, distance, queue.items(), other)
-        }
-      }
-
       invariant every done in 0..at {
         is_offered(damage, distance, queue.items(), damage.links_at[zone][done])
       }
@@ -155,9 +149,8 @@ pub fn Tree.exchanges_for(self, damage: Damage, link: Size) -> (List<Exchange>, 
   var from_way = @way_up(from), to_way = @way_up(to)
   steps = from_way.size + to_way.size
   while not from_way.is_empty() and from_way.last() == to_way.last() {
-    invariant @is_way_up(from, from_way)
-      and @is_way_up(to, to_way)
-      and @top_of(from, from_way) == @top_of(to, to_way)
+    // The two ways always stop just short of the same zone.
+    invariant @top_of(from, from_way) == @top_of(to, to_way)
 
     _ = from_way.pop()
     _ = to_way.pop()
@@ -214,7 +207,6 @@ fn Tree.way_up(self, start: Size) -> List<Size> {
   var way = List<Size>(), zone = start
   while zone != supplied {
     decreases @depths.of[zone]
-    invariant zone < @parent.size and @is_way_up(start, way) and zone == @top_of(start, way)
 
     way.push(zone)
     zone = @parent[zone]

@@ -205,17 +205,11 @@ proof fn merge_can_go_ahead(
       host != zone
     }
   } by {
-    prove is_deeper_than_parent(parent, depths.of, zone)
     head_is_highest(merges, importance, parent, time, depths.of, parent[zone])
   }
 
-  prove merges.is_in_line(time, parent[zone])
-  prove merges.has_totals(importance, time, host) and merges.has_totals(importance, time, zone)
   two_groups_fit(importance, merges.layout.head, host, zone, parent.size)
   two_groups_fit(time, merges.layout.head, host, zone, parent.size)
-  prove every other, moment in merges.layout.done { 0 <= moment <= Int.max_value() } by {
-    prove merges.is_in_line(time, other)
-  }
 
   delay_fits(importance, merges.layout.done, parent.size)
 }
@@ -235,10 +229,7 @@ proof fn head_is_highest(
   claim depth[merges.layout.head[zone]] <= depth[zone]
   decreases merges.layout.position[zone]
 
-  prove merges.is_behind_parent(parent, zone)
-
   if merges.layout.head[zone] != zone {
-    prove is_deeper_than_parent(parent, depth, zone)
     head_is_highest(merges, importance, parent, time, depth, parent[zone])
   }
 }
@@ -298,13 +289,9 @@ proof fn layout_after_merge(
     and before.is_in_line(time, before.groups[zone].last)
   prove before.has_totals(importance, time, host) and before.has_totals(importance, time, zone)
   prove leads_to_heads(after.merged_into, after.layout)
-  prove every other in 0..count { after.is_in_line(time, other) } by {
-    line_after_merge(before, after, time, parent[zone], host, zone, other)
-  }
+  prove every other in 0..count { after.is_in_line(time, other) }
 
-  prove every other in 0..count { after.is_behind_parent(parent, other) } by {
-    prove before.is_behind_parent(parent, other)
-  }
+  prove every other in 0..count { after.is_behind_parent(parent, other) }
 
   prove every other in 0..count { after.has_totals(importance, time, other) } by {
     prove before.has_totals(importance, time, other) and before.is_in_line(time, other)
@@ -322,27 +309,6 @@ proof fn layout_after_merge(
   }
 
   delay_after_shift(importance, before.layout, after.layout, before.groups[host], host, zone, count)
-}
-
-proof fn line_after_merge(
-  before: Merges,
-  after: Merges,
-  time: [Int],
-  parent: Int,
-  host: Size,
-  zone: Size,
-  other: Int,
-) {
-  require after.appends_group(before, host, zone, parent), before.is_in_line(time, other)
-  require before.is_in_line(time, host),
-    before.is_in_line(time, zone),
-    before.layout.head[host] == host
-  require before.is_in_line(time, before.groups[host].last)
-  require before.layout.position[zone] == 0, before.layout.done[zone] == time[zone]
-  claim after.is_in_line(time, other) by {
-    cases before.layout.head[other] == zone
-    cases before.layout.head[other] == host
-  }
 }
 
 proof fn totals_after_merge(
@@ -433,21 +399,7 @@ proof fn all_have_joined_root(merges: Merges, importance: [Int], parent: [Size],
   claim is_one_line(merges.next, merges.layout.position)
   claim merges.layout.position[merges.groups[0].last] == parent.size - 1
 
-  prove every zone, first in merges.layout.head { first == 0 } by {
-    prove merges.is_in_line(time, zone)
-  }
-
-  prove merges.has_totals(importance, time, 0)
-
   all_are_members(merges.layout.head, parent.size)
-  prove every zone, at in merges.layout.position {
-    0 <= at < parent.size
-      and (at == parent.size - 1
-        or (merges.next[zone] < parent.size
-          and merges.layout.position[merges.next[zone]] == at + 1))
-  } by {
-    prove merges.is_in_line(time, zone)
-  }
 }
 
 proof fn all_are_members(head: [Size], count: Int) {
@@ -477,28 +429,6 @@ proof fn root_group_is_the_order(
   prove merges.has_totals(importance, time, 0)
   prove every zone in 1..parent.size { position[zone] > 0 and zones[position[zone] - 1] == zone }
   prove has_each_zone(zones, parent.size)
-  prove every at, zone in zones {
-    parent[zone] == 0 or any earlier in 0..at { zones[earlier] == parent[zone] }
-  } by {
-    prove merges.is_behind_parent(parent, zone)
-    prove parent[zone] == 0 or zones[position[parent[zone]] - 1] == parent[zone]
-  }
 
-  prove every at, zone in zones { done[zone] == done[zone_before(zones, at)] + time[zone] } by {
-    prove position[zone_before(zones, at)] == at
-    prove merges.is_in_line(time, zone_before(zones, at))
-  }
-
-  prove every zone, moment in done { 0 <= moment <= Int.max_value() } by {
-    prove merges.is_in_line(time, zone)
-  }
-
-  prove every zone in 1..parent.size {
-    parent[zone] < parent.size and done[parent[zone]] <= done[zone]
-  } by {
-    prove merges.is_behind_parent(parent, zone)
-  }
-
-  timing = Timing { back_at: done }
-  prove is_back_to_back(parent, time, zones, timing.back_at)
+  prove every at, zone in zones { done[zone] == done[zone_before(zones, at)] + time[zone] }
 }

@@ -27,9 +27,6 @@ proof fn tree_is_only_way(network: Network, damage: Damage, tree: Tree, outline:
   } by {
     hangs_by_way_in(damage, tree, zone)
   }
-
-  prove every zone in 1..count { outline.hangs_by_its_edge(network, zone) }
-  prove every link in damage.links { outline.edge[max(link.from, link.to)] == link.edge }
 }
 
 // A zone that hung from a later one would take that one's only way in.
@@ -77,12 +74,8 @@ proof fn schedule_keeps_time(
     network.edges.get(tree.edge_into(damage, zone)) is some(edge)
       and rules.counts_as_restored(times.of, edge.from, back_at[zone])
         == rules.counts_as_restored(times.of, edge.to, back_at[zone])
-  } by {
-    prove rules.works_at(network, jobs, tree.edge_into(damage, zone), back_at[zone])
-    prove paths.is_settled_edge(network, jobs, times.of, tree.edge_into(damage, zone))
   }
 
-  prove tree.meets(network, damage, times.of, back_at)
   prove every node, restored in schedule.restored_at {
     if restored is some(time) { time <= back_at[damage.zone_of[node]] }
   } by {
@@ -114,8 +107,6 @@ proof fn jobs_keep_time(
 
   if count > 0 {
     jobs_keep_time(network, damage, tree, zones, schedule, back_at, count - 1)
-    prove schedule.jobs[count - 1].finish
-      == schedule.jobs[count - 1].start + tree.time[zones[count - 1]]
   }
 }
 

@@ -96,10 +96,6 @@ pub proof fn restored_if_connected(network: Network, order: [Int], jobs: [Job], 
   } by {
     leads_in_the_end(network, order, jobs, route.edges, node)
   }
-
-  prove every node, time in times {
-    (time is not none) == counts_as_restored(times, node, Int.max_value())
-  }
 }
 
 proof fn leads_in_the_end(network: Network, order: [Int], jobs: [Job], path: [Int], node: Int) {
@@ -202,10 +198,6 @@ pub proof fn restoration_is_settled(network: Network, schedule: Schedule) {
     if restored is some(time) { time >= 0 }
   } by {
     if restored is some(time) { prove counts_as_restored(times, node, time) }
-  }
-
-  prove every source in network.sources { counts_as_restored(times, source, 0) } by {
-    prove leads_to(network, jobs, Route { edges: [] }.edges, source, 0)
   }
 
   prove every number, edge in network.edges {

@@ -133,10 +133,7 @@ proof fn no_node_is_sooner(
   prove every node, restored in rival.restored_at {
     if restored is some(time) { rules.counts_as_restored(times, node, time) }
   } by {
-    if restored is some(time) {
-      prove rules.counts_as_restored(rival.restored_at, node, time)
-      paths.never_sooner(network, rival.jobs, times, node, time)
-    }
+    if restored is some(time) { paths.never_sooner(network, rival.jobs, times, node, time) }
   }
 }
 

@@ -14,6 +14,5 @@ pub proof fn picks_fit(values: [Int], picks: [Int]) {
     rest = picks[..picks.size - 1]
     others = if 0 <= last < values.size { values.with_item_at(last, 0) } else { values }
     picks_fit(others, rest)
-    sum_same(rest, at => values.get(at) else 0, at => others.get(at) else 0)
   }
 }

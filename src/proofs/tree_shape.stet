@@ -85,10 +85,7 @@ proof fn all_are_reached(damage: Damage, distance: [Int?], count: Int) {
   require every link in 0..damage.links.size { is_offered(damage, distance, [], link) }
   claim every zone in 0..count { is_reached(distance, zone) }
 
-  if count > 1 {
-    all_are_reached(damage, distance, count - 1)
-    prove is_offered(damage, distance, [], way_in(damage.links, count - 1))
-  }
+  if count > 1 { all_are_reached(damage, distance, count - 1) }
 }
 
 // No two zones hang by the same link, so their times add up to no more than all the links'.
@@ -109,9 +106,6 @@ pub proof fn spanning_tree_is_rooted(damage: Damage, tree: Tree) {
   claim is_rooted_tree(damage.importance, tree.parent, tree.time)
 
   times_fit(damage, tree)
-  prove every zone in 1..tree.parent.size {
-    is_deeper_than_parent(tree.parent, tree.depths.of, zone)
-  }
 }
 
 spec fn Tree.is_rooted(self) -> Bool {
@@ -162,7 +156,6 @@ proof fn ways_part(tree: Tree, from: Int, to: Int, from_way: [Size], to_way: [Si
   prove every at, cut in from_way { tree.is_under(from, cut) and not tree.is_under(to, cut) } by {
     last = from_way[from_way.size - 1]
     way_goes_up(tree, from, from_way, 0, at)
-    way_goes_up(tree, from, from_way, at, from_way.size - 1)
     under_is_transitive(tree, to, cut, last)
     if to_way.last() is some(other) {
       way_goes_up(tree, to, to_way, 0, to_way.size - 1)
@@ -197,16 +190,5 @@ proof fn under_one_child(tree: Tree, zone: Int, a: Int, b: Int) {
 
   if is_deeper_than_parent(tree.parent, tree.depths.of, zone) {
     under_one_child(tree, tree.parent[zone], a, b)
-  }
-}
-
-pub proof fn top_down_can_be_restored(damage: Damage, tree: Tree, zones: [Size]) {
-  require tree.spans(damage), is_top_down(tree.parent, zones)
-  claim can_be_restored(damage, zones)
-
-  prove every at, zone in zones {
-    tree.is_hung(damage, zone)
-      and damage.links[tree.link[zone]].other_end(zone) == tree.parent[zone]
-      and (tree.parent[zone] == supplied or zones[..at].has(tree.parent[zone]))
   }
 }

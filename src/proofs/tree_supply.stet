@@ -38,10 +38,7 @@ pub proof fn back_by_deadline(
   decreases tree.depths.of[damage.zone_of[node]]
 
   zone = damage.zone_of[node]
-  if zone == supplied {
-    prove paths.never_waits(network, node)
-  } else {
-    prove tree.is_hung(damage, zone)
+  if zone != supplied {
     edge = network.edges[tree.edge_into(damage, zone)]
     (inside, outside) = if damage.zone_of[edge.from] == zone {
       (edge.from, edge.to)
@@ -49,9 +46,9 @@ pub proof fn back_by_deadline(
       (edge.to, edge.from)
     }
 
-    prove damage.zone_of[inside] == zone and damage.zone_of[outside] == tree.parent[zone]
-    prove rules.is_reachable(network, inside) and rules.is_reachable(network, outside)
     back_by_deadline(network, damage, tree, times, deadline, outside)
+
+    // The link brings the supply in, and working edges take it on to the node.
     prove paths.come_back_together(network, node, inside)
   }
 }

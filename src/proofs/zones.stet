@@ -278,14 +278,12 @@ proof fn few_broken_edges(network: Network, found: [Size?], zone_count: Int) {
     network.edges.count(edge => edge.repair_time is not none) < zone_count
   }
 
-  prove if rules.is_forest(network) { found.count(zone => zone is not none) == found.size } by {
-    prove every zone in found { zone is not none }
-  }
+  prove if rules.is_forest(network) { found.count(zone => zone is not none) == found.size }
 
-  prove sources_found(network.sources, found) <= network.sources.size
-  prove working_edges_found(network.edges, found)
-      + network.edges.count(edge => edge.repair_time is not none)
-    <= network.edges.size
+  // So is_zoning's count needs this many of the edges to be working ones.
+  prove if rules.is_forest(network) {
+    working_edges_found(network.edges, found) > network.edges.size - zone_count
+  }
 }
 
 proof fn zones_match_nodes(network: Network, found: [Size?], zone_of: [Size], zone_count: Int) {
