@@ -19,3 +19,4 @@
 - A plan restores nodes of importance 0 too, if it can reach them. It repairs no edge that brings no node back, so it doesn't close rings.
 - Crews start at time 0, are all equally fast, and never share or interrupt a job. Of crews that are free at once, the lowest number gets the next job.
 - The same input gives the same plan on any machine, since effort counts steps and not seconds.
+- More effort never gives one crew a worse plan. It can give several crews a slightly worse one, since their jobs are then moved about on another tree.

@@ -54,16 +54,28 @@ A schedule has its `jobs` in the order that they start, `restored_at` for each n
 On one core, a tree of 100,000 broken edges took 0.1 s for one crew, and one of a million took 2.5 s. With the default effort, a search took up to 2.5 s on 1,000 nodes, 6 s on 100,000 and 35 s on a million. It finished on a grid of some 300 repairs for one crew, and of 75 for several. Beyond that, expect `out_of_effort`.
 
 ## What's proved
-These hold for every schedule that `Plan.of` or `Schedule.of` returns. [src/rules.stet](src/rules.stet) has the definitions.
+[src/rules.stet](src/rules.stet) has the definitions, and [proved.stet](proved.stet) has the laws that compare calls.
+
+Of every schedule that `Plan.of` or `Schedule.of` returns:
 - No crew does two jobs at once. Each job takes the whole repair time of a broken edge, and no edge is repaired twice.
 - A node counts as restored exactly when a whole working path reaches it from a source.
 - Every node of some importance is restored, and the total delay is exactly the weighted sum of the times.
-- If a plan is called `optimal`, no schedule for one crew has a smaller total delay, whatever its order or its pauses.
 
-The last is partly **checked on every call**. It's proved that no schedule beats the delay that the merges add up, given that the tree has every way between the network's parts. The package checks that it has, and that the schedule has just that delay, and would panic otherwise.
+Of plans:
+- One crew on a tree with one source always gets an `optimal` plan, whatever the effort. So does one on separate trees with a source each.
+- If a plan is called `optimal`, no schedule for one crew has a smaller total delay, whatever its order or its pauses.
+- A plan restores every node that repairs could reach, even one of no importance.
+
+Of failures:
+- `Network.new` fails just when a number is negative, a source or an edge's end isn't a node, or a sum is too large. What its error says is true of the input.
+- `Plan.of` fails just when no repairs could reach some node of importance. `CutOff` names exactly those nodes, from the lowest up.
+- `Schedule.of` fails with an `OrderError` just when the order has an edge that's unknown, isn't broken or comes twice, and it names such an edge. Otherwise it fails just when those repairs leave nodes of importance waiting, and `CutOff` names exactly those.
+- Given at least one crew and an effort that's a `Size`, none of the three calls panics, overflows or runs forever.
+
+The proofs suppose that memory doesn't run out, and say nothing about how long a call takes. None relies on a check at run time: the few `panic`s in the code are proved to be out of reach.
 
 ## What's only tested
-- That one crew on a tree always gets an `optimal` plan, and that no call panics or runs forever.
-- That input is refused only when it should be, and that `CutOff` names the right nodes.
-- That a plan also restores the nodes of no importance that it can reach, and has no needless job.
-- How good the other plans are. Against an exhaustive search of networks of six or seven nodes, the tests ask that nine plans in ten are the best possible, and that none is more than 10% worse. Nothing bounds that for larger ones.
+- That a plan is `optimal` when the network has rings but its damage is a tree.
+- That each job goes at once to the crew that's free first, and that a plan has no needless job.
+- All that the search does to find a good plan, and whether it's rightly called `locally_best` or `out_of_effort`. The proofs only show that its plan is sound and complete. The tests cover its starts, its exchanges and moves for one crew and for several, and how it spends its effort.
+- How good those plans are. Against an exhaustive search of networks of six or seven nodes, the tests ask that nine plans in ten are the best possible, and that none is more than 10% worse. Nothing bounds that for larger ones, though [test/effort.stet](test/effort.stet) fails if the plans for four grids of up to 1,600 nodes get any worse than they are now.
