@@ -75,3 +75,17 @@ test "a plan is only called locally best if more effort would change nothing" {
   // Any search has to weigh each spare edge, and trying a plan costs as much as it has jobs.
   expect effort >= ties * finished.schedule.jobs.size
 }
+
+test "several crews repair the quicker of two edges between the same nodes" {
+  edges = [
+    Edge.broken(0, 1, 4),
+    Edge.broken(1, 2, 3),
+    Edge.broken(1, 3, 8),
+    Edge.broken(2, 1, 6),
+    Edge.broken(0, 3, 11),
+  ]
+
+  schedule = Plan.of(Network.new([0, 27, 27, 64], edges, [0]), crews: 2).schedule
+  expect schedule.jobs.map(job => job.edge).sorted() == [0, 1, 2]
+  expect schedule.restored_at == [0, 4, 7, 8]
+}
