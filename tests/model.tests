@@ -19,6 +19,15 @@ pub fn supplied(network: Network, repaired: [Int]) -> List<Bool> {
   has_supply
 }
 
+// For each node, the part that working edges keep it in. All that still has its supply is part -1.
+pub fn parts(network: Network) -> List<Int> {
+  has_supply = supplied(network, [])
+  List.filled_by(has_supply.size, node => {
+    joined = supplied(Network.new(network.importance, network.edges, [node]), [])
+    if has_supply[node] { -1 } else { joined.find(true) else panic("it reaches itself") }
+  })
+}
+
 pub fn times_restored(network: Network, jobs: [Job]) -> List<Int?> {
   var times = List<Int?>.filled(network.importance.size, none)
   for now in (jobs.map(job => job.finish) + [0]).sorted() {

@@ -104,3 +104,20 @@ test "numbers of any size give a sound plan, or are refused" (
   network = Network.new(weights, edges, [0])
   model.expect_sound(network, crews, Plan.of(network, crews).schedule)
 }
+
+test "no plan repairs an edge when a quicker one joins the same two parts" {
+  set_time_limit(120s)
+  (crews, effort) = (each(1, 2, 4), each(0, 500, 1_000, 100_000))
+  for seed in 0..200 {
+    network = samples.patchy_storm(seed, 10, 8)
+    parts = model.parts(network)
+    joins = network.edges.map(edge => [parts[edge.from], parts[edge.to]].sorted())
+    for job in Plan.of(network, crews, effort).schedule.jobs {
+      for number, edge in network.edges {
+        if joins[number] == joins[job.edge] {
+          expect (edge.repair_time else 0) >= job.finish - job.start
+        }
+      }
+    }
+  }
+}

@@ -74,6 +74,18 @@ pub fn storm(seed: Int, node_count: Size, tie_count: Size) -> Network {
   Network.new(List.filled_by(node_count, _ => Int(rng.below(5)).pow(3)), edges, [0])
 }
 
+// The same, with some edges still working and perhaps a second source, so that it has fewer parts
+// than nodes, and edges with different ends often join the same two.
+pub fn patchy_storm(seed: Int, node_count: Size, tie_count: Size) -> Network {
+  var rng = random.new(-seed)
+  network = storm(seed, node_count, tie_count)
+  edges = network.edges.map(edge => {
+    if rng.below(8) == 0 { Edge.working(edge.from, edge.to) } else { edge }
+  })
+
+  Network.new(network.importance, edges, if seed % 2 == 0 { [0] } else { [0, node_count - 1] })
+}
+
 // A square grid with all its edges broken, and its source in a corner.
 pub fn grid(seed: Int, side: Size) -> Network {
   var rng = random.new(seed), edges = List<Edge>()
