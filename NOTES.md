@@ -17,6 +17,7 @@
 - Times and importances are whole numbers from 0 up, so that every comparison and total is exact. A repair may take no time.
 - A source may be listed twice, an edge may join a node to itself, and several edges may join the same nodes.
 - A plan restores nodes of importance 0 too, if it can reach them. It repairs no edge that brings no node back, so it doesn't close rings.
+- Of several broken edges between the same two parts of the network, a plan only ever repairs the quickest.
 - Crews start at time 0, are all equally fast, and never share or interrupt a job. Of crews that are free at once, the lowest number gets the next job.
 - The same input gives the same plan on any machine, since effort counts steps and not seconds.
 - More effort never gives one crew a worse plan. It can give several crews a slightly worse one, since their jobs are then moved about on another tree.

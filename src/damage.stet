@@ -93,6 +93,21 @@ pub fn Damage.zone_count(self) -> Size { @importance.size }
 // Whether there's only one way to reach each zone.
 pub fn Damage.is_tree(self) -> Bool { @links.size == @zone_count() - 1 }
 
+// The positions of the links that are worth repairing: the quickest between each two zones.
+pub fn Damage.quickest_links(self) -> List<Size> {
+  claim every at in result { at < @links.size }
+  claim never panics
+
+  var quickest = Map<(Size, Size), Size>()
+  for at, link in @links {
+    ends = (min(link.from, link.to), max(link.from, link.to))
+    if quickest.get(ends) is some(best) and @links[best].time <= link.time { continue }
+    quickest[ends] = at
+  }
+
+  quickest.values()
+}
+
 // Returns the zone of each node that repairs could reach, and the number of zones.
 fn find_zones(network: Network) -> (List<Size?>, Size) {
   claim result.1 > 0 and is_zoning(network, result.0, result.1 - 1)

@@ -21,6 +21,11 @@ test "a second way into a zone makes a mesh" {
   expect not Damage.of(Network.new([0, 1, 1], edges, [0])).is_tree()
 }
 
+test "of the links between two zones, only the first of the quickest is worth repairing" {
+  edges = [Edge.broken(0, 1, 5), Edge.broken(1, 2, 9), Edge.broken(1, 0, 2), Edge.broken(0, 1, 2)]
+  expect Damage.of(Network.new([0, 1, 1], edges, [0])).quickest_links() == [2, 1]
+}
+
 test "an island is refused, unless it has no importance" {
   edges = [Edge.broken(1, 2, 5), Edge.working(2, 3)]
   expect Damage.of(Network.new([1, 1, 0, 1], edges, [0])) fails CutOff { nodes: [1, 3] }

@@ -14,8 +14,16 @@ pub spec fn Candidate.is_whole(self, damage: Damage) -> Bool {
   @tree.spans(damage) and has_each_zone(@zones, damage.importance.size) and @delay >= 0
 }
 
-type Search { damage: read Damage, crews: CrewCount, best: Candidate, effort: Int }
-  claim @best.is_whole(@damage)
+type Search {
+  damage: read Damage,
+  crews: CrewCount,
+  // The links that an exchange may bring in. A slower link between the same zones can seem better
+  // by changing the order of the jobs, but the quicker one in its place never does worse.
+  useful_links: List<Size>,
+  best: Candidate,
+  effort: Int,
+}
+  claim @best.is_whole(@damage) and every link in @useful_links { link < @damage.links.size }
   claim every method { @effort <= old @effort and @best.delay <= old @best.delay }
 
 type OutOfEffort {}
@@ -38,7 +46,9 @@ pub fn improve(damage: Damage, crews: CrewCount, effort: Size) -> (Candidate, Bo
 
   // On a large mesh, choosing the tree would use all the effort, so half is kept for moving jobs.
   kept = if crews > 1 { effort / 2 } else { 0 }
-  var search = Search { damage, crews, best: least_work, effort: effort - kept }, is_finished = true
+  useful_links = damage.quickest_links()
+  var search = Search { damage, crews, useful_links, best: least_work, effort: effort - kept }
+  var is_finished = true
   if not damage.is_tree() {
     search.choose_tree() catch _ { is_finished = false }
   }
@@ -88,13 +98,13 @@ fn Search.exchange_links(edit self, which: Exchanges) fails OutOfEffort {
   claim never panics
   claim terminates
 
-  count = @damage.links.size
-  var link = 0, fruitless = 0
+  count = @useful_links.size
+  var at = 0, fruitless = 0
   while fruitless < count {
     decreases (@best.delay, count - fruitless)
 
-    fruitless = if @bring_in(link, which) { 0 } else { fruitless + 1 }
-    link = (link + 1) % count
+    fruitless = if @bring_in(@useful_links[at], which) { 0 } else { fruitless + 1 }
+    at = (at + 1) % count
   }
 }
 

@@ -66,5 +66,6 @@ test "the effort that's given is all used, and no more" {
 }
 
 fn search_from(damage: Damage, crews: CrewCount, take tree: Tree, effort: Int) -> Search {
-  Search { damage, crews, best: candidate(damage, crews, tree), effort }
+  useful_links = damage.quickest_links()
+  Search { damage, crews, useful_links, best: candidate(damage, crews, tree), effort }
 }
