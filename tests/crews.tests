@@ -89,3 +89,9 @@ test "several crews repair the quicker of two edges between the same nodes" {
   expect schedule.jobs.map(job => job.edge).sorted() == [0, 1, 2]
   expect schedule.restored_at == [0, 4, 7, 8]
 }
+
+test "two crews take the way round a ring that they can repair side by side" {
+  edges = [Edge.broken(0, 1, 11), Edge.broken(1, 2, 8), Edge.broken(2, 3, 4), Edge.broken(3, 0, 4)]
+  plan = Plan.of(Network.new([0, 1, 0, 0], edges, [0]), crews: 2)
+  expect plan.schedule.restored_at[1] == 8 and plan.quality == :locally_best
+}
