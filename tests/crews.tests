@@ -42,6 +42,26 @@ test "no job of a locally best plan is better placed elsewhere" (seed: u8, crews
   }
 }
 
+test "no job of a locally best plan is better spent on another edge" {
+  set_time_limit(120s)
+  crews = each(1, 2, 3, 5)
+  for seed in 0..200 {
+    network = samples.patchy_storm(seed, 10, 5)
+    plan = Plan.of(network, crews)
+    expect plan.quality != :out_of_effort
+
+    order = plan.schedule.jobs.map(job => job.edge)
+    for spare in samples.broken_edges(network).filter(edge => not order.has(edge)) {
+      for at in 0..order.size {
+        var changed = copy order
+        changed[at] = spare
+        if model.supplied(network, changed).has(false) { continue }
+        expect Schedule.of(network, changed, crews).total_delay >= plan.schedule.total_delay
+      }
+    }
+  }
+}
+
 test "a plan for several crews says when its search was cut short" {
   expect Plan.of(samples.storm(1, 8, each(0, 3)), crews: 2, effort: 20).quality == :out_of_effort
 }
