@@ -48,7 +48,7 @@ A schedule has its `jobs` in the order that they start, `restored_at` for each n
 | Quality | When | Meaning |
 |-|-|-|
 | `optimal` | One crew on a tree | No schedule does better. Jobs are merged by benefit per hour (Horn's rule). Only the damage has to be a tree, so rings of working edges are fine, and so are separate trees with a source each. |
-| `locally_best` | A mesh, or several crews | The search exchanged one edge for another until that gained nothing, and then moved and swapped several crews' jobs in the same way. A better plan may exist. |
+| `locally_best` | A mesh, or several crews | Nothing is gained by exchanging one edge for another, moving one job or swapping two. A better plan may exist, which takes several such changes at once. |
 | `out_of_effort` | The same | The search was cut short, and this is its best so far. A larger `effort` than the default of 20,000,000 lets it go on. |
 
 On one core, a tree of 100,000 broken edges took 0.1 s for one crew, and one of a million took 2.5 s. With the default effort, a search took up to 2.5 s on 1,000 nodes, 6 s on 100,000 and 35 s on a million. It finished on a grid of some 300 repairs for one crew, and of 75 for several. Beyond that, expect `out_of_effort`.

@@ -4,7 +4,7 @@ import ./crews { CrewCount }
 import ./damage { Damage }
 import ./merge { Sequence, has_each_zone, is_top_down }
 import ./proofs/sums { picked_sum, picks_fit }
-import ./tree { Tree, spanning_tree_is_rooted }
+import ./tree { Exchange, Tree, spanning_tree_is_rooted }
 
 // A tree, the order in which to start on its zones' links, and the total delay that comes of that.
 pub data Candidate { tree: Tree, zones: List<Size>, delay: i128 }
@@ -28,7 +28,8 @@ type Search {
 
 type OutOfEffort {}
 
-type Exchanges = no_slower | all
+// The first two find a new order for each tree. `in_place` leaves the other jobs where they are.
+type Exchanges = no_slower | all | in_place
 
 type Move = swap | advance | put_off
 
@@ -55,7 +56,7 @@ pub fn improve(damage: Damage, crews: CrewCount, effort: Size) -> (Candidate, Bo
 
   search.effort += kept
   if crews > 1 {
-    search.move_jobs() catch _ { is_finished = false }
+    search.suit_crews() catch _ { is_finished = false }
   }
 
   (search.best, is_finished)
@@ -122,12 +123,33 @@ fn Search.bring_in(edit self, link: Size, which: Exchanges) -> Bool fails OutOfE
 
     if which is :no_slower and @damage.links[link].time > @best.tree.time[exchange.cut] { continue }
     @spend(@best.zones.size)
-    if @keep_if_better(candidate(@damage, @crews, @best.tree.after(@damage, exchange))) {
-      return true
+    tried = if which is :in_place {
+      exchanged_in_place(@damage, @crews, @best, exchange)
+    } else {
+      candidate(@damage, @crews, @best.tree.after(@damage, exchange))
     }
+
+    if @keep_if_better(tried) { return true }
   }
 
   false
+}
+
+// The tree was chosen with its jobs in one crew's order. So once they've been moved, an exchange
+// may gain where it didn't before, and then more moves may.
+fn Search.suit_crews(edit self) fails OutOfEffort {
+  claim never panics
+  claim terminates
+
+  loop {
+    decreases @best.delay
+
+    @move_jobs()
+    before = @best.delay
+    @exchange_links(:in_place)
+    @exchange_links(:all)
+    if @best.delay == before { return }
+  }
 }
 
 // One crew's best order can keep several crews waiting for a long job that should have started
@@ -198,6 +220,34 @@ fn candidate(damage: Damage, crews: CrewCount, take tree: Tree) -> Candidate {
   Sequence { zones, delay } = tree.best_sequence(damage)
   shared = if crews == 1 { delay } else { shared_delay(damage, crews, tree, zones, zones) }
   Candidate { tree, zones, delay: shared }
+}
+
+// The candidate whose job on the new link takes the place of the one on the link that's dropped.
+fn exchanged_in_place(
+  damage: Damage,
+  crews: CrewCount,
+  before: Candidate,
+  exchange: Exchange,
+) -> Candidate {
+  proved require before.is_whole(damage), before.tree.allows(damage, exchange)
+  claim result.is_whole(damage)
+  claim never panics
+  claim terminates
+
+  tree = before.tree.after(damage, exchange)
+  var place = List.filled(damage.zone_count(), 0)
+  for at, zone in before.zones { place[zone] = at }
+
+  // Where the supply has turned round, a zone has the link that its new parent had.
+  var zones = copy before.zones
+  zones.sort_by_int(zone => {
+    if zone == exchange.entry { return place[exchange.cut] }
+    place[if tree.link[zone] == before.tree.link[zone] { zone } else { tree.parent[zone] }]
+  })
+
+  proof reordering_keeps_zones(before.zones, zones, damage.importance.size)
+  delay = shared_delay(damage, crews, tree, zones, tree.best_sequence(damage).zones)
+  Candidate { tree, zones, delay }
 }
 
 // The total delay when each zone's link in turn goes to the crew that's free first. It's what

@@ -12,7 +12,7 @@ test "the search judges a candidate as its schedule will" (
 }
 
 test "once the search has finished, no exchange of links helps several crews" {
-  (crews, seed) = (each(2, 3), each(0..10))
+  (crews, seed) = (each(2, 3), each(0..200))
   damage = Damage.of(samples.grid(seed, 4))
   (best, is_finished) = improve(damage, crews, 1_000_000)
   expect is_finished
@@ -20,6 +20,23 @@ test "once the search has finished, no exchange of links helps several crews" {
     if best.tree.has(damage, link) { continue }
     for exchange in best.tree.exchanges_for(damage, link).0 {
       expect best.delay <= candidate(damage, crews, best.tree.after(damage, exchange)).delay
+    }
+  }
+}
+
+test "an exchange in place changes one job's link, and moves no job" {
+  damage = Damage.of(samples.grid(each(0..5), 4))
+  before = candidate(damage, 3, Tree.grow(damage, 0))
+  for link in 0..damage.links.size {
+    if before.tree.has(damage, link) { continue }
+    for exchange in before.tree.exchanges_for(damage, link).0 {
+      after = exchanged_in_place(damage, 3, before, exchange)
+      expect after.zones.map(zone => after.tree.link[zone])
+        == before.zones.map(zone => if zone == exchange.cut {
+          link
+        } else {
+          before.tree.link[zone]
+        })
     }
   }
 }
@@ -59,7 +76,7 @@ test "the effort that's given is all used, and no more" {
   damage = Damage.of(samples.storm(1, 12, ties))
   var search = search_from(damage, crews, Tree.grow(damage, 0), 1_000_000)
   if ties > 0 { search.choose_tree() }
-  if crews > 1 { search.move_jobs() }
+  if crews > 1 { search.suit_crews() }
 
   needed = 1_000_000 - search.effort
   expect improve(damage, crews, needed).1 and not improve(damage, crews, needed - 1).1
