@@ -4,6 +4,7 @@
 - **May a crew repair an edge that has no supply yet?** The spec doesn't say. Here it may, at any time, and getting from one job to the next takes no time.
 - **What if no repair can reach a node?** Its delay would have no end, so planning fails and names every such node. A node of importance 0 adds no delay, so it may stay cut off. That is also how to plan for the rest.
 - **Do edges have a direction or a capacity?** Here they have neither, and any source can supply any number of nodes.
+- **May more help give a worse plan?** The spec only asks for local improvement on meshes and for several crews, so here it may. In random trials on small meshes, an extra crew made up to 1 plan in 250 worse (by as much as 12%), a spare edge up to 1 in 50 (24%), and more effort for several crews up to 1 in 12 (23%). That could mislead someone who compares two plans. Ruling it out for crews would take a search for each smaller number of them, and for effort, a fixed share for choosing the tree, which suits only some sizes.
 
 ## Rules that must always hold
 1. No crew does two jobs at once.
@@ -20,4 +21,4 @@
 - Of several broken edges between the same two parts of the network, a plan only ever repairs the quickest.
 - Crews start at time 0, are all equally fast, and never share or interrupt a job. Of crews that are free at once, the lowest number gets the next job.
 - The same input gives the same plan on any machine, since effort counts steps and not seconds.
-- More effort never gives one crew a worse plan. It can give several crews a slightly worse one, since their jobs are then moved about on another tree.
+- More effort never gives one crew a worse plan. It can give several crews a worse one, since their jobs are then moved about on another tree.

@@ -41,14 +41,14 @@ Nodes and edges are numbered by their positions in the lists, and crews from 0. 
 | `Plan.of(network, crews, effort)` | Returns a `schedule` and its `quality`. If no repairs could reach some nodes, it fails with `CutOff`, which names them. Give those an importance of 0 to plan for the rest. |
 | `Schedule.of(network, order, crews)` | Works out an order of your own, giving each edge in turn to the crew that's free first. It fails with `CutOff` too, or with an `OrderError` for an edge that isn't broken or comes twice. |
 
-`crews` is 1 unless you give it. Less than 1 is a panic, so check a number from outside with `CrewCount.of(n)`.
+`crews` is 1 unless you give it. Less than 1 is a panic, so check a number from outside with `CrewCount.of(n)`. An `effort` below 0 or above 2^56 is a panic too, even `Int.max_value()`, and `Size.of(n)` checks that.
 
 A schedule has its `jobs` in the order that they start, `restored_at` for each node, and the `total_delay`, which is an i128. A node's time is 0 if it never lost its supply, and none if it has no importance and is left cut off.
 
 | Quality | When | Meaning |
 |-|-|-|
-| `optimal` | One crew on a tree | No schedule does better. Jobs are merged by benefit per hour (Horn's rule). Only the damage has to be a tree, so rings of working edges are fine, and so are separate trees with a source each. |
-| `locally_best` | A mesh, or several crews | Nothing is gained by exchanging one edge for another, moving one job or swapping two. A better plan may exist, which takes several such changes at once. |
+| `optimal` | One crew on a tree with one source | No schedule does better. Jobs are merged by benefit per hour (Horn's rule). Only the damage has to be a tree, so rings of working edges are fine, and so are separate trees with a source each. |
+| `locally_best` | A mesh, a tree with several sources, or several crews | Nothing is gained by exchanging one edge for another, moving one job or swapping two. A better plan may exist, which takes several such changes at once. |
 | `out_of_effort` | The same | The search was cut short, and this is its best so far. A larger `effort` than the default of 20,000,000 lets it go on. |
 
 On one core, a tree of 100,000 broken edges took 0.1 s for one crew, and one of a million took 2.5 s. With the default effort, a search took up to 2.5 s on 1,000 nodes, 6 s on 100,000 and 35 s on a million. It finished on a grid of some 300 repairs for one crew, and of 75 for several. Beyond that, expect `out_of_effort`.
@@ -76,6 +76,7 @@ The proofs suppose that memory doesn't run out, and say nothing about how long a
 
 ## What's only tested
 - That a plan is `optimal` when the network has rings but its damage is a tree.
-- That each job goes at once to the crew that's free first, and that a plan has no needless job.
+- That jobs are listed in the order that they start, and each goes at once to the crew that's free first.
+- That a plan has no needless job, and repairs no edge when a quicker one joins the same two parts.
 - All that the search does to find a good plan, and whether it's rightly called `locally_best` or `out_of_effort`. The proofs only show that its plan is sound and complete. The tests cover its starts, its exchanges and moves for one crew and for several, and how it spends its effort.
-- How good those plans are. Against an exhaustive search of networks of six or seven nodes, the tests ask that nine plans in ten are the best possible, and that none is more than 10% worse. Nothing bounds that for larger ones, though [test/effort.stet](test/effort.stet) fails if the plans for four grids of up to 1,600 nodes get any worse than they are now.
+- How good those plans are. Nothing bounds that, even on a small network: a `locally_best` plan for four nodes has been 24% worse than the best with two crews, and 11% with one. So an extra crew or a spare edge can make a plan worse, and with several crews so can more effort. On a fixed sample of networks of six or seven nodes, the tests ask that nine plans in ten are the best possible, and that none is more than 10% worse. [test/effort.stet](test/effort.stet) fails if the plans for four grids of up to 1,600 nodes get any worse than they are now.
