@@ -2,8 +2,9 @@
 // of the code that it judges.
 
 import ./crews { Job, OrderError }
-import ./network { Network }
+import ./network { Network, total_repair_time }
 import ./schedule { Schedule }
+import ./situation { BegunJob, Situation, SituationError }
 
 // Each job is done by one of the crews, on a broken edge, and takes that edge's whole repair time.
 pub spec fn are_whole_repairs(network: Network, jobs: [Job], crews: Int) -> Bool {
@@ -171,5 +172,69 @@ pub spec fn restores_all_in_reach(network: Network, schedule: Schedule) -> Bool 
 pub spec fn is_unbeatable(network: Network, total_delay: Int) -> Bool {
   every rival: Schedule {
     if is_sound(network, 1, rival) { total_delay <= rival.total_delay }
+  }
+}
+
+pub spec fn finish_of(network: Network, job: BegunJob) -> Int {
+  job.start + if network.edges.get(job.edge) is some(edge) { edge.repair_time else 0 } else { 0 }
+}
+
+// One crew would be on both at once. One may start just as the other finishes.
+pub spec fn overlap(network: Network, a: BegunJob, b: BegunJob) -> Bool {
+  a.crew == b.crew and a.start < finish_of(network, b) and b.start < finish_of(network, a)
+}
+
+// All the repairs could be done one after another from this time, and end at one that an Int holds.
+pub spec fn leaves_time(network: Network, time: Int) -> Bool {
+  time + total_repair_time(network.edges) <= Int.max_value()
+}
+
+pub spec fn has_valid_times(network: Network, situation: Situation) -> Bool {
+  situation.arrivals.size > 0
+    and situation.now >= 0
+    and leaves_time(network, situation.now)
+    and every time in situation.arrivals { time >= 0 and leaves_time(network, time) }
+}
+
+pub spec fn could_have_begun(network: Network, situation: Situation, job: BegunJob) -> Bool {
+  0 <= job.edge < network.edges.size
+    and network.edges[job.edge].repair_time is not none
+    and 0 <= job.crew < situation.arrivals.size
+    and situation.arrivals[job.crew] <= job.start <= situation.now
+}
+
+pub spec fn is_valid_situation(network: Network, situation: Situation) -> Bool {
+  has_valid_times(network, situation)
+    and (every job in situation.begun { could_have_begun(network, situation, job) })
+    and situation.begun.all_distinct(job => job.edge)
+    and every a in situation.begun {
+      every b in situation.begun { a.edge == b.edge or not overlap(network, a, b) }
+    }
+}
+
+pub spec fn is_fault_of_situation(
+  network: Network,
+  situation: Situation,
+  error: SituationError,
+) -> Bool {
+  Situation { now, arrivals, begun } = situation
+  match error {
+    :no_crew => arrivals.is_empty()
+    :negative_now => now < 0
+    :negative_arrival(crew) => arrivals.get(crew) is some(time) and time < 0
+    :negative_start(job) => begun.has(job) and job.start < 0
+    :edge_unknown(job) => begun.has(job) and not 0 <= job.edge < network.edges.size
+    :edge_not_broken(job) =>
+      begun.has(job) and network.edges.get(job.edge) is some(edge) and edge.repair_time is none
+    :begun_twice(a, b) => a.edge == b.edge and any j in 0..begun.size {
+      begun[j] == b and any i in 0..j { begun[i] == a }
+    }
+    :crew_unknown(job) => begun.has(job) and not 0 <= job.crew < arrivals.size
+    :starts_after_now(job) => begun.has(job) and job.start > now
+    :starts_before_arrival(job) =>
+      begun.has(job) and arrivals.get(job.crew) is some(time) and job.start < time
+    :overlap(a, b) => begun.has(a) and begun.has(b) and a != b and overlap(network, a, b)
+    :too_late => not leaves_time(network, now)
+      or any time in arrivals { not leaves_time(network, time) }
   }
 }

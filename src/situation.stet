@@ -1,0 +1,133 @@
+// How things stand partway through the repairs.
+
+import ./crews { Job }
+import ./network { Network }
+import ./rules
+
+// A job that's finished or under way. It takes the repair time that the network gives its edge.
+pub data BegunJob { edge: Int, crew: Int, start: Int }
+
+// A crew's number is its position in `arrivals`, which may be past or future. The begun jobs may be
+// in any order.
+pub data Situation { now: Int, arrivals: List<Int>, begun: List<BegunJob> }
+
+// Each case holds the jobs that are at fault, or the number of the crew that is.
+pub type SituationError =
+  | no_crew
+  | negative_now
+  | negative_arrival(Int)
+  | negative_start(BegunJob)
+  | edge_unknown(BegunJob)
+  | edge_not_broken(BegunJob)
+  | begun_twice(BegunJob, BegunJob)
+  | crew_unknown(BegunJob)
+  | starts_after_now(BegunJob)
+  | starts_before_arrival(BegunJob)
+  | overlap(BegunJob, BegunJob)
+  | too_late
+
+BegunJob is Shown {
+  fn text(self) -> Text { "crew {@crew} began edge {@edge} at {@start}" }
+}
+
+SituationError is Shown {
+  fn text(self) -> Text {
+    match self {
+      :no_crew => "there's no crew"
+      :negative_now => "the time now is negative"
+      :negative_arrival(crew) => "crew {crew} has a negative arrival"
+      :negative_start(job) => "{job}, which is a negative time"
+      :edge_unknown(job) => "{job}, but there's no such edge"
+      :edge_not_broken(job) => "{job}, but that edge isn't broken"
+      :begun_twice(first, second) => "an edge is begun twice: {first}, and {second}"
+      :crew_unknown(job) => "{job}, but there's no such crew"
+      :starts_after_now(job) => "{job}, which is after now"
+      :starts_before_arrival(job) => "{job}, which is before it arrives"
+      :overlap(first, second) => "two jobs overlap: {first}, and {second}"
+      :too_late =>
+        "the latest of now and the arrivals, plus all the repair times, is more than an Int holds"
+    }
+  }
+}
+
+// What new jobs start from. It's a situation that has been checked against its network.
+pub type Outset {
+  // In the order that they start, with ties as they were given.
+  pub readonly begun: List<Job>,
+  // For each crew, when it can start on a new job.
+  pub readonly free_at: List<Int>,
+}
+
+pub fn Outset.of(network: Network, situation: Situation) -> Outset fails SituationError {
+  claim succeeds == rules.is_valid_situation(network, situation)
+  claim if fails SituationError(error) { rules.is_fault_of_situation(network, situation, error) }
+  claim never panics
+  claim terminates
+
+  check_times(network, situation)
+  check_each_job(network, situation)
+
+  var by_start = copy situation.begun
+  by_start.sort_by_int(job => job.start)
+  begun = by_start.map(job => {
+    time = network.edges[job.edge].repair_time else panic("a begun job's edge is broken")
+    Job { edge: job.edge, crew: job.crew, start: job.start, finish: job.start + time }
+  })
+
+  last = last_jobs(begun, situation.arrivals.size)
+  free_at = List.filled_by(last.size, crew => {
+    ready = max(situation.now, situation.arrivals[crew])
+    if last[crew] is some(job) { max(ready, job.finish) } else { ready }
+  })
+
+  Outset { begun, free_at }
+}
+
+fn check_times(network: Network, situation: Situation) fails SituationError {
+  last_arrival = situation.arrivals.max() else fail :no_crew
+  if situation.now < 0 { fail :negative_now }
+  if situation.arrivals.find_where(time => time < 0) is some(crew) { fail :negative_arrival(crew) }
+
+  // No job can then finish later than an Int holds, whatever the order.
+  work = network.edges.sum(edge => i128(edge.repair_time else 0))
+  if work + max(situation.now, last_arrival) > Int.max_value() { fail :too_late }
+}
+
+fn check_each_job(network: Network, situation: Situation) fails SituationError {
+  var begun_at = List<Size?>.filled(network.edges.size, none)
+  for at, job in situation.begun {
+    edge = network.edges.get(job.edge) else fail :edge_unknown(job)
+    if edge.repair_time is none { fail :edge_not_broken(job) }
+    if begun_at[job.edge] is some(first) { fail :begun_twice(situation.begun[first], job) }
+    begun_at[job.edge] = at
+
+    arrival = situation.arrivals.get(job.crew) else fail :crew_unknown(job)
+    if job.start < 0 { fail :negative_start(job) }
+    if job.start > situation.now { fail :starts_after_now(job) }
+    if job.start < arrival { fail :starts_before_arrival(job) }
+  }
+}
+
+// For each crew, the job that it finishes last. The jobs are in the order that they start, so one
+// that overlaps any before it overlaps that one.
+fn last_jobs(jobs: [Job], crews: Size) -> List<Job?> fails SituationError {
+  var last = List<Job?>.filled(crews, none)
+  for job in jobs {
+    if last[job.crew] is some(other) {
+      if job.start < other.finish and other.start < job.finish {
+        fail :overlap(as_begun(other), as_begun(job))
+      }
+
+      // A job of no time may be listed after a longer one that starts with it.
+      if job.finish < other.finish { continue }
+    }
+
+    last[job.crew] = job
+  }
+
+  last
+}
+
+fn as_begun(job: Job) -> BegunJob {
+  BegunJob { edge: job.edge, crew: job.crew, start: job.start }
+}
