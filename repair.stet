@@ -7,6 +7,7 @@ import ./src/crews
 import ./src/network as networks
 import ./src/plan
 import ./src/schedule
+import ./src/situation
 
 pub type Edge = networks.Edge
 pub type Network = networks.Network
@@ -15,6 +16,10 @@ pub type NetworkError = networks.NetworkError
 pub type CrewCount = crews.CrewCount
 pub type Job = crews.Job
 pub type OrderError = crews.OrderError
+
+pub type Situation = situation.Situation
+pub type BegunJob = situation.BegunJob
+pub type SituationError = situation.SituationError
 
 pub type Schedule = schedule.Schedule
 pub type CutOff = schedule.CutOff

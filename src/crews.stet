@@ -3,6 +3,7 @@
 import ./network { Network }
 import ./proofs/sums { picked_sum, picks_fit }
 import ./rules
+import ./situation { Outset }
 
 pub type CrewCount = Int where it >= 1
 
@@ -22,35 +23,46 @@ OrderError is Shown {
   }
 }
 
-pub fn assign_jobs(network: Network, order: [Int], crews: CrewCount) -> List<Job> fails OrderError {
-  claim if succeeds { rules.is_workable(network, result, crews) }
-  claim if succeeds { result.map(job => job.edge) == order }
-  claim if succeeds and crews == 1 { rules.has_no_pause(result) }
-  claim succeeds == rules.is_valid_order(network, order)
-  claim if fails OrderError(error) { rules.is_fault_of_order(network, order, error) }
+// Returns the begun jobs, and then a new one for each edge in the order.
+pub fn assign_jobs(network: Network, outset: Outset, order: [Int]) -> List<Job> fails OrderError {
+  proved require outset.suits(network)
+
+  spec whole = outset.begun_edges() + order
+  claim if succeeds { rules.is_workable(network, result, outset.free_at.size) }
+  claim if succeeds {
+    result.map(job => job.edge) == whole and outset.is_kept_by(result)
+  }
+
+  claim if succeeds and outset.free_at.size == 1 { outset.goes_straight_on(result) }
+  claim succeeds == rules.is_valid_order(network, whole)
+  claim if fails OrderError(error) { rules.is_fault_of_order(network, whole, error) }
   claim never panics
   claim terminates
 
   spec times = network.edges.map(edge => edge.repair_time else 0)
-  var jobs = List<Job>(), is_assigned = List.filled(network.edges.size, false)
+  var jobs = copy outset.begun, is_assigned = List.filled(network.edges.size, false)
+  for job in outset.begun { is_assigned[job.edge] = true }
 
-  // Crews beyond one for each job would have nothing to do.
-  var free_at = List.filled(min(crews, order.size), 0)
-  var queue = Heap.of(List.filled_by(free_at.size, crew => (0, crew)), (a, b) => a < b)
+  var free_at = copy outset.free_at
+  var queue = Heap.of(List.filled_by(free_at.size, crew => (free_at[crew], crew)), (a, b) => a < b)
   for at, edge in order {
-    invariant jobs.map(job => job.edge) == order[..at]
+    invariant jobs.map(job => job.edge) == whole[..outset.begun.size + at]
+    invariant outset.is_kept_by(jobs)
     invariant is_assigned.size == network.edges.size
-      and every number, is_taken in is_assigned { is_taken == order[..at].has(number) }
+      and every number, is_taken in is_assigned { is_taken == whole[..jobs.size].has(number) }
     invariant queue.size == free_at.size
       and every entry in queue.items() { 0 <= entry.1 < free_at.size }
-    invariant every time in free_at { time <= picked_sum(times, order[..at]) }
-    invariant if crews == 1 {
-      rules.has_no_pause(jobs) and every time in free_at {
-        time == if at == 0 { 0 } else { jobs[at - 1].finish }
-      }
+    invariant every time in free_at {
+      rules.leaves_time(network, time - picked_sum(times, whole[..jobs.size]))
     }
 
-    invariant free_at.size <= crews and every time in free_at { time >= 0 }
+    invariant if free_at.size == 1 {
+      outset.goes_straight_on(jobs)
+        and free_at[0] == if at == 0 { outset.free_at[0] } else { jobs[jobs.size - 1].finish }
+    }
+
+    invariant free_at.size == outset.free_at.size
+      and every crew, time in free_at { time >= outset.free_at[crew] }
     invariant every job in jobs {
       is_assigned[job.edge] and job.crew < free_at.size and job.finish <= free_at[job.crew]
     }
@@ -60,9 +72,9 @@ pub fn assign_jobs(network: Network, order: [Int], crews: CrewCount) -> List<Job
     if is_assigned[edge] { fail :repeated(edge) }
     is_assigned[edge] = true
 
-    (_, crew) = queue.peek() else panic("an order that has a job has a crew")
+    (_, crew) = queue.peek() else panic("there's a crew")
     start = free_at[crew]
-    proof picks_fit(times, order[..at + 1])
+    proof picks_fit(times, whole[..jobs.size + 1])
     finish = start + repair_time
     jobs.push(Job { edge, crew, start, finish })
     free_at[crew] = finish

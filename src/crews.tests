@@ -6,8 +6,12 @@ fn star() -> Network {
   Network.new([0, 1], [Edge.working(0, 1)] + broken, [0])
 }
 
+fn jobs_for(order: [Int], crews: CrewCount) -> List<Job> {
+  assign_jobs(star(), Outset.first(star(), crews), order)
+}
+
 test "one crew does the jobs back to back" {
-  expect assign_jobs(star(), [2, 4, 1], 1) == [
+  expect jobs_for([2, 4, 1], 1) == [
     Job { edge: 2, crew: 0, start: 0, finish: 2 },
     Job { edge: 4, crew: 0, start: 2, finish: 2 },
     Job { edge: 1, crew: 0, start: 2, finish: 7 },
@@ -15,7 +19,7 @@ test "one crew does the jobs back to back" {
 }
 
 test "each job goes to the crew that's free first" {
-  expect assign_jobs(star(), [1, 2, 3, 4], 2) == [
+  expect jobs_for([1, 2, 3, 4], 2) == [
     Job { edge: 1, crew: 0, start: 0, finish: 5 },
     Job { edge: 2, crew: 1, start: 0, finish: 2 },
     Job { edge: 3, crew: 1, start: 2, finish: 4 },
@@ -24,13 +28,13 @@ test "each job goes to the crew that's free first" {
 }
 
 test "spare crews cost nothing" {
-  expect assign_jobs(star(), [1, 2, 3], Int.max_value()).all(job => job.start == 0)
-  expect assign_jobs(star(), [], Int.max_value()) == []
+  expect jobs_for([1, 2, 3], Int.max_value()).all(job => job.start == 0)
+  expect jobs_for([], Int.max_value()) == []
 }
 
 test "an order may only name broken edges, once each" {
-  expect assign_jobs(star(), [1, 5], 1) fails :unknown_edge(5)
-  expect assign_jobs(star(), [-1], 1) fails :unknown_edge(-1)
-  expect assign_jobs(star(), [1, 0], 1) fails :not_broken(0)
-  expect assign_jobs(star(), [1, 2, 1], 2) fails :repeated(1)
+  expect jobs_for([1, 5], 1) fails :unknown_edge(5)
+  expect jobs_for([-1], 1) fails :unknown_edge(-1)
+  expect jobs_for([1, 0], 1) fails :not_broken(0)
+  expect jobs_for([1, 2, 1], 2) fails :repeated(1)
 }

@@ -238,3 +238,33 @@ pub spec fn is_fault_of_situation(
       or any time in arrivals { not leaves_time(network, time) }
   }
 }
+
+pub spec fn is_as_begun(network: Network, job: Job, given: BegunJob) -> Bool {
+  job.edge == given.edge
+    and job.crew == given.crew
+    and job.start == given.start
+    and job.finish == finish_of(network, given)
+}
+
+// It's now or later, and the crew has arrived and has finished its begun jobs.
+pub spec fn is_free_at(network: Network, situation: Situation, crew: Int, time: Int) -> Bool {
+  situation.now <= time
+    and (situation.arrivals.get(crew) is some(arrival) and arrival <= time)
+    and every given in situation.begun { given.crew != crew or finish_of(network, given) <= time }
+}
+
+// Rule 7 of NOTES.md. The first jobs are just the begun ones, and each of the others waits for its
+// crew.
+pub spec fn goes_on_from(network: Network, situation: Situation, jobs: [Job]) -> Bool {
+  count = situation.begun.size
+  count <= jobs.size
+    and (every given in situation.begun {
+      any at in 0..count { is_as_begun(network, jobs[at], given) }
+    })
+    and (every at in 0..count {
+      any given in situation.begun { is_as_begun(network, jobs[at], given) }
+    })
+    and every at in count..jobs.size {
+      is_free_at(network, situation, jobs[at].crew, jobs[at].start)
+    }
+}

@@ -5,9 +5,10 @@ import ./network { Network }
 import ./proofs/paths
 import ./restoration { restoration_times }
 import ./rules
+import ./situation { Outset, Situation, SituationError }
 
 pub type Schedule {
-  // In the order that they start.
+  // In the order that they start, with any begun ones first.
   pub readonly jobs: List<Job>,
   // For each node, when it comes back. That's 0 for one that never lost its supply, and none for
   // one that's left cut off, which only a node of importance 0 may be.
@@ -39,13 +40,64 @@ pub fn Schedule.of(network: Network, order: [Int], crews: CrewCount = 1) -> Sche
   claim never panics
   claim terminates
 
-  jobs = assign_jobs(network, order, crews)
+  schedule_after(network, Outset.first(network, crews), order)
+}
+
+// The same from a situation, where `order` names only the new jobs. The schedule covers the whole
+// outage.
+pub fn Schedule.from(network: Network, situation: Situation, order: [Int]) -> Schedule
+    fails SituationError | OrderError | CutOff {
+  claim if succeeds { rules.is_sound(network, situation.arrivals.size, result) }
+  claim if succeeds { rules.goes_on_from(network, situation, result.jobs) }
+  claim if succeeds {
+    result.jobs[situation.begun.size..].map(job => job.edge) == order
+  }
+
+  spec is_valid = rules.is_valid_situation(network, situation)
+  claim (fails SituationError(_)) == not is_valid
+  claim if fails SituationError(error) { rules.is_fault_of_situation(network, situation, error) }
+
+  // Otherwise it fails as an order that starts with the begun jobs would.
+  spec whole = situation.begun.map(job => job.edge) + order
+  claim (fails OrderError(_)) == (is_valid and not rules.is_valid_order(network, whole))
+  claim if fails OrderError(error) { rules.is_fault_of_order(network, whole, error) }
+  claim if fails CutOff(cut_off) { cut_off.nodes == rules.left_waiting(network, whole) }
+  claim succeeds
+    == (is_valid
+      and rules.is_valid_order(network, whole)
+      and rules.left_waiting(network, whole).is_empty())
+  claim never panics
+  claim terminates
+
+  schedule_after(network, Outset.of(network, situation), order)
+}
+
+pub fn schedule_after(network: Network, outset: Outset, order: [Int]) -> Schedule
+    fails OrderError | CutOff {
+  proved require outset.suits(network)
+
+  spec whole = outset.begun_edges() + order
+  claim if succeeds { rules.is_sound(network, outset.free_at.size, result) }
+  claim if succeeds {
+    result.jobs.map(job => job.edge) == whole and outset.is_kept_by(result.jobs)
+  }
+
+  claim if succeeds and outset.free_at.size == 1 { outset.goes_straight_on(result.jobs) }
+  claim (fails OrderError(_)) == not rules.is_valid_order(network, whole)
+  claim if fails OrderError(error) { rules.is_fault_of_order(network, whole, error) }
+  claim if fails CutOff(cut_off) { cut_off.nodes == rules.left_waiting(network, whole) }
+  claim succeeds
+    == (rules.is_valid_order(network, whole) and rules.left_waiting(network, whole).is_empty())
+  claim never panics
+  claim terminates
+
+  jobs = assign_jobs(network, outset, order)
   restored_at = restoration_times(network, jobs)
-  proof paths.restored_if_connected(network, order, jobs, restored_at)
+  proof paths.restored_if_connected(network, whole, jobs, restored_at)
   proof filter_same(
     range_list(0, restored_at.size),
     node => is_missed(network.importance, restored_at, node),
-    node => rules.is_left_waiting(network, order, node),
+    node => rules.is_left_waiting(network, whole, node),
   )
   total_delay = weighted_sum(network.importance, restored_at)
   Schedule { jobs, restored_at, total_delay }

@@ -1,7 +1,8 @@
 // How things stand partway through the repairs.
 
-import ./crews { Job }
+import ./crews { CrewCount, Job }
 import ./network { Network }
+import ./proofs/sums { picked_sum }
 import ./rules
 
 // A job that's finished or under way. It takes the repair time that the network gives its edge.
@@ -58,7 +59,39 @@ pub type Outset {
   pub readonly free_at: List<Int>,
 }
 
+pub spec fn Outset.begun_edges(self) -> [Int] { @begun.map(job => job.edge) }
+
+// The begun jobs could be done, and each crew is then free in time to do all the other repairs.
+pub spec fn Outset.suits(self, network: Network) -> Bool {
+  done = picked_sum(network.edges.map(edge => edge.repair_time else 0), @begun_edges())
+  @free_at.size > 0
+    and rules.is_workable(network, @begun, @free_at.size)
+    and (every job in @begun { job.finish <= @free_at[job.crew] })
+    and every time in @free_at { time >= 0 and rules.leaves_time(network, time - done) }
+}
+
+// The begun jobs come first, and none of the others starts before its crew is free.
+pub spec fn Outset.is_kept_by(self, jobs: [Job]) -> Bool {
+  @begun.is_prefix_of(jobs) and every at in @begun.size..jobs.size {
+    @free_at.get(jobs[at].crew) is some(free) and free <= jobs[at].start
+  }
+}
+
+// The first crew does the new jobs without a pause, from when it's free.
+pub spec fn Outset.goes_straight_on(self, jobs: [Job]) -> Bool {
+  @free_at.size > 0 and every at in @begun.size..jobs.size {
+    jobs[at].start == if at == @begun.size { @free_at[0] } else { jobs[at - 1].finish }
+  }
+}
+
+// Every crew is free at 0, and nothing has begun.
+pub fn Outset.first(network: Network, crews: CrewCount) -> Outset {
+  // Beyond one for each edge, crews would have nothing to do. Two are enough to count as several.
+  Outset { begun: [], free_at: List.filled(min(crews, max(network.edges.size, 2)), 0) }
+}
+
 pub fn Outset.of(network: Network, situation: Situation) -> Outset fails SituationError {
+  claim if succeeds { result.suits(network) }
   claim succeeds == rules.is_valid_situation(network, situation)
   claim if fails SituationError(error) { rules.is_fault_of_situation(network, situation, error) }
   claim never panics

@@ -1,6 +1,6 @@
 // A slow, plain reading of SPEC.md, which calls none of the package's code.
 
-import repair { Job, Network, Schedule }
+import repair { BegunJob, Job, Network, Schedule, Situation }
 import ./samples
 
 // Which nodes have a whole working path to a source, once these edges are repaired.
@@ -48,20 +48,64 @@ pub fn left_waiting(network: Network, repaired: [Int]) -> List<Int> {
     .filter(node => not has_supply[node] and network.importance[node] > 0)
 }
 
-// Rules 1 to 4 of NOTES.md, and how jobs are given out.
-pub fn expect_sound(network: Network, crews: Int, schedule: Schedule) {
-  for at, job in schedule.jobs {
-    expect 0 <= job.crew < crews and job.start >= 0
-    expect network.edges[job.edge].repair_time == job.finish - job.start
-    for earlier in schedule.jobs[..at] {
-      expect earlier.edge != job.edge and earlier.start <= job.start
-      expect earlier.crew != job.crew or earlier.finish <= job.start
+pub fn as_job(network: Network, begun: BegunJob) -> Job {
+  time = network.edges[begun.edge].repair_time else panic("it's broken")
+  Job { edge: begun.edge, crew: begun.crew, start: begun.start, finish: begun.start + time }
+}
+
+// For each crew, the latest of now, its arrival and the finishes of its begun jobs.
+pub fn free_times(network: Network, situation: Situation) -> List<Int> {
+  var free_at = situation.arrivals.map(arrival => max(arrival, situation.now))
+  for job in situation.begun {
+    free_at[job.crew] = max(free_at[job.crew], as_job(network, job).finish)
+  }
+
+  free_at
+}
+
+// Whether the situation could be so, for times that are far from the largest.
+pub fn is_possible(network: Network, situation: Situation) -> Bool {
+  Situation { now, arrivals, begun } = situation
+  if arrivals.is_empty() or now < 0 or arrivals.any(time => time < 0) { return false }
+  for at, given in begun {
+    if not samples.broken_edges(network).has(given.edge) { return false }
+    if not (0 <= given.crew < arrivals.size and arrivals[given.crew] <= given.start <= now) {
+      return false
+    }
+
+    job = as_job(network, given)
+    for other in begun[..at].map(earlier => as_job(network, earlier)) {
+      take_turns = other.finish <= job.start or job.finish <= other.start
+      if other.edge == job.edge or (other.crew == job.crew and not take_turns) { return false }
     }
   }
 
-  // Each job goes at once to the crew that's free first, and a tie goes to the lowest number.
-  var free_at = List.filled(min(crews, schedule.jobs.size), 0)
-  for job in schedule.jobs {
+  true
+}
+
+pub fn expect_sound(network: Network, crews: Int, schedule: Schedule) {
+  expect_sound_from(network, samples.hour_zero(crews), schedule)
+}
+
+// Rules 1 to 4 and 7 of NOTES.md, and how jobs are listed and given out.
+pub fn expect_sound_from(network: Network, situation: Situation, schedule: Schedule) {
+  count = situation.begun.size
+  expect schedule.jobs[..count]
+    == situation.begun.sorted_by(job => job.start).map(job => as_job(network, job))
+  for at, job in schedule.jobs {
+    expect 0 <= job.crew < situation.arrivals.size and job.start >= 0
+    expect network.edges[job.edge].repair_time == job.finish - job.start
+    for earlier in schedule.jobs[..at] {
+      expect earlier.edge != job.edge and earlier.start <= job.start
+      expect earlier.crew != job.crew
+        or earlier.finish <= job.start
+        or (at < count and job.finish <= earlier.start)
+    }
+  }
+
+  // Each new job goes at once to the crew that's free first, and a tie goes to the lowest number.
+  var free_at = free_times(network, situation)
+  for job in schedule.jobs[count..] {
     expect free_at.find_min_by(time => time) == job.crew and job.start == free_at[job.crew]
     free_at[job.crew] = job.finish
   }

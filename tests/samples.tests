@@ -1,7 +1,7 @@
 // Small networks for tests to generate. They have few values, so that ties and zeros are common.
 
 import random
-import repair { Edge, Network }
+import repair { BegunJob, Edge, Network, Situation }
 
 pub type Pick = Int where 0 <= it < 60
 pub type Weight = Int where 0 <= it <= 9
@@ -97,4 +97,32 @@ pub fn grid(seed: Int, side: Size) -> Network {
   }
 
   Network.new(List.filled_by(side * side, _ => Int(rng.below(5)).pow(3)), edges, [0])
+}
+
+pub fn hour_zero(crews: Size) -> Situation {
+  Situation { now: 0, arrivals: List.filled(crews, 0), begun: [] }
+}
+
+// Some hours into the storm. A crew may be late, or yet to come, and the crews have taken edges at
+// random, often with a pause.
+pub fn midway(seed: Int, network: Network, crews: Size) -> Situation {
+  var rng = random.new(seed), edges = broken_edges(network), begun = List<BegunJob>()
+  now = rng.below(12)
+  arrivals = List.filled_by(crews, _ => if rng.below(3) == 0 { Int(rng.below(16)) } else { 0 })
+  var free_at = copy arrivals
+  rng.shuffle(edit edges)
+  for edge in edges {
+    crew = rng.below(crews)
+    start = free_at[crew] + rng.below(3).pow(2)
+    if start > now or rng.below(4) == 0 { continue }
+    begun.push(BegunJob { edge, crew, start })
+    free_at[crew] = start + (network.edges[edge].repair_time else panic("it's broken"))
+  }
+
+  rng.shuffle(edit begun)
+  Situation { now, arrivals, begun }
+}
+
+pub fn unbegun_edges(network: Network, situation: Situation) -> List<Int> {
+  broken_edges(network).filter(edge => not situation.begun.any(job => job.edge == edge))
 }

@@ -1,0 +1,76 @@
+// An order of the user's own, from a situation.
+
+import random
+import repair { BegunJob, CutOff, Edge, Job, Network, Schedule, Situation, SituationError }
+import ./model
+import ./samples { FewCrews, Tangle }
+
+fn two_streets(order: [Int]) -> Schedule {
+  edges = [Edge.broken(0, 1, 3), Edge.broken(0, 2, 2), Edge.broken(1, 3, 4), Edge.broken(2, 4, 1)]
+  begun = [BegunJob { edge: 1, crew: 1, start: 0 }, BegunJob { edge: 0, crew: 0, start: 0 }]
+  situation = Situation { now: 5, arrivals: [0, 0], begun }
+  Schedule.from(Network.new([0, 1, 1, 1, 1], edges, [0]), situation, order)
+}
+
+test "an order goes on from the begun jobs, and nodes that are back keep their times" {
+  schedule = two_streets([2, 3])
+  expect schedule.jobs == [
+    Job { edge: 1, crew: 1, start: 0, finish: 2 },
+    Job { edge: 0, crew: 0, start: 0, finish: 3 },
+    Job { edge: 2, crew: 0, start: 5, finish: 9 },
+    Job { edge: 3, crew: 1, start: 5, finish: 6 },
+  ]
+
+  expect schedule.restored_at == [0, 3, 2, 9, 6] and schedule.total_delay == 20
+}
+
+test "begun jobs count as repairs, so an order can't name them again" {
+  expect two_streets([2]) fails CutOff { nodes: [4] }
+  expect two_streets([0, 2, 3]) fails :repeated(0)
+  expect two_streets([2, 3, 4]) fails :unknown_edge(4)
+}
+
+test "any order from a situation agrees with the model" (
+  tangle: Tangle,
+  crews: FewCrews,
+  seed: u16,
+) {
+  network = tangle.network()
+  situation = samples.midway(seed, network, crews)
+  var order = samples.unbegun_edges(network, situation), rng = random.new(seed)
+  rng.shuffle(edit order)
+  if seed % 3 == 0 { _ = order.pop() }
+
+  waiting = model.left_waiting(network, situation.begun.map(job => job.edge) + order)
+  if waiting.is_empty() {
+    schedule = Schedule.from(network, situation, order)
+    expect schedule.jobs[situation.begun.size..].map(job => job.edge) == order
+    model.expect_sound_from(network, situation, schedule)
+  } else {
+    expect Schedule.from(network, situation, order) fails CutOff { nodes } and nodes == waiting
+  }
+}
+
+test "a situation with one number changed is refused just when it couldn't be so" {
+  hours = [0, 0, 1, 2, 3, 4]
+  network =
+    Network.new([1, 0], hours.map(time => Edge.broken(0, 1, time)) + [Edge.working(0, 1)], [0])
+  for seed in 0..2_000 {
+    var situation = samples.midway(seed, network, 2), rng = random.new(-seed)
+    number = rng.below(10) - 1
+    at = rng.below(max(situation.begun.size, 1))
+    match if situation.begun.is_empty() { 0 } else { rng.below(6) } {
+      0 => situation.now = number
+      1 => situation.arrivals[at % 2] = number
+      2 => situation.begun[at].edge = number
+      3 => situation.begun[at].crew = number % 3
+      else => situation.begun[at].start = number
+    }
+
+    if model.is_possible(network, situation) {
+      model.expect_sound_from(network, situation, Schedule.from(network, situation, []))
+    } else {
+      expect Schedule.from(network, situation, []) fails SituationError(_)
+    }
+  }
+}
