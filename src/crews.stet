@@ -40,9 +40,7 @@ pub fn assign_jobs(network: Network, outset: Outset, order: [Int]) -> List<Job> 
   claim terminates
 
   spec times = network.edges.map(edge => edge.repair_time else 0)
-  var jobs = copy outset.begun, is_assigned = List.filled(network.edges.size, false)
-  for job in outset.begun { is_assigned[job.edge] = true }
-
+  var jobs = copy outset.begun, is_assigned = edges_taken(network, outset.begun)
   var free_at = copy outset.free_at
   var queue = Heap.of(List.filled_by(free_at.size, crew => (free_at[crew], crew)), (a, b) => a < b)
   for at, edge in order {
@@ -82,4 +80,16 @@ pub fn assign_jobs(network: Network, outset: Outset, order: [Int]) -> List<Job> 
   }
 
   jobs
+}
+
+// For each edge, whether one of the jobs is on it.
+pub fn edges_taken(network: Network, jobs: [Job]) -> List<Bool> {
+  proved require every job in jobs { 0 <= job.edge < network.edges.size }
+  claim result.size == network.edges.size
+    and every edge, is_taken in result { is_taken == jobs.any(job => job.edge == edge) }
+
+  var taken = List.filled(network.edges.size, false)
+  for job in jobs { taken[job.edge] = true }
+
+  taken
 }

@@ -3,6 +3,7 @@
 
 part proofs/zones
 
+import ./crews { Job, edges_taken }
 import ./network { Edge, Network, total_repair_time }
 import ./proofs/paths
 import ./rules
@@ -12,8 +13,9 @@ import ./schedule { CutOff }
 // those of no importance that nothing can reach.
 pub const supplied = 0
 
-// A broken edge between two different zones.
-pub data Link { edge: Int, from: Size, to: Size, time: Int }
+// A broken edge between two different zones. One that's under way needs no crew, and works once its
+// time has passed.
+pub data Link { edge: Int, from: Size, to: Size, time: Int, is_under_way: Bool = false }
 
 pub fn Link.other_end(self, zone: Size) -> Size {
   if @from == zone { @to } else { @from }
@@ -28,7 +30,10 @@ pub type Damage {
   pub readonly links: List<Link>,
   // For each zone, the positions in `links` of those that end there.
   pub readonly links_at: List<List<Size>>,
+  // The positions of those that are under way.
+  pub readonly under_way: List<Size>,
 }
+  claim every at in @under_way { at < @links.size }
   claim @importance.size > 0 and leads_outward(@links, @importance.size)
   claim (every total in @importance { total >= 0 }) and @importance.sum() <= Int.max_value()
   claim every link in @links {
@@ -40,7 +45,13 @@ pub type Damage {
   claim @links.sum(link => link.time) <= Int.max_value()
   claim lists_links_by_zone(@importance.size, @links, @links_at)
 
-pub fn Damage.of(network: Network) -> Damage fails CutOff {
+// `network` is the work that's left, so a begun job whose edge is broken there is under way.
+pub fn Damage.of(network: Network, begun: [Job] = []) -> Damage fails CutOff {
+  proved require every job in begun { 0 <= job.edge < network.edges.size }
+  claim if succeeds {
+    every link in result.links { link.is_under_way == begun.any(job => job.edge == link.edge) }
+  }
+
   claim if succeeds {
     result.has_importance_of(network) and result.describes(network)
   }
@@ -66,6 +77,8 @@ pub fn Damage.of(network: Network) -> Damage fails CutOff {
 
   zone_of: List<Size> = found.map(zone => zone else supplied)
   var links = List<Link>(), links_at = List.filled(zone_count, List<Size>())
+  var under_way = List<Size>()
+  is_begun = edges_taken(network, begun)
   for number, edge in network.edges {
     invariant are_links_of(network, zone_of, links, number)
     invariant lists_links_by_zone(zone_count, links, links_at)
@@ -73,8 +86,10 @@ pub fn Damage.of(network: Network) -> Damage fails CutOff {
     invariant links.size <= network.edges[..number].count(done => done.repair_time is not none)
 
     time = edge.repair_time else continue
-    link = Link { edge: number, from: zone_of[edge.from], to: zone_of[edge.to], time }
+    (from, to) = (zone_of[edge.from], zone_of[edge.to])
+    link = Link { edge: number, from, to, time, is_under_way: is_begun[number] }
     if link.from == link.to { continue }
+    if link.is_under_way { under_way.push(links.size) }
     links_at[link.from].push(links.size)
     links_at[link.to].push(links.size)
     links.push(link)
@@ -85,7 +100,7 @@ pub fn Damage.of(network: Network) -> Damage fails CutOff {
   proof enough_links(links, zone_count)
   proof few_broken_edges(network, found, zone_count)
   importance = importance_by_zone(network.importance, zone_of, zone_count)
-  Damage { zone_of, importance, links, links_at }
+  Damage { zone_of, importance, links, links_at, under_way }
 }
 
 pub fn Damage.zone_count(self) -> Size { @importance.size }
@@ -93,14 +108,15 @@ pub fn Damage.zone_count(self) -> Size { @importance.size }
 // Whether there's only one way to reach each zone.
 pub fn Damage.is_tree(self) -> Bool { @links.size == @zone_count() - 1 }
 
-// The positions of the links that are worth repairing: the quickest between each two zones.
+// The positions of the links that are worth repairing: the quickest between each two zones. One
+// that's under way waits for no crew, so it's only compared with others that are.
 pub fn Damage.quickest_links(self) -> List<Size> {
   claim every at in result { at < @links.size }
   claim never panics
 
-  var quickest = Map<(Size, Size), Size>()
+  var quickest = Map<(Size, Size, Bool), Size>()
   for at, link in @links {
-    ends = (min(link.from, link.to), max(link.from, link.to))
+    ends = (min(link.from, link.to), max(link.from, link.to), link.is_under_way)
     if quickest.get(ends) is some(best) and @links[best].time <= link.time { continue }
     quickest[ends] = at
   }

@@ -13,14 +13,16 @@ import ./proofs/capacity
 import ./proofs/paths
 import ./rules
 import ./schedule { Schedule }
+import ./situation { Outset }
 import ./tree { Tree, back_by_deadline, spanning_tree_is_rooted }
 
 // A tree of zones in the network's own terms. All but `zone_of` have an entry for each zone.
 data Outline { zone_of: List<Size>, parent: List<Size>, edge: List<Int?>, time: List<Int> }
 
-// The merges' delay is a bound, and the two tests here carry that over to the network and the
-// schedule. Both are proved to pass.
-pub fn best_schedule(network: Network, damage: Damage) -> Schedule {
+// One crew finishes its begun jobs before it starts another, so the best way to go on is the best
+// order for the work that's left. The merges' delay is a bound for that, and the test here carries
+// it over to the network. It's proved to pass.
+pub fn best_schedule(network: Network, outset: Outset, left: Network, damage: Damage) -> Schedule {
   proved require damage.is_tree(), damage.describes(network), damage.has_importance_of(network)
   proved require rules.left_waiting(network, rules.every_edge(network)).is_empty()
   claim rules.is_sound(network, 1, result) and rules.restores_all_in_reach(network, result)
@@ -31,11 +33,11 @@ pub fn best_schedule(network: Network, damage: Damage) -> Schedule {
   tree = Tree.grow(damage, 0)
   outline = Outline.of(damage, tree)
   proof tree_is_only_way(network, damage, tree, outline)
-  if not outline.is_only_way_through(network) { panic("the tree has every edge between zones") }
+  if not outline.is_only_way_through(left) { panic("the tree has every edge between zones") }
 
   proof spanning_tree_is_rooted(damage, tree)
   sequence = best_sequence(damage.importance, outline.parent, outline.time)
-  schedule = tree.schedule(network, damage, sequence.zones, 1)
+  schedule = tree.schedule(network, damage, sequence.zones, outset)
   proof no_rival_is_better(network, outline, damage.importance, sequence.delay, schedule)
   prove every timing: Timing {
     if is_back_to_back(tree.parent, tree.time, sequence.zones, timing.back_at) {
@@ -45,8 +47,6 @@ pub fn best_schedule(network: Network, damage: Damage) -> Schedule {
   } by {
     schedule_keeps_time(network, damage, tree, sequence.zones, schedule, timing.back_at)
   }
-
-  if schedule.total_delay != sequence.delay { panic("the order has the delay that was added up") }
 
   prove every rival: Schedule {
     if rules.is_sound(network, 1, rival) { sequence.delay <= rival.total_delay }

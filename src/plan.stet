@@ -7,10 +7,11 @@ import ./optimal
 import ./rules
 import ./schedule { CutOff, Schedule }
 import ./search
+import ./situation { Outset, Situation, SituationError }
 
 // What's known about how good a plan is.
 pub type Quality =
-  // No schedule has a smaller total delay.
+  // No schedule from the same situation has a smaller total delay.
   | optimal
   // None of the small changes that the search tries makes it better.
   | locally_best
@@ -41,14 +42,28 @@ pub fn Plan.of(network: Network, crews: CrewCount = 1, effort: Size = default_ef
   claim never panics
   claim terminates
 
-  damage = Damage.of(network)
-  if crews == 1 and damage.is_tree() {
-    return Plan { schedule: optimal.best_schedule(network, damage), quality: :optimal }
+  plan_after(network, Outset.first(network, crews), network, effort)
+}
+
+// The same from a situation. The plan keeps the begun jobs, and covers the whole outage.
+pub fn Plan.from(network: Network, situation: Situation, effort: Size = default_effort) -> Plan
+    fails SituationError | CutOff {
+  outset = Outset.of(network, situation)
+  plan_after(network, outset, outset.work_left(network), effort)
+}
+
+fn plan_after(network: Network, outset: Outset, left: Network, effort: Size) -> Plan fails CutOff {
+  damage = Damage.of(left, outset.begun)
+  if outset.free_at.size == 1 and damage.is_tree() {
+    return Plan {
+      schedule: optimal.best_schedule(network, outset, left, damage),
+      quality: :optimal,
+    }
   }
 
-  (best, is_finished) = search.improve(damage, crews, effort)
+  (best, is_finished) = search.improve(damage, outset.waits(), effort)
   Plan {
-    schedule: best.tree.schedule(network, damage, best.zones, crews),
+    schedule: best.tree.schedule(network, damage, best.zones, outset),
     quality: if is_finished { :locally_best } else { :out_of_effort },
   }
 }

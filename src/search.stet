@@ -1,6 +1,8 @@
 // Local search, for a mesh or for several crews, where no quick rule gives the best plan.
+//
+// Times here count from when the first crew is free, and `waits` has the time at which each crew
+// is, from the soonest up.
 
-import ./crews { CrewCount }
 import ./damage { Damage }
 import ./merge { Sequence, has_each_zone, is_top_down }
 import ./proofs/sums { picked_sum, picks_fit }
@@ -16,7 +18,7 @@ pub spec fn Candidate.is_whole(self, damage: Damage) -> Bool {
 
 type Search {
   damage: read Damage,
-  crews: CrewCount,
+  waits: List<Int>,
   // The links that an exchange may bring in. A slower link between the same zones can seem better
   // by changing the order of the jobs, but the quicker one in its place never does worse.
   useful_links: List<Size>,
@@ -34,28 +36,30 @@ type Exchanges = no_slower | all | in_place
 type Move = swap | advance | put_off
 
 // Returns the best candidate that it finds, and whether it tried all that it wanted to.
-pub fn improve(damage: Damage, crews: CrewCount, effort: Size) -> (Candidate, Bool) {
+pub fn improve(damage: Damage, waits: [Int], effort: Size) -> (Candidate, Bool) {
   claim result.0.is_whole(damage)
   claim never panics
   claim terminates
 
-  least_work = candidate(damage, crews, Tree.grow(damage, 0))
+  least_work = candidate(damage, waits, Tree.grow(damage, 0))
 
   // With a crew for each job, they all start at once, and a zone waits for the slowest link on its
   // way. No tree does better on that than the one with the least work.
-  if crews >= least_work.zones.size { return (least_work, true) }
+  if damage.under_way.is_empty() and waits.count(wait => wait == 0) >= least_work.zones.size {
+    return (least_work, true)
+  }
 
   // On a large mesh, choosing the tree would use all the effort, so half is kept for moving jobs.
-  kept = if crews > 1 { effort / 2 } else { 0 }
+  kept = if waits.size > 1 { effort / 2 } else { 0 }
   useful_links = damage.quickest_links()
-  var search = Search { damage, crews, useful_links, best: least_work, effort: effort - kept }
+  var search = Search { damage, waits, useful_links, best: least_work, effort: effort - kept }
   var is_finished = true
   if not damage.is_tree() {
     search.choose_tree() catch _ { is_finished = false }
   }
 
   search.effort += kept
-  if crews > 1 {
+  if waits.size > 1 {
     search.suit_crews() catch _ { is_finished = false }
   }
 
@@ -85,7 +89,7 @@ fn Search.settle(edit self, take start: Tree) fails OutOfEffort {
     decreases (if least is none { 1 } else { 0 }, least else 0)
 
     @spend(@damage.links.size)
-    tried = candidate(@damage, @crews, tree)
+    tried = candidate(@damage, @waits, tree)
     if least is some(delay) and delay <= tried.delay { return }
     least = tried.delay
     tree = Tree.for_order(@damage, tried.zones)
@@ -124,9 +128,9 @@ fn Search.bring_in(edit self, link: Size, which: Exchanges) -> Bool fails OutOfE
     if which is :no_slower and @damage.links[link].time > @best.tree.time[exchange.cut] { continue }
     @spend(@best.zones.size)
     tried = if which is :in_place {
-      exchanged_in_place(@damage, @crews, @best, exchange)
+      exchanged_in_place(@damage, @waits, @best, exchange)
     } else {
-      candidate(@damage, @crews, @best.tree.after(@damage, exchange))
+      candidate(@damage, @waits, @best.tree.after(@damage, exchange))
     }
 
     if @keep_if_better(tried) { return true }
@@ -190,7 +194,7 @@ fn Search.try_move(edit self, move: Move, first: Size, last: Size, top_down: [Si
   }
 
   proof reordering_keeps_zones(@best.zones, zones, @damage.importance.size)
-  delay = shared_delay(@damage, @crews, @best.tree, zones, top_down)
+  delay = shared_delay(@damage, @waits, @best.tree, zones, top_down)
   if delay < @best.delay { (@best.zones, @best.delay) = (zones, delay) }
 }
 
@@ -211,21 +215,21 @@ fn Search.spend(edit self, steps: Int) fails OutOfEffort {
 }
 
 // The tree with its best order for one crew, which is a good start for several too.
-fn candidate(damage: Damage, crews: CrewCount, take tree: Tree) -> Candidate {
+fn candidate(damage: Damage, waits: [Int], take tree: Tree) -> Candidate {
   proved require tree.spans(damage)
   claim result.is_whole(damage) and is_top_down(result.tree.parent, result.zones)
   claim never panics
   claim terminates
 
   Sequence { zones, delay } = tree.best_sequence(damage)
-  shared = if crews == 1 { delay } else { shared_delay(damage, crews, tree, zones, zones) }
+  shared = if waits.size == 1 { delay } else { shared_delay(damage, waits, tree, zones, zones) }
   Candidate { tree, zones, delay: shared }
 }
 
 // The candidate whose job on the new link takes the place of the one on the link that's dropped.
 fn exchanged_in_place(
   damage: Damage,
-  crews: CrewCount,
+  waits: [Int],
   before: Candidate,
   exchange: Exchange,
 ) -> Candidate {
@@ -246,20 +250,14 @@ fn exchanged_in_place(
   })
 
   proof reordering_keeps_zones(before.zones, zones, damage.importance.size)
-  delay = shared_delay(damage, crews, tree, zones, tree.best_sequence(damage).zones)
+  delay = shared_delay(damage, waits, tree, zones, tree.best_sequence(damage).zones)
   Candidate { tree, zones, delay }
 }
 
 // The total delay when each zone's link in turn goes to the crew that's free first. It's what
 // Schedule.of works out, but far quicker. `top_down` has each zone after the one that it hangs
 // from.
-fn shared_delay(
-  damage: Damage,
-  crews: CrewCount,
-  tree: Tree,
-  zones: [Size],
-  top_down: [Size],
-) -> i128 {
+fn shared_delay(damage: Damage, waits: [Int], tree: Tree, zones: [Size], top_down: [Size]) -> i128 {
   proved require tree.spans(damage)
   proved require has_each_zone(zones, damage.importance.size),
     has_each_zone(top_down, damage.importance.size)
@@ -269,22 +267,27 @@ fn shared_delay(
 
   proof spanning_tree_is_rooted(damage, tree)
   spec (started, counted) = (zones.map(zone => Int(zone)), top_down.map(zone => Int(zone)))
-  var back_at = List.filled(damage.zone_count(), 0)
-  var free_at = Heap.of(List.filled(min(crews, zones.size), 0), (a, b) => a < b)
+
+  // A u64 has room for a crew's wait and all the links' times.
+  var back_at = List.filled(damage.zone_count(), u64(0))
+  var free_at = Heap.of(waits.first_items(zones.size).map(wait => u64(wait)), (a, b) => a < b)
   for at, zone in zones {
-    invariant free_at.size == min(crews, zones.size) and every time in back_at { time >= 0 }
-    invariant every time in free_at.items() { 0 <= time <= picked_sum(tree.time, started[..at]) }
+    invariant free_at.size == min(waits.size, zones.size)
+    invariant every time in free_at.items() {
+      time <= Int.max_value() + picked_sum(tree.time, started[..at])
+    }
 
     proof picks_fit(tree.time, started[..at])
     proof picks_fit(tree.time, started[..at + 1])
-    back_at[zone] = tree.time[zone] + (free_at.peek() else panic("a job has a crew"))
+    back_at[zone] = u64(tree.time[zone])
+    if not damage.under_way.is_empty() and damage.links[tree.link[zone]].is_under_way { continue }
+    back_at[zone] += free_at.peek() else panic("a job has a crew")
     free_at.replace_first(back_at[zone], (a, b) => a < b)
   }
 
   var delay = i128(0)
   for at, zone in top_down {
-    invariant every time in back_at { time >= 0 }
-    invariant 0 <= delay <= picked_sum(damage.importance, counted[..at]) * Int.max_value()
+    invariant 0 <= delay <= picked_sum(damage.importance, counted[..at]) * u64.max_value()
 
     proof picks_fit(damage.importance, counted[..at + 1])
     back_at[zone] = max(back_at[zone], back_at[tree.parent[zone]])

@@ -1,3 +1,4 @@
+import ./situation { Outset }
 import ../tests/samples { FewCrews, Mesh }
 
 test "the search judges a candidate as its schedule will" (
@@ -7,30 +8,32 @@ test "the search judges a candidate as its schedule will" (
 ) {
   network = mesh.network()
   damage = Damage.of(network)
-  (best, _) = improve(damage, crews, effort)
-  expect best.tree.schedule(network, damage, best.zones, crews).total_delay == best.delay
+  (best, _) = improve(damage, at_once(crews), effort)
+  expect best.tree.schedule(network, damage, best.zones, Outset.first(network, crews)).total_delay
+    == best.delay
 }
 
 test "once the search has finished, no exchange of links helps several crews" {
   (crews, seed) = (each(2, 3), each(0..200))
   damage = Damage.of(samples.grid(seed, 4))
-  (best, is_finished) = improve(damage, crews, 1_000_000)
+  (best, is_finished) = improve(damage, at_once(crews), 1_000_000)
   expect is_finished
   for link in 0..damage.links.size {
     if best.tree.has(damage, link) { continue }
     for exchange in best.tree.exchanges_for(damage, link).0 {
-      expect best.delay <= candidate(damage, crews, best.tree.after(damage, exchange)).delay
+      expect best.delay
+        <= candidate(damage, at_once(crews), best.tree.after(damage, exchange)).delay
     }
   }
 }
 
 test "an exchange in place changes one job's link, and moves no job" {
   damage = Damage.of(samples.grid(each(0..5), 4))
-  before = candidate(damage, 3, Tree.grow(damage, 0))
+  before = candidate(damage, at_once(3), Tree.grow(damage, 0))
   for link in 0..damage.links.size {
     if before.tree.has(damage, link) { continue }
     for exchange in before.tree.exchanges_for(damage, link).0 {
-      after = exchanged_in_place(damage, 3, before, exchange)
+      after = exchanged_in_place(damage, at_once(3), before, exchange)
       expect after.zones.map(zone => after.tree.link[zone])
         == before.zones.map(zone => if zone == exchange.cut {
           link
@@ -59,7 +62,8 @@ test "settling improves a start, until the best tree for its order gains nothing
   start = search.best.delay
   search.settle(Tree.grow(damage, 100))
   expect search.best.delay < start
-  expect candidate(damage, 1, Tree.for_order(damage, search.best.zones)).delay == search.best.delay
+  expect candidate(damage, at_once(1), Tree.for_order(damage, search.best.zones)).delay
+    == search.best.delay
 }
 
 test "jobs are still moved when choosing the tree could use all the effort" {
@@ -67,8 +71,8 @@ test "jobs are still moved when choosing the tree could use all the effort" {
   var greedy = search_from(damage, 3, Tree.grow(damage, 0), 20_000)
   expect greedy.choose_tree() fails OutOfEffort {}
 
-  (best, _) = improve(damage, 3, 20_000)
-  expect best.delay < candidate(damage, 3, best.tree).delay
+  (best, _) = improve(damage, at_once(3), 20_000)
+  expect best.delay < candidate(damage, at_once(3), best.tree).delay
 }
 
 test "the effort that's given is all used, and no more" {
@@ -79,10 +83,19 @@ test "the effort that's given is all used, and no more" {
   if crews > 1 { search.suit_crews() }
 
   needed = 1_000_000 - search.effort
-  expect improve(damage, crews, needed).1 and not improve(damage, crews, needed - 1).1
+  expect improve(damage, at_once(crews), needed).1
+    and not improve(damage, at_once(crews), needed - 1).1
 }
 
-fn search_from(damage: Damage, crews: CrewCount, take tree: Tree, effort: Int) -> Search {
+fn at_once(crews: Size) -> List<Int> { List.filled(crews, 0) }
+
+fn search_from(damage: Damage, crews: Size, take tree: Tree, effort: Int) -> Search {
   useful_links = damage.quickest_links()
-  Search { damage, crews, useful_links, best: candidate(damage, crews, tree), effort }
+  Search {
+    damage,
+    waits: at_once(crews),
+    useful_links,
+    best: candidate(damage, at_once(crews), tree),
+    effort,
+  }
 }

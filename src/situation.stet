@@ -116,6 +116,29 @@ pub fn Outset.of(network: Network, situation: Situation) -> Outset fails Situati
   Outset { begun, free_at }
 }
 
+// When the first crew is free. The planner counts its times from then.
+pub fn Outset.start(self) -> Int { @free_at.min() else panic("there's a crew") }
+
+// How long after the start each crew is free, from the soonest up.
+pub fn Outset.waits(self) -> List<Int> {
+  start = @start()
+  @free_at.map(time => time - start).sorted()
+}
+
+// The network as it is at the start. An edge whose job has finished works, and one whose job is
+// under way has the time that's left as its repair time.
+pub fn Outset.work_left(self, network: Network) -> Network {
+  start = @start()
+  var edges = copy network.edges
+  for job in @begun {
+    edges[job.edge].repair_time = if job.finish > start { job.finish - start } else { none }
+  }
+
+  Network.new(network.importance, edges, network.sources) catch _ {
+    panic("it only has less to repair")
+  }
+}
+
 fn check_times(network: Network, situation: Situation) fails SituationError {
   last_arrival = situation.arrivals.max() else fail :no_crew
   if situation.now < 0 { fail :negative_now }

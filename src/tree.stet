@@ -2,7 +2,6 @@
 
 part proofs/tree_shape, proofs/tree_supply
 
-import ./crews { CrewCount }
 import ./damage { Damage, supplied }
 import ./merge {
   Depths, Sequence, are_amounts, best_sequence, has_each_zone, is_deeper_than_parent,
@@ -12,7 +11,8 @@ import ./network { Network }
 import ./proofs/paths
 import ./proofs/sums
 import ./rules
-import ./schedule { Schedule }
+import ./schedule { Schedule, schedule_after }
+import ./situation { Outset }
 
 // For each zone: the one that it hangs from, and the position and the repair time of the link
 // between them. The supplied zone has no link, and its entries are all 0.
@@ -86,7 +86,8 @@ fn is_cheaper(a: Offer, b: Offer) -> Bool { (a.cost, a.link) < (b.cost, b.link) 
 
 // Grows a tree from the supplied zone, always by the cheapest link. A link costs its own time, plus
 // this percentage of the time on the way to it. So 0 gives the least work in all, as Prim's
-// algorithm does, and 100 gives each zone its shortest path, as Dijkstra's does.
+// algorithm does, and 100 gives each zone its shortest path, as Dijkstra's does. A link that's
+// under way is no work, so its own time only counts as part of the way.
 pub fn Tree.grow(damage: Damage, percentage: Int) -> Tree {
   proved require 0 <= percentage <= 100
   claim result.spans(damage)
@@ -124,7 +125,8 @@ pub fn Tree.grow(damage: Damage, percentage: Int) -> Tree {
 
       neighbor = damage.links[link].other_end(zone)
       if distance[neighbor] is not none { continue }
-      cost = i128(way) * percentage + i128(damage.links[link].time) * 100
+      own_share = if damage.links[link].is_under_way { percentage } else { 100 }
+      cost = i128(way) * percentage + i128(damage.links[link].time) * own_share
       queue.push(Offer { cost, zone: neighbor, link }, is_cheaper)
     }
   }
@@ -225,26 +227,32 @@ pub fn Tree.best_sequence(self, damage: Damage) -> Sequence {
   best_sequence(damage.importance, @parent, @time)
 }
 
+// The links of these zones that need a crew, in the same order.
+pub fn Tree.new_jobs(self, damage: Damage, zones: [Size]) -> List<Size> {
+  zones.map(zone => @link[zone]).filter(link => not damage.links[link].is_under_way)
+}
+
 // The schedule that starts on the zones' links in this order.
 pub fn Tree.schedule(
   self,
   network: Network,
   damage: Damage,
   zones: [Size],
-  crews: CrewCount,
+  outset: Outset,
 ) -> Schedule {
   proved require @spans(damage), damage.describes(network), has_each_zone(zones, @parent.size)
   proved require rules.left_waiting(network, rules.every_edge(network)).is_empty()
-  claim rules.is_sound(network, crews, result) and rules.restores_all_in_reach(network, result)
+  claim rules.is_sound(network, outset.free_at.size, result)
+    and rules.restores_all_in_reach(network, result)
   claim result.jobs.size == zones.size
     and every at, job in result.jobs { job.edge == @edge_into(damage, zones[at]) }
-  claim if crews == 1 { rules.has_no_pause(result.jobs) }
+  claim if outset.free_at.size == 1 { outset.goes_straight_on(result.jobs) }
   claim never panics
   claim terminates
 
-  order = zones.map(zone => damage.links[@link[zone]].edge)
+  order = @new_jobs(damage, zones).map(link => damage.links[link].edge)
   proof tree_connects_all(network, damage, self, zones, order)
-  schedule = Schedule.of(network, order, crews) catch _ {
+  schedule = schedule_after(network, outset, order) catch _ {
     panic("a tree has one broken edge into each zone")
   }
 

@@ -149,7 +149,17 @@ pub fn least_delay_for_one_crew(network: Network) -> Int {
 // many does no harm at the end, so it tries every order of all the jobs, each going to a crew
 // that's free first.
 pub fn least_delay(network: Network, crews: Int) -> Int {
-  least_delay_after(network, [], List.filled(crews, 0), samples.broken_edges(network))
+  least_delay_from(network, samples.hour_zero(crews))
+}
+
+pub fn least_delay_from(network: Network, situation: Situation) -> Int {
+  begun = situation.begun.map(job => as_job(network, job))
+  least_delay_after(
+    network,
+    begun,
+    free_times(network, situation),
+    samples.unbegun_edges(network, situation),
+  )
 }
 
 fn least_delay_after(network: Network, jobs: [Job], free_at: [Int], left: [Int]) -> Int {

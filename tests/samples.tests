@@ -1,7 +1,7 @@
 // Small networks for tests to generate. They have few values, so that ties and zeros are common.
 
 import random
-import repair { BegunJob, Edge, Network, Situation }
+import repair { BegunJob, Edge, Network, Plan, Situation }
 
 pub type Pick = Int where 0 <= it < 60
 pub type Weight = Int where 0 <= it <= 9
@@ -101,6 +101,20 @@ pub fn grid(seed: Int, side: Size) -> Network {
 
 pub fn hour_zero(crews: Size) -> Situation {
   Situation { now: 0, arrivals: List.filled(crews, 0), begun: [] }
+}
+
+// Each begun job is an edge, a crew and a start.
+pub fn situation_at(now: Int, arrivals: [Int], begun: [(Int, Int, Int)]) -> Situation {
+  Situation {
+    now,
+    arrivals,
+    begun: begun.map(((edge, crew, start)) => BegunJob { edge, crew, start }),
+  }
+}
+
+// Each job as "edge/crew start-finish".
+pub fn jobs_of(plan: Plan) -> Text {
+  plan.schedule.jobs.map(job => "{job.edge}/{job.crew} {job.start}-{job.finish}").join(", ")
 }
 
 // Some hours into the storm. A crew may be late, or yet to come, and the crews have taken edges at
