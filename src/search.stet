@@ -3,13 +3,17 @@
 // Times here count from when the first crew is free, and `waits` has the time at which each crew
 // is, from the soonest up.
 
-import ./damage { Damage }
+part under_way
+
+import ./damage { Damage, Link }
 import ./merge { Sequence, has_each_zone, is_top_down }
 import ./proofs/sums { picked_sum, picks_fit }
 import ./tree { Exchange, Tree, spanning_tree_is_rooted }
 
 // A tree, the order in which to start on its zones' links, and the total delay that comes of that.
-pub data Candidate { tree: Tree, zones: List<Size>, delay: i128 }
+// It's overtaken if a job under way that isn't in the tree would bring a zone back sooner, and then
+// the real delay may be less.
+pub data Candidate { tree: Tree, zones: List<Size>, delay: i128, is_overtaken: Bool }
 
 // The tree reaches every zone, and the order has them all.
 pub spec fn Candidate.is_whole(self, damage: Damage) -> Bool {
@@ -41,12 +45,23 @@ pub fn improve(damage: Damage, waits: [Int], effort: Size) -> (Candidate, Bool) 
   claim never panics
   claim terminates
 
-  least_work = candidate(damage, waits, Tree.grow(damage, 0))
+  var least_work = candidate(damage, waits, Tree.grow(damage, 0))
+  if least_work.tree.goes_round(damage) {
+    least_work = needed_jobs(damage, waits, least_work.tree.new_jobs(damage, least_work.zones))
+  }
 
-  // With a crew for each job, they all start at once, and a zone waits for the slowest link on its
-  // way. No tree does better on that than the one with the least work.
-  if damage.under_way.is_empty() and waits.count(wait => wait == 0) >= least_work.zones.size {
-    return (least_work, true)
+  // With a free crew for each job, they all start at once, and a zone waits for the slowest link on
+  // its way. No tree does better on that than the one with the least work, unless it goes round a
+  // job under way.
+  free_crews = waits.count(wait => wait == 0)
+  if damage.under_way.is_empty() {
+    if free_crews >= least_work.zones.size { return (least_work, true) }
+  } else {
+    jobs = Tree.quickest(damage).new_jobs(damage, least_work.zones)
+    if free_crews >= jobs.size {
+      quickest = needed_jobs(damage, waits, jobs)
+      return (if quickest.delay < least_work.delay { quickest } else { least_work }, true)
+    }
   }
 
   // On a large mesh, choosing the tree would use all the effort, so half is kept for moving jobs.
@@ -194,12 +209,19 @@ fn Search.try_move(edit self, move: Move, first: Size, last: Size, top_down: [Si
   }
 
   proof reordering_keeps_zones(@best.zones, zones, @damage.importance.size)
-  delay = shared_delay(@damage, @waits, @best.tree, zones, top_down)
-  if delay < @best.delay { (@best.zones, @best.delay) = (zones, delay) }
+  (delay, is_overtaken) = shared_delay(@damage, @waits, @best.tree, zones, top_down)
+  if delay < @best.delay or is_overtaken {
+    _ = @keep_if_better(Candidate { tree: @best.tree, zones, delay, is_overtaken })
+  }
 }
 
-fn Search.keep_if_better(edit self, take tried: Candidate) -> Bool {
+fn Search.keep_if_better(edit self, take tried: Candidate) -> Bool fails OutOfEffort {
   proved require tried.is_whole(@damage)
+
+  // So the best one never has a needless job, however soon the effort runs out.
+  if (tried.delay < @best.delay or tried.is_overtaken) and tried.tree.goes_round(@damage) {
+    return @try_jobs(tried.tree.new_jobs(@damage, tried.zones))
+  }
 
   if tried.delay >= @best.delay { return false }
   @best = tried
@@ -222,8 +244,9 @@ fn candidate(damage: Damage, waits: [Int], take tree: Tree) -> Candidate {
   claim terminates
 
   Sequence { zones, delay } = tree.best_sequence(damage)
-  shared = if waits.size == 1 { delay } else { shared_delay(damage, waits, tree, zones, zones) }
-  Candidate { tree, zones, delay: shared }
+  if waits.size == 1 { return Candidate { tree, zones, delay, is_overtaken: false } }
+  (shared, is_overtaken) = shared_delay(damage, waits, tree, zones, zones)
+  Candidate { tree, zones, delay: shared, is_overtaken }
 }
 
 // The candidate whose job on the new link takes the place of the one on the link that's dropped.
@@ -250,18 +273,28 @@ fn exchanged_in_place(
   })
 
   proof reordering_keeps_zones(before.zones, zones, damage.importance.size)
-  delay = shared_delay(damage, waits, tree, zones, tree.best_sequence(damage).zones)
-  Candidate { tree, zones, delay }
+  in_order(damage, waits, tree, zones)
 }
 
-// The total delay when each zone's link in turn goes to the crew that's free first. It's what
-// Schedule.of works out, but far quicker. `top_down` has each zone after the one that it hangs
-// from.
-fn shared_delay(damage: Damage, waits: [Int], tree: Tree, zones: [Size], top_down: [Size]) -> i128 {
+fn in_order(damage: Damage, waits: [Int], take tree: Tree, take zones: List<Size>) -> Candidate {
+  (delay, is_overtaken) = shared_delay(damage, waits, tree, zones, tree.best_sequence(damage).zones)
+  Candidate { tree, zones, delay, is_overtaken }
+}
+
+// The total delay when each zone's link in turn goes to the crew that's free first, and whether the
+// tree is then overtaken. If it isn't, that's what a schedule works out, but far quicker.
+// `top_down` has each zone after the one that it hangs from.
+fn shared_delay(
+  damage: Damage,
+  waits: [Int],
+  tree: Tree,
+  zones: [Size],
+  top_down: [Size],
+) -> (i128, Bool) {
   proved require tree.spans(damage)
   proved require has_each_zone(zones, damage.importance.size),
     has_each_zone(top_down, damage.importance.size)
-  claim result >= 0
+  claim result.0 >= 0
   claim never panics
   claim terminates
 
@@ -294,7 +327,12 @@ fn shared_delay(damage: Damage, waits: [Int], tree: Tree, zones: [Size], top_dow
     delay += i128(damage.importance[zone]) * back_at[zone]
   }
 
-  delay
+  is_overtaken = damage.under_way.any(at => {
+    Link { from, to, time, .. } = damage.links[at]
+    max(min(back_at[from], back_at[to]), u64(time)) < max(back_at[from], back_at[to])
+  })
+
+  (delay, is_overtaken)
 }
 
 proof fn reordering_keeps_zones(before: [Size], after: [Size], zone_count: Int) {

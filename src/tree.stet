@@ -94,6 +94,40 @@ pub fn Tree.grow(damage: Damage, percentage: Int) -> Tree {
   claim never panics
   claim terminates
 
+  Tree.grow_by(damage, (link, way, _) => {
+    own_share = if damage.links[link].is_under_way { percentage } else { 100 }
+    i128(way) * percentage + i128(damage.links[link].time) * own_share
+  })
+}
+
+// If every link were being repaired from the start, no tree would bring any zone back sooner.
+pub fn Tree.quickest(damage: Damage) -> Tree {
+  claim result.spans(damage)
+  claim never panics
+  claim terminates
+
+  Tree.grow_by(damage, (link, _, _) => damage.links[link].time)
+}
+
+// The ways by which the supply first gets to each zone, given when each link works. If a link
+// that's under way gets it there as soon as another, it takes that one.
+pub fn Tree.first_ways(damage: Damage, works_from: [i128]) -> Tree {
+  proved require works_from.size == damage.links.size,
+    every time in works_from { 0 <= time <= 1 << 125 }
+  claim result.spans(damage)
+  claim never panics
+  claim terminates
+
+  // A cost is twice the time that the zone is back, and one more if that takes a new job.
+  Tree.grow_by(damage, (link, _, cost_before) => {
+    2 * max(cost_before / 2, works_from[link]) + if damage.links[link].is_under_way { 0 } else { 1 }
+  })
+}
+
+// `cost_of` is given a link, the time on the way to it, and the cost of the link before it.
+fn Tree.grow_by(damage: Damage, cost_of: fn(Size, Int, i128) -> i128) -> Tree {
+  claim result.spans(damage)
+
   var tree = Tree.unlinked(damage), queue = Heap<Offer>()
   var distance = List<Int?>.filled(damage.zone_count(), none)
   queue.push(Offer { cost: 0, zone: supplied, link: 0 }, is_cheaper)
@@ -125,9 +159,7 @@ pub fn Tree.grow(damage: Damage, percentage: Int) -> Tree {
 
       neighbor = damage.links[link].other_end(zone)
       if distance[neighbor] is not none { continue }
-      own_share = if damage.links[link].is_under_way { percentage } else { 100 }
-      cost = i128(way) * percentage + i128(damage.links[link].time) * own_share
-      queue.push(Offer { cost, zone: neighbor, link }, is_cheaper)
+      queue.push(Offer { cost: cost_of(link, way, offer.cost), zone: neighbor, link }, is_cheaper)
     }
   }
 
@@ -169,6 +201,11 @@ pub fn Tree.has(self, damage: Damage, link: Size) -> Bool {
   [damage.links[link].from, damage.links[link].to].any(
     zone => zone != supplied and @link[zone] == link
   )
+}
+
+// Whether it reaches the ends of some link that's under way by other links.
+pub fn Tree.goes_round(self, damage: Damage) -> Bool {
+  damage.under_way.any(link => not @has(damage, link))
 }
 
 pub fn Tree.after(self, damage: Damage, exchange: Exchange) -> Tree {

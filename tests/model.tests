@@ -182,3 +182,10 @@ fn least_delay_after(network: Network, jobs: [Job], free_at: [Int], left: [Int])
 
   delays.min() else panic("a job is left")
 }
+
+// Whether the working edges and the other jobs have joined this job's ends when it finishes.
+pub fn is_joined_anyway(network: Network, jobs: [Job], job: Job) -> Bool {
+  done = jobs.filter(other => other != job and other.finish <= job.finish).map(other => other.edge)
+  edge = network.edges[job.edge]
+  supplied(Network.new(network.importance, network.edges, [edge.from]), done)[edge.to]
+}

@@ -140,3 +140,17 @@ pub fn midway(seed: Int, network: Network, crews: Size) -> Situation {
 pub fn unbegun_edges(network: Network, situation: Situation) -> List<Int> {
   broken_edges(network).filter(edge => not situation.begun.any(job => job.edge == edge))
 }
+
+// A storm in which the jobs that are under way take far longer than they should have.
+pub fn overrun(seed: Int, network: Network, crews: Size) -> (Network, Situation) {
+  var rng = random.new(-seed), edges = copy network.edges
+  situation = midway(seed, network, crews)
+  for job in situation.begun {
+    finish = job.start + (edges[job.edge].repair_time else panic("it's broken"))
+    if finish > situation.now {
+      edges[job.edge].repair_time = finish - job.start + rng.below(40)
+    }
+  }
+
+  (Network.new(network.importance, edges, network.sources), situation)
+}

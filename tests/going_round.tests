@@ -1,0 +1,80 @@
+// Plans that go round a job under way, and those that shouldn't.
+
+import repair { Edge, Network, Plan, Schedule }
+import ./model
+import ./samples { jobs_of, situation_at }
+
+fn slow_crossing(importance: Int) -> Network {
+  edges = [Edge.broken(0, 1, 30), Edge.broken(0, 2, 2), Edge.working(2, 1)]
+  Network.new([0, importance, 0], edges, [0])
+}
+
+test "a free crew goes round a slow job" {
+  plan = Plan.from(slow_crossing(100), situation_at(5, [0, 0], [(0, 0, 0)]))
+  expect jobs_of(plan) == "0/0 0-30, 1/1 5-7"
+  expect plan.schedule.restored_at == [0, 7, 7] and plan.schedule.total_delay == 700
+}
+
+test "it doesn't if that would finish no sooner" {
+  plan = Plan.from(slow_crossing(100), situation_at(28, [0, 0], [(0, 0, 0)]))
+  expect jobs_of(plan) == "0/0 0-30"
+  expect plan.schedule.restored_at == [0, 30, 30] and plan.schedule.total_delay == 3000
+}
+
+test "nor if the other crew comes too late, or nobody gains" {
+  expect jobs_of(Plan.from(slow_crossing(100), situation_at(5, [0, 28], [(0, 0, 0)]))) == "0/0 0-30"
+  expect jobs_of(Plan.from(slow_crossing(0), situation_at(5, [0, 0], [(0, 0, 0)]))) == "0/0 0-30"
+}
+
+test "a slow job that's about to finish beats a quick one between the same nodes" {
+  network = Network.new([0, 1], [Edge.broken(0, 1, 30), Edge.broken(0, 1, 2)], [0])
+  expect jobs_of(Plan.from(network, situation_at(29, [0, 0], [(0, 0, 0)]))) == "0/0 0-30"
+  expect jobs_of(Plan.from(network, situation_at(27, [0, 0], [(0, 0, 0)]))) == "0/0 0-30, 1/1 27-29"
+}
+
+test "each new job brings some node back sooner, whatever the effort" {
+  set_time_limit(120s)
+  (crews, effort) = (each(1, 3, 5, 14), each(0, 300, 100_000))
+  for seed in 0..150 {
+    (network, situation) = samples.overrun(seed, samples.patchy_storm(seed, 8, 7), crews)
+    schedule = Plan.from(network, situation, effort).schedule
+    model.expect_sound_from(network, situation, schedule)
+    for job in schedule.jobs[situation.begun.size..] {
+      expect not model.is_joined_anyway(network, schedule.jobs, job)
+      others = schedule.jobs.filter(other => other != job)
+      expect model.times_restored(network, others) != schedule.restored_at
+    }
+  }
+}
+
+test "with free crews to spare, the total is as small as it could be, with no effort" {
+  for seed in 0..200 {
+    (network, few) = samples.overrun(seed, samples.patchy_storm(seed, 8, 7), 4)
+    var situation = copy few
+    situation.arrivals.grow_by(network.edges.size, situation.now)
+    plan = Plan.from(network, situation, effort: 0)
+    all_at_once = Schedule.from(network, situation, samples.unbegun_edges(network, situation))
+    expect plan.schedule.total_delay == all_at_once.total_delay and plan.quality == :locally_best
+  }
+}
+
+test "no new job of a locally best replan is better placed elsewhere" {
+  set_time_limit(120s)
+  crews = each(2, 3, 5)
+  for seed in 0..200 {
+    (network, situation) = samples.overrun(seed, samples.patchy_storm(seed, 9, 5), crews)
+    plan = Plan.from(network, situation)
+    expect plan.quality == :locally_best
+
+    order = plan.schedule.jobs[situation.begun.size..].map(job => job.edge)
+    for from in 0..order.size {
+      for to in 0..order.size {
+        var moved = copy order, swapped = copy order
+        moved.insert(to, moved.remove(from))
+        swapped.swap(from, to)
+        expect Schedule.from(network, situation, moved).total_delay >= plan.schedule.total_delay
+        expect Schedule.from(network, situation, swapped).total_delay >= plan.schedule.total_delay
+      }
+    }
+  }
+}
