@@ -34,8 +34,9 @@ type Search {
 
 type OutOfEffort {}
 
-// The first two find a new order for each tree. `in_place` leaves the other jobs where they are.
-type Exchanges = no_slower | all | in_place
+// The first two find a new order for each tree. `in_place` leaves the other jobs where they are,
+// and so does `ways_round`, which has the further changes that jobs under way allow.
+type Exchanges = no_slower | all | in_place | ways_round
 
 type Move = swap | advance | put_off
 
@@ -137,6 +138,12 @@ fn Search.bring_in(edit self, link: Size, which: Exchanges) -> Bool fails OutOfE
   if @best.tree.has(@damage, link) { return false }
   (exchanges, steps) = @best.tree.exchanges_for(@damage, link)
   @spend(steps)
+  if which is :ways_round {
+    ring = exchanges.map(exchange => @best.tree.link[exchange.cut])
+    if @damage.links[link].is_under_way { return @wait_instead(ring) }
+    return @go_round_by(link, ring)
+  }
+
   for exchange in exchanges {
     invariant identical(@best, old @best)
 
@@ -167,6 +174,7 @@ fn Search.suit_crews(edit self) fails OutOfEffort {
     before = @best.delay
     @exchange_links(:in_place)
     @exchange_links(:all)
+    if not @damage.under_way.is_empty() { @exchange_links(:ways_round) }
     if @best.delay == before { return }
   }
 }

@@ -6,6 +6,44 @@ part of search
 // Later than any job finishes.
 const never_repaired: i128 = 1 << 125
 
+// `ring` has the tree's links on the ring that this spare one closes. If one of them is under way,
+// a job on this link is an extra one, which has no place in the order yet. So it's tried at each
+// place where it would finish first.
+fn Search.go_round_by(edit self, link: Size, ring: [Size]) -> Bool fails OutOfEffort {
+  slowest = ring
+      .filter(other => @damage.links[other].is_under_way)
+      .map(other => @damage.links[other].time)
+      .max()
+    else return false
+
+  jobs = @best.tree.new_jobs(@damage, @best.zones)
+  for at in 0..=jobs.size {
+    var more = copy jobs
+    more.insert(at, link)
+    @spend(@damage.links.size)
+    if finish_times(@damage, @waits, more)[link] >= slowest { break }
+    if @try_jobs(more) { return true }
+  }
+
+  false
+}
+
+// The links on this ring go round a job under way, so the plan could wait for that and do without
+// any one of them. Its crew could then take any other link, and not just one on the same ring.
+fn Search.wait_instead(edit self, ring: [Size]) -> Bool fails OutOfEffort {
+  jobs = @best.tree.new_jobs(@damage, @best.zones)
+  for dropped in ring {
+    if @damage.links[dropped].is_under_way { continue }
+    for at in 0..@useful_links.size {
+      other = @useful_links[at]
+      if @damage.links[other].is_under_way or @best.tree.has(@damage, other) { continue }
+      if @try_jobs(jobs.map(job => if job == dropped { other } else { job })) { return true }
+    }
+  }
+
+  false
+}
+
 // Tries new jobs on these links, in this order.
 fn Search.try_jobs(edit self, take jobs: List<Size>) -> Bool fails OutOfEffort {
   @spend(@damage.links.size)

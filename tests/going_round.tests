@@ -40,8 +40,9 @@ test "each new job brings some node back sooner, whatever the effort" {
     schedule = Plan.from(network, situation, effort).schedule
     model.expect_sound_from(network, situation, schedule)
     for job in schedule.jobs[situation.begun.size..] {
-      expect not model.is_joined_anyway(network, schedule.jobs, job)
       others = schedule.jobs.filter(other => other != job)
+      done = others.filter(other => other.finish <= job.finish).map(other => other.edge)
+      expect not model.are_ends_joined(network, done, job.edge)
       expect model.times_restored(network, others) != schedule.restored_at
     }
   }
@@ -77,4 +78,55 @@ test "no new job of a locally best replan is better placed elsewhere" {
       }
     }
   }
+}
+
+test "no way round a job under way improves a locally best replan, wherever it goes in the order" {
+  set_time_limit(120s)
+  crews = each(2, 3, 5)
+  for seed in 0..200 {
+    (network, situation) = samples.overrun(seed, samples.patchy_storm(seed, 9, 5), crews)
+    schedule = Plan.from(network, situation).schedule
+    order = schedule.jobs[situation.begun.size..].map(job => job.edge)
+    for spare in samples.unbegun_edges(network, situation).filter(edge => not order.has(edge)) {
+      for at in 0..=order.size {
+        rival = Schedule.from(network, situation, order[..at] + [spare] + order[at..])
+        finish = rival.jobs[situation.begun.size + at].finish
+        sooner = schedule.jobs[..situation.begun.size].filter(job => job.finish <= finish)
+
+        // If it goes round no job under way, it can only replace a new one. That would be an
+        // exchange and a move at once, which no plan is tried for.
+        expect rival.total_delay >= schedule.total_delay
+          or model.are_ends_joined(network, order + sooner.map(job => job.edge), spare)
+      }
+    }
+  }
+}
+
+test "no new job of a locally best replan is better spent on another edge, or left out" {
+  set_time_limit(120s)
+  crews = each(1, 2, 3, 5)
+  for seed in 0..200 {
+    (network, situation) = samples.overrun(seed, samples.patchy_storm(seed, 9, 5), crews)
+    schedule = Plan.from(network, situation).schedule
+    order = schedule.jobs[situation.begun.size..].map(job => job.edge)
+    spares = samples.unbegun_edges(network, situation).filter(edge => not order.has(edge))
+    for at in 0..order.size {
+      for instead in 0..=spares.size {
+        changed = order[..at] + spares[instead..].first_items(1) + order[at + 1..]
+        rival = Schedule.from(network, situation, changed) catch _ { continue }
+        expect rival.restored_at.has(none) or rival.total_delay >= schedule.total_delay
+      }
+    }
+  }
+}
+
+// Edge 2 would go round one slow job, for a total of 1389, and edge 4 goes round the other.
+test "a crew can be taken off one way round and put on another" {
+  ends = [(0, 1), (0, 2), (2, 3), (2, 4), (4, 5), (2, 6), (0, 3), (5, 3)]
+  hours = [3, 6, 8, 5, 6, 17, 16, 11]
+  edges = List.filled_by(8, at => Edge.broken(ends[at].0, ends[at].1, hours[at]))
+  network = Network.new([64, 0, 64, 27, 1, 27, 0], edges + [Edge.working(5, 6)], [0])
+  plan = Plan.from(network, situation_at(2, [7, 0, 0, 0], [(6, 3, 0), (5, 2, 0)]))
+  expect jobs_of(plan) == "6/3 0-16, 5/2 0-17, 1/1 2-8, 4/0 7-13, 3/1 8-13, 0/0 13-16"
+  expect plan.schedule.total_delay == 1308
 }

@@ -183,9 +183,10 @@ fn least_delay_after(network: Network, jobs: [Job], free_at: [Int], left: [Int])
   delays.min() else panic("a job is left")
 }
 
-// Whether the working edges and the other jobs have joined this job's ends when it finishes.
-pub fn is_joined_anyway(network: Network, jobs: [Job], job: Job) -> Bool {
-  done = jobs.filter(other => other != job and other.finish <= job.finish).map(other => other.edge)
-  edge = network.edges[job.edge]
-  supplied(Network.new(network.importance, network.edges, [edge.from]), done)[edge.to]
+// Whether the working edges and these repaired ones join this edge's ends, or supply them both.
+pub fn are_ends_joined(network: Network, repaired: [Int], edge: Int) -> Bool {
+  ends = network.edges[edge]
+  has_supply = supplied(network, repaired)
+  (has_supply[ends.from] and has_supply[ends.to])
+    or supplied(Network.new(network.importance, network.edges, [ends.from]), repaired)[ends.to]
 }
