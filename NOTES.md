@@ -18,7 +18,7 @@ Rules 1 to 4 are about begun and new jobs together.
 - A source may be listed twice, an edge may join a node to itself, and several edges may join the same nodes.
 - Edges have no capacity, and any source can supply any number of nodes. A crew may repair an edge that has no supply yet.
 - A plan restores nodes of importance 0 too, if it can reach them.
-- Each new job of a plan brings some node back sooner than the other jobs would. So it has none whose ends the working edges and the other jobs have joined by the time that it finishes, and it only closes a ring to go round a job under way.
+- A plan has no new job whose ends the working edges and the other jobs have joined by the time that it finishes. A new job only closes a ring to go round a job under way, and only if that brings a node of some importance back sooner.
 - Of several broken edges that aren't begun between the same two parts of the network, a plan only ever repairs the quickest.
 - Crews are all equally fast, and never share or interrupt a job. Without a situation, they're all free at 0. With one, each is free at the latest of now, its arrival and the finishes of its begun jobs. Of crews that are free at once, the lowest number gets the next job.
 - A begun job of no time may be at the start or the finish of another of its crew's, in either order. In the middle of one, it overlaps.

@@ -46,10 +46,7 @@ pub fn improve(damage: Damage, waits: [Int], effort: Size) -> (Candidate, Bool) 
   claim never panics
   claim terminates
 
-  var least_work = candidate(damage, waits, Tree.grow(damage, 0))
-  if least_work.tree.goes_round(damage) {
-    least_work = needed_jobs(damage, waits, least_work.tree.new_jobs(damage, least_work.zones))
-  }
+  least_work = trimmed(damage, waits, candidate(damage, waits, Tree.grow(damage, 0)))
 
   // With a free crew for each job, they all start at once, and a zone waits for the slowest link on
   // its way. No tree does better on that than the one with the least work, unless it goes round a
@@ -58,9 +55,9 @@ pub fn improve(damage: Damage, waits: [Int], effort: Size) -> (Candidate, Bool) 
   if damage.under_way.is_empty() {
     if free_crews >= least_work.zones.size { return (least_work, true) }
   } else {
-    jobs = Tree.quickest(damage).new_jobs(damage, least_work.zones)
-    if free_crews >= jobs.size {
-      quickest = needed_jobs(damage, waits, jobs)
+    tree = Tree.first_ways(damage, damage.links.map(link => i128(link.time)))
+    if free_crews >= tree.new_jobs(damage, least_work.zones).size {
+      quickest = trimmed(damage, waits, candidate(damage, waits, tree))
       return (if quickest.delay < least_work.delay { quickest } else { least_work }, true)
     }
   }
@@ -226,13 +223,16 @@ fn Search.try_move(edit self, move: Move, first: Size, last: Size, top_down: [Si
 fn Search.keep_if_better(edit self, take tried: Candidate) -> Bool fails OutOfEffort {
   proved require tried.is_whole(@damage)
 
-  // So the best one never has a needless job, however soon the effort runs out.
-  if (tried.delay < @best.delay or tried.is_overtaken) and tried.tree.goes_round(@damage) {
-    return @try_jobs(tried.tree.new_jobs(@damage, tried.zones))
-  }
+  if tried.is_overtaken { return @try_jobs(tried.tree.new_jobs(@damage, tried.zones)) }
+  @keep_trimmed_if_better(tried)
+}
 
+// Trimming each one that's kept means that no plan has a needless job, however soon effort runs
+// out.
+fn Search.keep_trimmed_if_better(edit self, take tried: Candidate) -> Bool fails OutOfEffort {
   if tried.delay >= @best.delay { return false }
-  @best = tried
+  if tried.tree.goes_round(@damage) { @spend(2 * @damage.links.size) }
+  @best = trimmed(@damage, @waits, tried)
   true
 }
 

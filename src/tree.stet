@@ -94,23 +94,14 @@ pub fn Tree.grow(damage: Damage, percentage: Int) -> Tree {
   claim never panics
   claim terminates
 
-  Tree.grow_by(damage, (link, way, _) => {
+  Tree.grow_by(damage, (link, way) => {
     own_share = if damage.links[link].is_under_way { percentage } else { 100 }
     i128(way) * percentage + i128(damage.links[link].time) * own_share
   })
 }
 
-// If every link were being repaired from the start, no tree would bring any zone back sooner.
-pub fn Tree.quickest(damage: Damage) -> Tree {
-  claim result.spans(damage)
-  claim never panics
-  claim terminates
-
-  Tree.grow_by(damage, (link, _, _) => damage.links[link].time)
-}
-
-// The ways by which the supply first gets to each zone, given when each link works. If a link
-// that's under way gets it there as soon as another, it takes that one.
+// The ways by which the supply first gets to each zone, given when each link works. Of links that
+// work at the same time, it takes one that's under way.
 pub fn Tree.first_ways(damage: Damage, works_from: [i128]) -> Tree {
   proved require works_from.size == damage.links.size,
     every time in works_from { 0 <= time <= 1 << 125 }
@@ -118,14 +109,13 @@ pub fn Tree.first_ways(damage: Damage, works_from: [i128]) -> Tree {
   claim never panics
   claim terminates
 
-  // A cost is twice the time that the zone is back, and one more if that takes a new job.
-  Tree.grow_by(damage, (link, _, cost_before) => {
-    2 * max(cost_before / 2, works_from[link]) + if damage.links[link].is_under_way { 0 } else { 1 }
+  Tree.grow_by(damage, (link, _) => {
+    2 * works_from[link] + if damage.links[link].is_under_way { 0 } else { 1 }
   })
 }
 
-// `cost_of` is given a link, the time on the way to it, and the cost of the link before it.
-fn Tree.grow_by(damage: Damage, cost_of: fn(Size, Int, i128) -> i128) -> Tree {
+// `cost_of` is given a link and the time on the way to it.
+fn Tree.grow_by(damage: Damage, cost_of: fn(Size, Int) -> i128) -> Tree {
   claim result.spans(damage)
 
   var tree = Tree.unlinked(damage), queue = Heap<Offer>()
@@ -159,7 +149,7 @@ fn Tree.grow_by(damage: Damage, cost_of: fn(Size, Int, i128) -> i128) -> Tree {
 
       neighbor = damage.links[link].other_end(zone)
       if distance[neighbor] is not none { continue }
-      queue.push(Offer { cost: cost_of(link, way, offer.cost), zone: neighbor, link }, is_cheaper)
+      queue.push(Offer { cost: cost_of(link, way), zone: neighbor, link }, is_cheaper)
     }
   }
 

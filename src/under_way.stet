@@ -3,7 +3,8 @@
 
 part of search
 
-// Later than any job finishes.
+// Both are later than any job finishes.
+const in_the_end: i128 = 1 << 124
 const never_repaired: i128 = 1 << 125
 
 // `ring` has the tree's links on the ring that this spare one closes. If one of them is under way,
@@ -45,34 +46,61 @@ fn Search.wait_instead(edit self, ring: [Size]) -> Bool fails OutOfEffort {
 }
 
 // Tries new jobs on these links, in this order.
-fn Search.try_jobs(edit self, take jobs: List<Size>) -> Bool fails OutOfEffort {
+fn Search.try_jobs(edit self, jobs: [Size]) -> Bool fails OutOfEffort {
   @spend(@damage.links.size)
-  tried = needed_jobs(@damage, @waits, jobs)
-  if tried.delay >= @best.delay { return false }
-  @best = tried
-  true
+  @keep_trimmed_if_better(by_first_ways(@damage, @waits, jobs))
 }
 
-// The candidate that has just those of these jobs that bring some zone back sooner than the rest
-// would. Leaving one out frees a crew, and the jobs that then finish earlier can make another
-// needless.
-fn needed_jobs(damage: Damage, waits: [Int], take offered: List<Size>) -> Candidate {
-  var jobs = offered
+// The candidate whose tree has the ways that the supply really takes, given these new jobs. That
+// leaves out any whose ends are joined by the time that it finishes. The others then only finish
+// sooner, so those are still the first ways.
+fn by_first_ways(damage: Damage, waits: [Int], jobs: [Size]) -> Candidate {
+  tree = Tree.first_ways(damage, finish_times(damage, waits, jobs))
+  var place = List.filled(damage.links.size, -1)
+  for at, link in jobs { place[link] = at }
+
+  var zones = List.filled_by(damage.zone_count() - 1, at => Size(at + 1))
+  zones.sort_by_int(zone => place[tree.link[zone]])
+  in_order(damage, waits, tree, zones)
+}
+
+// The candidate without the new jobs that go round a job under way and gain nothing by it. Leaving
+// one out frees a crew, and the jobs that then finish sooner can make another needless.
+fn trimmed(damage: Damage, waits: [Int], take whole: Candidate) -> Candidate {
+  if not whole.tree.goes_round(damage) { return whole }
+
+  var jobs = whole.tree.new_jobs(damage, whole.zones)
   loop {
     decreases jobs.size
 
-    tree = Tree.first_ways(damage, finish_times(damage, waits, jobs))
+    kept = by_first_ways(damage, waits, jobs)
+    needed = Tree.first_ways(damage, deadlines(damage, waits, kept))
     count = jobs.size
-    jobs.retain(link => tree.has(damage, link))
-    if jobs.size < count { continue }
-
-    var place = List.filled(damage.links.size, -1)
-    for at, link in jobs { place[link] = at }
-
-    var zones = List.filled_by(damage.zone_count() - 1, at => Size(at + 1))
-    zones.sort_by_int(zone => place[tree.link[zone]])
-    return in_order(damage, waits, tree, zones)
+    jobs.retain(link => needed.has(damage, link))
+    if jobs.size == count { return kept }
   }
+}
+
+// For each link, when it would work if each new job finished as late as it could without delaying
+// a zone that matters. A job under way that's done by then does as well.
+fn deadlines(damage: Damage, waits: [Int], kept: Candidate) -> List<i128> {
+  tree = kept.tree
+  var works_from = finish_times(damage, waits, tree.new_jobs(damage, kept.zones))
+  top_down = tree.best_sequence(damage).zones
+  var back_at = List.filled(damage.zone_count(), i128(0))
+  for zone in top_down {
+    back_at[zone] = max(back_at[tree.parent[zone]], works_from[tree.link[zone]])
+  }
+
+  var needed_by = List.filled(damage.zone_count(), in_the_end)
+  for zone in reverse top_down {
+    (parent, link) = (tree.parent[zone], tree.link[zone])
+    if damage.importance[zone] > 0 { needed_by[zone] = back_at[zone] }
+    needed_by[parent] = min(needed_by[parent], needed_by[zone])
+    if not damage.links[link].is_under_way { works_from[link] = needed_by[zone] }
+  }
+
+  works_from
 }
 
 // For each link, when it works if these are the new jobs.

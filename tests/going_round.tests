@@ -26,13 +26,20 @@ test "nor if the other crew comes too late, or nobody gains" {
   expect jobs_of(Plan.from(slow_crossing(0), situation_at(5, [0, 0], [(0, 0, 0)]))) == "0/0 0-30"
 }
 
+test "one slow job is gone round and another isn't, where only the first has anyone waiting" {
+  slow = [Edge.broken(0, 1, 30), Edge.broken(0, 2, 30)]
+  network = Network.new([0, 1, 0], slow + [Edge.broken(0, 1, 2), Edge.broken(0, 2, 2)], [0])
+  plan = Plan.from(network, situation_at(5, [0, 0, 0, 0], [(0, 0, 0), (1, 1, 0)]))
+  expect jobs_of(plan) == "0/0 0-30, 1/1 0-30, 2/2 5-7"
+}
+
 test "a slow job that's about to finish beats a quick one between the same nodes" {
   network = Network.new([0, 1], [Edge.broken(0, 1, 30), Edge.broken(0, 1, 2)], [0])
   expect jobs_of(Plan.from(network, situation_at(29, [0, 0], [(0, 0, 0)]))) == "0/0 0-30"
   expect jobs_of(Plan.from(network, situation_at(27, [0, 0], [(0, 0, 0)]))) == "0/0 0-30, 1/1 27-29"
 }
 
-test "each new job brings some node back sooner, whatever the effort" {
+test "each new job connects a node or brings one that matters back sooner, whatever the effort" {
   set_time_limit(120s)
   (crews, effort) = (each(1, 3, 5, 14), each(0, 300, 100_000))
   for seed in 0..150 {
@@ -43,7 +50,10 @@ test "each new job brings some node back sooner, whatever the effort" {
       others = schedule.jobs.filter(other => other != job)
       done = others.filter(other => other.finish <= job.finish).map(other => other.edge)
       expect not model.are_ends_joined(network, done, job.edge)
-      expect model.times_restored(network, others) != schedule.restored_at
+      without = model.times_restored(network, others)
+      expect any node, time in without {
+        time != schedule.restored_at[node] and (time is none or network.importance[node] > 0)
+      }
     }
   }
 }
