@@ -183,7 +183,7 @@ fn Search.move_jobs(edit self) fails OutOfEffort {
   claim never panics
   claim terminates
 
-  top_down = @best.tree.best_sequence(@damage).zones
+  var top_down = @best.tree.best_sequence(@damage).zones
   count = top_down.size
   var distance = 1, fruitless = 0
   while fruitless < count - 1 {
@@ -191,7 +191,7 @@ fn Search.move_jobs(edit self) fails OutOfEffort {
 
     before = @best.delay
     for first in 0..count - distance {
-      for move in Move.all { @try_move(move, first, first + distance, top_down) }
+      for move in Move.all { @try_move(move, first, first + distance, edit top_down) }
     }
 
     fruitless = if @best.delay < before { 0 } else { fruitless + 1 }
@@ -199,7 +199,7 @@ fn Search.move_jobs(edit self) fails OutOfEffort {
   }
 }
 
-fn Search.try_move(edit self, move: Move, first: Size, last: Size, top_down: [Size])
+fn Search.try_move(edit self, move: Move, first: Size, last: Size, edit top_down: List<Size>)
     fails OutOfEffort {
   proved require first < last < top_down.size, has_each_zone(top_down, @damage.importance.size)
   claim never panics
@@ -215,8 +215,12 @@ fn Search.try_move(edit self, move: Move, first: Size, last: Size, top_down: [Si
 
   proof reordering_keeps_zones(@best.zones, zones, @damage.importance.size)
   (delay, is_overtaken) = shared_delay(@damage, @waits, @best.tree, zones, top_down)
-  if delay < @best.delay or is_overtaken {
-    _ = @keep_if_better(Candidate { tree: @best.tree, zones, delay, is_overtaken })
+  if delay >= @best.delay and not is_overtaken { return }
+
+  // A move can make a way round needless, and then the tree changes.
+  goes_round = @best.tree.goes_round(@damage)
+  if @keep_if_better(Candidate { tree: @best.tree, zones, delay, is_overtaken }) and goes_round {
+    top_down = @best.tree.best_sequence(@damage).zones
   }
 }
 
@@ -230,9 +234,14 @@ fn Search.keep_if_better(edit self, take tried: Candidate) -> Bool fails OutOfEf
 // Trimming each one that's kept means that no plan has a needless job, however soon effort runs
 // out.
 fn Search.keep_trimmed_if_better(edit self, take tried: Candidate) -> Bool fails OutOfEffort {
-  if tried.delay >= @best.delay { return false }
-  if tried.tree.goes_round(@damage) { @spend(2 * @damage.links.size) }
-  @best = trimmed(@damage, @waits, tried)
+  var kept = tried
+  if kept.delay < @best.delay and kept.tree.goes_round(@damage) {
+    @spend(2 * @damage.links.size)
+    kept = trimmed(@damage, @waits, kept)
+  }
+
+  if kept.delay >= @best.delay { return false }
+  @best = kept
   true
 }
 

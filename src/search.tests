@@ -13,6 +13,38 @@ test "the search judges a candidate as its schedule will" (
     == best.delay
 }
 
+// Its times count from the start, so it leaves out the delay that came before that.
+test "the search judges a replan as its schedule will, wherever its effort runs out" {
+  set_time_limit(120s)
+  (crews, effort) = (each(3, 5), each(1_000, 3_000, 100_000))
+  for seed in 0..100 {
+    (network, situation) = samples.overrun(seed, samples.storm(seed, 9, 4), crews)
+    outset = Outset.of(network, situation)
+    damage = Damage.of(outset.work_left(network), outset.begun)
+    (best, _) = improve(damage, outset.waits(), effort)
+
+    var delay = 0
+    for node, time in best.tree.schedule(network, damage, best.zones, outset).restored_at {
+      delay += network.importance[node]
+        * max((time else panic("it's connected")) - outset.start(), 0)
+    }
+
+    expect best.delay == delay
+  }
+}
+
+test "moves are still judged rightly after one has made a way round needless" {
+  for seed in 0..300 {
+    (network, situation) = samples.overrun(seed, samples.grid(seed, 4), 5)
+    outset = Outset.of(network, situation)
+    (damage, waits) = (Damage.of(outset.work_left(network), outset.begun), outset.waits())
+    start = trimmed(damage, waits, candidate(damage, waits, Tree.grow(damage, 100)))
+    var search = Search { damage, waits, useful_links: [], best: start, effort: 1_000_000 }
+    search.move_jobs()
+    expect search.best.delay == in_order(damage, waits, search.best.tree, search.best.zones).delay
+  }
+}
+
 test "once the search has finished, no exchange of links helps several crews" {
   (crews, seed) = (each(2, 3), each(0..200))
   damage = Damage.of(samples.grid(seed, 4))
