@@ -253,17 +253,22 @@ pub spec fn is_free_at(network: Network, situation: Situation, crew: Int, time: 
     and every given in situation.begun { given.crew != crew or finish_of(network, given) <= time }
 }
 
-// Rule 7 of NOTES.md. The first jobs are just the begun ones, and each of the others waits for its
-// crew.
+// The jobs are just the begun ones, in some order.
+pub spec fn are_as_begun(network: Network, begun: [BegunJob], jobs: [Job]) -> Bool {
+  jobs.size == begun.size
+    and (every given in begun {
+      any job in jobs { is_as_begun(network, job, given) }
+    })
+    and every job in jobs {
+      any given in begun { is_as_begun(network, job, given) }
+    }
+}
+
+// Rule 7 of NOTES.md. The begun jobs come first, and each of the others waits for its crew.
 pub spec fn goes_on_from(network: Network, situation: Situation, jobs: [Job]) -> Bool {
   count = situation.begun.size
   count <= jobs.size
-    and (every given in situation.begun {
-      any at in 0..count { is_as_begun(network, jobs[at], given) }
-    })
-    and (every at in 0..count {
-      any given in situation.begun { is_as_begun(network, jobs[at], given) }
-    })
+    and are_as_begun(network, situation.begun, jobs[..count])
     and every at in count..jobs.size {
       is_free_at(network, situation, jobs[at].crew, jobs[at].start)
     }

@@ -5,7 +5,7 @@ import ./network { Network }
 import ./proofs/paths
 import ./restoration { restoration_times }
 import ./rules
-import ./situation { Outset, Situation, SituationError }
+import ./situation { Outset, Situation, SituationError, listing_is_ignored }
 
 pub type Schedule {
   // In the order that they start, with any begun ones first.
@@ -69,7 +69,9 @@ pub fn Schedule.from(network: Network, situation: Situation, order: [Int]) -> Sc
   claim never panics
   claim terminates
 
-  schedule_after(network, Outset.of(network, situation), order)
+  outset = Outset.of(network, situation)
+  proof listing_is_ignored(network, situation, outset, order)
+  schedule_after(network, outset, order)
 }
 
 pub fn schedule_after(network: Network, outset: Outset, order: [Int]) -> Schedule

@@ -1,8 +1,11 @@
 // How things stand partway through the repairs.
 
-import ./crews { CrewCount, Job }
-import ./network { Network }
-import ./proofs/sums { picked_sum }
+part proofs/checks
+
+import ./crews { CrewCount, Job, OrderError }
+import ./network { Network, total_repair_time }
+import ./proofs/paths
+import ./proofs/sums { picked_sum, picks_fit }
 import ./rules
 
 // A job that's finished or under way. It takes the repair time that the network gives its edge.
@@ -67,7 +70,21 @@ pub spec fn Outset.suits(self, network: Network) -> Bool {
   @free_at.size > 0
     and rules.is_workable(network, @begun, @free_at.size)
     and (every job in @begun { job.finish <= @free_at[job.crew] })
+    and (every job in @begun {
+      every time in @free_at { job.start <= time }
+    })
     and every time in @free_at { time >= 0 and rules.leaves_time(network, time - done) }
+}
+
+// It has the situation's begun jobs, and each crew is free just when the situation says.
+pub spec fn Outset.stands_for(self, network: Network, situation: Situation) -> Bool {
+  rules.are_as_begun(network, situation.begun, @begun)
+    and @free_at.size == situation.arrivals.size
+    and every crew, free in @free_at {
+      every time: Int {
+        rules.is_free_at(network, situation, crew, time) == (free <= time)
+      }
+    }
 }
 
 // The begun jobs come first, and none of the others starts before its crew is free.
@@ -86,12 +103,19 @@ pub spec fn Outset.goes_straight_on(self, jobs: [Job]) -> Bool {
 
 // Every crew is free at 0, and nothing has begun.
 pub fn Outset.first(network: Network, crews: CrewCount) -> Outset {
+  claim result.suits(network) and result.begun.is_empty()
+  claim result.free_at.size <= crews and (result.free_at.size == 1) == (crews == 1)
+  claim every time in result.free_at { time == 0 }
+
   // Beyond one for each edge, crews would have nothing to do. Two are enough to count as several.
   Outset { begun: [], free_at: List.filled(min(crews, max(network.edges.size, 2)), 0) }
 }
 
 pub fn Outset.of(network: Network, situation: Situation) -> Outset fails SituationError {
-  claim if succeeds { result.suits(network) }
+  claim if succeeds {
+    result.suits(network) and result.stands_for(network, situation)
+  }
+
   claim succeeds == rules.is_valid_situation(network, situation)
   claim if fails SituationError(error) { rules.is_fault_of_situation(network, situation, error) }
   claim never panics
@@ -100,19 +124,14 @@ pub fn Outset.of(network: Network, situation: Situation) -> Outset fails Situati
   check_times(network, situation)
   check_each_job(network, situation)
 
-  var by_start = copy situation.begun
-  by_start.sort_by_int(job => job.start)
-  begun = by_start.map(job => {
-    time = network.edges[job.edge].repair_time else panic("a begun job's edge is broken")
-    Job { edge: job.edge, crew: job.crew, start: job.start, finish: job.start + time }
-  })
-
+  begun = jobs_by_start(network, situation)
   last = last_jobs(begun, situation.arrivals.size)
   free_at = List.filled_by(last.size, crew => {
     ready = max(situation.now, situation.arrivals[crew])
     if last[crew] is some(job) { max(ready, job.finish) } else { ready }
   })
 
+  proof begun_jobs_fit(network, begun)
   Outset { begun, free_at }
 }
 
@@ -140,6 +159,10 @@ pub fn Outset.work_left(self, network: Network) -> Network {
 }
 
 fn check_times(network: Network, situation: Situation) fails SituationError {
+  claim succeeds == rules.has_valid_times(network, situation)
+  claim if fails SituationError(error) { rules.is_fault_of_situation(network, situation, error) }
+  claim never panics
+
   last_arrival = situation.arrivals.max() else fail :no_crew
   if situation.now < 0 { fail :negative_now }
   if situation.arrivals.find_where(time => time < 0) is some(crew) { fail :negative_arrival(crew) }
@@ -150,8 +173,20 @@ fn check_times(network: Network, situation: Situation) fails SituationError {
 }
 
 fn check_each_job(network: Network, situation: Situation) fails SituationError {
+  proved require rules.has_valid_times(network, situation)
+  claim succeeds == could_all_have_begun(network, situation, situation.begun.size)
+  claim if fails SituationError(error) { rules.is_fault_of_situation(network, situation, error) }
+  claim never panics
+
   var begun_at = List<Size?>.filled(network.edges.size, none)
   for at, job in situation.begun {
+    invariant could_all_have_begun(network, situation, at)
+    invariant begun_at.size == network.edges.size and every number, found in begun_at {
+      if found is some(first) { first < at and situation.begun[first].edge == number }
+    }
+
+    invariant every done in 0..at { begun_at[situation.begun[done].edge] is not none }
+
     edge = network.edges.get(job.edge) else fail :edge_unknown(job)
     if edge.repair_time is none { fail :edge_not_broken(job) }
     if begun_at[job.edge] is some(first) { fail :begun_twice(situation.begun[first], job) }
@@ -164,11 +199,42 @@ fn check_each_job(network: Network, situation: Situation) fails SituationError {
   }
 }
 
+fn jobs_by_start(network: Network, situation: Situation) -> List<Job> {
+  proved require rules.has_valid_times(network, situation),
+    could_all_have_begun(network, situation, situation.begun.size)
+  claim rules.are_as_begun(network, situation.begun, result)
+  claim rules.are_whole_repairs(network, result, situation.arrivals.size)
+  claim rules.no_edge_is_repaired_twice(result) and result.sorted((a, b) => a.start < b.start)
+  claim never panics
+
+  proof each_repair_fits(network)
+  var by_start = copy situation.begun
+  by_start.sort_by_int(job => job.start)
+  by_start.map(job => {
+    time = network.edges[job.edge].repair_time else panic("a begun job's edge is broken")
+    Job { edge: job.edge, crew: job.crew, start: job.start, finish: job.start + time }
+  })
+}
+
 // For each crew, the job that it finishes last. The jobs are in the order that they start, so one
 // that overlaps any before it overlaps that one.
 fn last_jobs(jobs: [Job], crews: Size) -> List<Job?> fails SituationError {
+  proved require jobs.sorted((a, b) => a.start < b.start)
+  proved require every job in jobs { 0 <= job.crew < crews and job.start <= job.finish }
+  claim if succeeds {
+    result.size == crews
+      and are_last_jobs(jobs, jobs.size, result)
+      and rules.no_crew_does_two_jobs_at_once(jobs)
+  }
+
+  claim if fails SituationError(error) { names_overlap(jobs, error) }
+  claim never panics
+
   var last = List<Job?>.filled(crews, none)
-  for job in jobs {
+  for at, job in jobs {
+    invariant last.size == crews and are_last_jobs(jobs, at, last)
+    invariant rules.no_crew_does_two_jobs_at_once(jobs[..at])
+
     if last[job.crew] is some(other) {
       if job.start < other.finish and other.start < job.finish {
         fail :overlap(as_begun(other), as_begun(job))

@@ -4,7 +4,7 @@ import ../crews { Job }
 import ../network { Network }
 import ../rules {
   Route, are_restoration_times, counts_as_restored, has_supply, every_edge, is_connected,
-  is_reachable, leads_to, works_at, would_lead_to,
+  is_left_waiting, is_reachable, leads_to, left_waiting, works_at, would_lead_to,
 }
 import ../schedule { Schedule }
 
@@ -228,5 +228,56 @@ pub proof fn restoration_is_settled(network: Network, schedule: Schedule) {
         prove works_at(network, jobs, number, time) and counts_as_restored(times, edge.from, time)
       }
     }
+  }
+}
+
+// The two networks differ only in what's broken, and for how long.
+pub spec fn has_same_shape(a: Network, b: Network) -> Bool {
+  a.importance == b.importance
+    and a.sources == b.sources
+    and a.edges.size == b.edges.size
+    and every number, edge in a.edges {
+      edge.from == b.edges[number].from and edge.to == b.edges[number].to
+    }
+}
+
+pub spec fn would_work(network: Network, repaired: [Int], edge: Int) -> Bool {
+  network.edges.get(edge) is some(ends) and (ends.repair_time is none or repaired.has(edge))
+}
+
+// If the same edges would work, the same nodes are connected.
+pub proof fn same_connections(a: Network, in_a: [Int], b: Network, in_b: [Int]) {
+  require has_same_shape(a, b)
+  require every edge in 0..a.edges.size { would_work(a, in_a, edge) == would_work(b, in_b, edge) }
+  claim every node in 0..a.importance.size {
+    is_connected(a, in_a, node) == is_connected(b, in_b, node)
+  }
+
+  claim left_waiting(a, in_a) == left_waiting(b, in_b)
+
+  prove every node in 0..a.importance.size {
+    every route: Route {
+      would_lead_to(a, in_a, route.edges, node) == would_lead_to(b, in_b, route.edges, node)
+    }
+  } by {
+    same_path(a, in_a, b, in_b, route.edges, node)
+  }
+
+  filter_same(
+    range_list(0, a.importance.size),
+    node => is_left_waiting(a, in_a, node),
+    node => is_left_waiting(b, in_b, node),
+  )
+}
+
+proof fn same_path(a: Network, in_a: [Int], b: Network, in_b: [Int], path: [Int], node: Int) {
+  require has_same_shape(a, b)
+  require every edge in 0..a.edges.size { would_work(a, in_a, edge) == would_work(b, in_b, edge) }
+  claim would_lead_to(a, in_a, path, node) == would_lead_to(b, in_b, path, node)
+
+  if path.last() is some(last) and a.edges.get(last) is some(edge) {
+    prove would_work(a, in_a, last) == would_work(b, in_b, last)
+    same_path(a, in_a, b, in_b, path[..path.size - 1], edge.from)
+    same_path(a, in_a, b, in_b, path[..path.size - 1], edge.to)
   }
 }

@@ -1,0 +1,81 @@
+// The terms that the claims in situation.stet use.
+
+part of situation
+
+// Each of the first `count` begun jobs could have begun, and they're on different edges.
+spec fn could_all_have_begun(network: Network, situation: Situation, count: Int) -> Bool {
+  count <= situation.begun.size and every at in 0..count {
+    rules.could_have_begun(network, situation, situation.begun[at])
+      and every earlier in 0..at { situation.begun[earlier].edge != situation.begun[at].edge }
+  }
+}
+
+// Each crew has whichever of its jobs among the first `count` finishes last.
+spec fn are_last_jobs(jobs: [Job], count: Int, last: [Job?]) -> Bool {
+  count <= jobs.size
+    and (every crew, found in last {
+      if found is some(job) {
+        job.crew == crew and any at in 0..count { jobs[at] == job }
+      }
+    })
+    and every at in 0..count {
+      last.get(jobs[at].crew) is some(some(job)) and jobs[at].finish <= job.finish
+    }
+}
+
+spec fn names_overlap(jobs: [Job], error: SituationError) -> Bool {
+  error is :overlap(first, second) and any j in 0..jobs.size {
+    any i in 0..j {
+      first == as_begun(jobs[i])
+        and second == as_begun(jobs[j])
+        and jobs[i].crew == jobs[j].crew
+        and jobs[i].start < jobs[j].finish
+        and jobs[j].start < jobs[i].finish
+    }
+  }
+}
+
+proof fn each_repair_fits(network: Network) {
+  claim every edge in network.edges {
+    (edge.repair_time else 0) <= total_repair_time(network.edges)
+  }
+}
+
+// The time that they take in all is at least that of each.
+proof fn begun_jobs_fit(network: Network, jobs: [Job]) {
+  require every job in jobs {
+    network.edges.get(job.edge) is some(edge) and edge.repair_time == job.finish - job.start
+  }
+
+  spec done =
+    picked_sum(network.edges.map(edge => edge.repair_time else 0), jobs.map(job => job.edge))
+  claim done >= 0 and every job in jobs { job.finish - job.start <= done }
+}
+
+// Whether an order can follow the begun jobs doesn't depend on how those are listed.
+pub proof fn listing_is_ignored(
+  network: Network,
+  situation: Situation,
+  outset: Outset,
+  order: [Int],
+) {
+  require rules.is_valid_situation(network, situation)
+  require outset.suits(network), outset.stands_for(network, situation)
+
+  spec (given, listed) =
+    (situation.begun.map(job => job.edge) + order, outset.begun_edges() + order)
+  claim rules.is_valid_order(network, given) == rules.is_valid_order(network, listed)
+  claim rules.left_waiting(network, given) == rules.left_waiting(network, listed)
+  claim every error: OrderError {
+    rules.is_fault_of_order(network, given, error)
+      == rules.is_fault_of_order(network, listed, error)
+  }
+
+  (a, b) = (situation.begun.map(job => job.edge), outset.begun_edges())
+  prove a.all_distinct(edge => edge) and b.all_distinct(edge => edge)
+  prove every edge in a { b.has(edge) }
+  prove every edge in b { a.has(edge) }
+  prove every edge: Int { a.count_of(edge) == b.count_of(edge) }
+  prove is_permutation(given, listed)
+  paths.same_connections(network, given, network, listed)
+}
