@@ -48,10 +48,7 @@ pub type Damage {
 // `network` is the work that's left, so a begun job whose edge is broken there is under way.
 pub fn Damage.of(network: Network, begun: [Job] = []) -> Damage fails CutOff {
   proved require every job in begun { 0 <= job.edge < network.edges.size }
-  claim if succeeds {
-    every link in result.links { link.is_under_way == begun.any(job => job.edge == link.edge) }
-  }
-
+  claim if succeeds { result.has_under_way(begun) }
   claim if succeeds {
     result.has_importance_of(network) and result.describes(network)
   }
@@ -82,6 +79,8 @@ pub fn Damage.of(network: Network, begun: [Job] = []) -> Damage fails CutOff {
   for number, edge in network.edges {
     invariant are_links_of(network, zone_of, links, number)
     invariant lists_links_by_zone(zone_count, links, links_at)
+    invariant every link in links { link.is_under_way == is_begun[link.edge] }
+    invariant every at in under_way { at < links.size }
     invariant links.sum(link => link.time) <= total_repair_time(network.edges[..number])
     invariant links.size <= network.edges[..number].count(done => done.repair_time is not none)
 
@@ -250,6 +249,10 @@ fn importance_by_zone(importance: [Int], zone_of: [Size], zone_count: Size) -> L
 pub spec fn Damage.describes(self, network: Network) -> Bool {
   are_links_of(network, @zone_of, @links, network.edges.size)
     and are_zones_of(network, @zone_of, @importance.size)
+}
+
+pub spec fn Damage.has_under_way(self, begun: [Job]) -> Bool {
+  every link in @links { link.is_under_way == begun.any(job => job.edge == link.edge) }
 }
 
 pub spec fn are_zones_of(network: Network, zone_of: [Size], zone_count: Int) -> Bool {

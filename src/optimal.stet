@@ -37,7 +37,7 @@ pub fn best_schedule(network: Network, outset: Outset, left: Network, damage: Da
 
   proof spanning_tree_is_rooted(damage, tree)
   sequence = best_sequence(damage.importance, outline.parent, outline.time)
-  schedule = tree.schedule(network, damage, sequence.zones, outset)
+  schedule = tree.schedule(network, outset, proof_only(left), damage, sequence.zones)
   proof no_rival_is_better(network, outline, damage.importance, sequence.delay, schedule)
   prove every timing: Timing {
     if is_back_to_back(tree.parent, tree.time, sequence.zones, timing.back_at) {

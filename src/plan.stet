@@ -63,7 +63,7 @@ fn plan_after(network: Network, outset: Outset, left: Network, effort: Size) -> 
 
   (best, is_finished) = search.improve(damage, outset.waits(), effort)
   Plan {
-    schedule: best.tree.schedule(network, damage, best.zones, outset),
+    schedule: best.tree.schedule(network, outset, proof_only(left), damage, best.zones),
     quality: if is_finished { :locally_best } else { :out_of_effort },
   }
 }

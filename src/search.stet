@@ -20,6 +20,10 @@ pub spec fn Candidate.is_whole(self, damage: Damage) -> Bool {
   @tree.spans(damage) and has_each_zone(@zones, damage.importance.size) and @delay >= 0
 }
 
+pub spec fn are_waits(waits: [Int]) -> Bool {
+  waits.size > 0 and every wait in waits { wait >= 0 }
+}
+
 type Search {
   damage: read Damage,
   waits: List<Int>,
@@ -29,6 +33,7 @@ type Search {
   best: Candidate,
   effort: Int,
 }
+  claim are_waits(@waits)
   claim @best.is_whole(@damage) and every link in @useful_links { link < @damage.links.size }
   claim every method { @effort <= old @effort and @best.delay <= old @best.delay }
 
@@ -42,6 +47,7 @@ type Move = swap | advance | put_off
 
 // Returns the best candidate that it finds, and whether it tried all that it wanted to.
 pub fn improve(damage: Damage, waits: [Int], effort: Size) -> (Candidate, Bool) {
+  proved require are_waits(waits)
   claim result.0.is_whole(damage)
   claim never panics
   claim terminates
@@ -202,6 +208,7 @@ fn Search.move_jobs(edit self) fails OutOfEffort {
 fn Search.try_move(edit self, move: Move, first: Size, last: Size, edit top_down: List<Size>)
     fails OutOfEffort {
   proved require first < last < top_down.size, has_each_zone(top_down, @damage.importance.size)
+  claim has_each_zone(top_down, @damage.importance.size)
   claim never panics
   claim terminates
 
@@ -226,6 +233,12 @@ fn Search.try_move(edit self, move: Move, first: Size, last: Size, edit top_down
 
 fn Search.keep_if_better(edit self, take tried: Candidate) -> Bool fails OutOfEffort {
   proved require tried.is_whole(@damage)
+  claim if succeeds {
+    if result { @best.delay < old @best.delay } else { identical(@best, old @best) }
+  }
+
+  claim never panics
+  claim terminates
 
   if tried.is_overtaken { return @try_jobs(tried.tree.new_jobs(@damage, tried.zones)) }
   @keep_trimmed_if_better(tried)
@@ -234,6 +247,14 @@ fn Search.keep_if_better(edit self, take tried: Candidate) -> Bool fails OutOfEf
 // Trimming each one that's kept means that no plan has a needless job, however soon effort runs
 // out.
 fn Search.keep_trimmed_if_better(edit self, take tried: Candidate) -> Bool fails OutOfEffort {
+  proved require tried.is_whole(@damage)
+  claim if succeeds {
+    if result { @best.delay < old @best.delay } else { identical(@best, old @best) }
+  }
+
+  claim never panics
+  claim terminates
+
   var kept = tried
   if kept.delay < @best.delay and kept.tree.goes_round(@damage) {
     @spend(2 * @damage.links.size)
@@ -255,7 +276,7 @@ fn Search.spend(edit self, steps: Int) fails OutOfEffort {
 
 // The tree with its best order for one crew, which is a good start for several too.
 fn candidate(damage: Damage, waits: [Int], take tree: Tree) -> Candidate {
-  proved require tree.spans(damage)
+  proved require are_waits(waits), tree.spans(damage)
   claim result.is_whole(damage) and is_top_down(result.tree.parent, result.zones)
   claim never panics
   claim terminates
@@ -273,7 +294,7 @@ fn exchanged_in_place(
   before: Candidate,
   exchange: Exchange,
 ) -> Candidate {
-  proved require before.is_whole(damage), before.tree.allows(damage, exchange)
+  proved require are_waits(waits), before.is_whole(damage), before.tree.allows(damage, exchange)
   claim result.is_whole(damage)
   claim never panics
   claim terminates
@@ -294,6 +315,11 @@ fn exchanged_in_place(
 }
 
 fn in_order(damage: Damage, waits: [Int], take tree: Tree, take zones: List<Size>) -> Candidate {
+  proved require are_waits(waits), tree.spans(damage), has_each_zone(zones, damage.importance.size)
+  claim result.is_whole(damage)
+  claim never panics
+  claim terminates
+
   (delay, is_overtaken) = shared_delay(damage, waits, tree, zones, tree.best_sequence(damage).zones)
   Candidate { tree, zones, delay, is_overtaken }
 }
@@ -308,7 +334,7 @@ fn shared_delay(
   zones: [Size],
   top_down: [Size],
 ) -> (i128, Bool) {
-  proved require tree.spans(damage)
+  proved require are_waits(waits), tree.spans(damage)
   proved require has_each_zone(zones, damage.importance.size),
     has_each_zone(top_down, damage.importance.size)
   claim result.0 >= 0

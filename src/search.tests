@@ -9,7 +9,8 @@ test "the search judges a candidate as its schedule will" (
   network = mesh.network()
   damage = Damage.of(network)
   (best, _) = improve(damage, at_once(crews), effort)
-  expect best.tree.schedule(network, damage, best.zones, Outset.first(network, crews)).total_delay
+  outset = Outset.first(network, crews)
+  expect best.tree.schedule(network, outset, proof_only(network), damage, best.zones).total_delay
     == best.delay
 }
 
@@ -20,11 +21,13 @@ test "the search judges a replan as its schedule will, wherever its effort runs 
   for seed in 0..100 {
     (network, situation) = samples.overrun(seed, samples.storm(seed, 9, 4), crews)
     outset = Outset.of(network, situation)
-    damage = Damage.of(outset.work_left(network), outset.begun)
+    left = outset.work_left(network)
+    damage = Damage.of(left, outset.begun)
     (best, _) = improve(damage, outset.waits(), effort)
 
+    schedule = best.tree.schedule(network, outset, proof_only(left), damage, best.zones)
     var delay = 0
-    for node, time in best.tree.schedule(network, damage, best.zones, outset).restored_at {
+    for node, time in schedule.restored_at {
       delay += network.importance[node]
         * max((time else panic("it's connected")) - outset.start(), 0)
     }

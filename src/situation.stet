@@ -3,7 +3,7 @@
 part proofs/checks
 
 import ./crews { CrewCount, Job, OrderError }
-import ./network { Network, total_repair_time }
+import ./network { Edge, Network, total_repair_time }
 import ./proofs/paths
 import ./proofs/sums { picked_sum, picks_fit }
 import ./rules
@@ -94,6 +94,18 @@ pub spec fn Outset.is_kept_by(self, jobs: [Job]) -> Bool {
   }
 }
 
+// `left` is the network without the begun jobs' work. One crew has finished them all when it's
+// free.
+pub spec fn Outset.leaves(self, network: Network, left: Network) -> Bool {
+  paths.has_same_shape(network, left) and every number, edge in left.edges {
+    if @begun_edges().has(number) {
+      @free_at.size > 1 or edge.repair_time is none
+    } else {
+      edge.repair_time == network.edges[number].repair_time
+    }
+  }
+}
+
 // The first crew does the new jobs without a pause, from when it's free.
 pub spec fn Outset.goes_straight_on(self, jobs: [Job]) -> Bool {
   @free_at.size > 0 and every at in @begun.size..jobs.size {
@@ -140,6 +152,10 @@ pub fn Outset.start(self) -> Int { @free_at.min() else panic("there's a crew") }
 
 // How long after the start each crew is free, from the soonest up.
 pub fn Outset.waits(self) -> List<Int> {
+  proved require @free_at.size > 0, every time in @free_at { time >= 0 }
+  claim result.size == @free_at.size and every wait in result { wait >= 0 }
+  claim never panics
+
   start = @start()
   @free_at.map(time => time - start).sorted()
 }
@@ -147,12 +163,27 @@ pub fn Outset.waits(self) -> List<Int> {
 // The network as it is at the start. An edge whose job has finished works, and one whose job is
 // under way has the time that's left as its repair time.
 pub fn Outset.work_left(self, network: Network) -> Network {
+  proved require @suits(network)
+  claim @leaves(network, result)
+  claim never panics
+  claim terminates
+
   start = @start()
   var edges = copy network.edges
-  for job in @begun {
+  for at, job in @begun {
+    invariant edges.size == network.edges.size and every number, edge in edges {
+      is_no_worse(edge, network.edges[number])
+        and if @begun_edges()[..at].has(number) {
+          @free_at.size > 1 or edge.repair_time is none
+        } else {
+          edge == network.edges[number]
+        }
+    }
+
     edges[job.edge].repair_time = if job.finish > start { job.finish - start } else { none }
   }
 
+  proof less_to_repair(edges, network.edges)
   Network.new(network.importance, edges, network.sources) catch _ {
     panic("it only has less to repair")
   }

@@ -256,34 +256,52 @@ pub fn Tree.best_sequence(self, damage: Damage) -> Sequence {
 
 // The links of these zones that need a crew, in the same order.
 pub fn Tree.new_jobs(self, damage: Damage, zones: [Size]) -> List<Size> {
+  proved require @spans(damage), has_each_zone(zones, @parent.size)
+  claim every link in result { link < damage.links.size }
+  claim never panics
+
   zones.map(zone => @link[zone]).filter(link => not damage.links[link].is_under_way)
 }
 
-// The schedule that starts on the zones' links in this order.
+// The schedule that starts on the zones' links in this order. The damage is that of `left`.
 pub fn Tree.schedule(
   self,
   network: Network,
+  outset: Outset,
+  left: ProofOnly<Network>,
   damage: Damage,
   zones: [Size],
-  outset: Outset,
 ) -> Schedule {
-  proved require @spans(damage), damage.describes(network), has_each_zone(zones, @parent.size)
-  proved require rules.left_waiting(network, rules.every_edge(network)).is_empty()
-  claim rules.is_sound(network, outset.free_at.size, result)
-    and rules.restores_all_in_reach(network, result)
-  claim result.jobs.size == zones.size
-    and every at, job in result.jobs { job.edge == @edge_into(damage, zones[at]) }
-  claim if outset.free_at.size == 1 { outset.goes_straight_on(result.jobs) }
+  proved require outset.suits(network), outset.leaves(network, left)
+  proved require damage.describes(left), damage.has_under_way(outset.begun)
+  proved require @spans(damage), has_each_zone(zones, @parent.size)
+  proved require rules.left_waiting(left, rules.every_edge(left)).is_empty()
+  claim rules.is_sound(network, outset.free_at.size, result) and outset.is_kept_by(result.jobs)
+  claim rules.restores_all_in_reach(network, result)
+  claim if outset.free_at.size == 1 {
+    outset.goes_straight_on(result.jobs)
+      and result.jobs.map(job => job.edge)
+        == outset.begun_edges() + zones.map(zone => @edge_into(damage, zone))
+  }
+
   claim never panics
   claim terminates
 
   order = @new_jobs(damage, zones).map(link => damage.links[link].edge)
-  proof tree_connects_all(network, damage, self, zones, order)
+  spec edges = zones.map(zone => @edge_into(damage, zone))
+  proof tree_connects_all(left, damage, self, zones, edges)
+  proof new_jobs_are_unbegun(damage, self, outset, zones)
+  proof rest_connects_all(network, outset, left, edges, order)
   schedule = schedule_after(network, outset, order) catch _ {
     panic("a tree has one broken edge into each zone")
   }
 
-  proof paths.restored_if_connected(network, order, schedule.jobs, schedule.restored_at)
+  proof paths.restored_if_connected(
+    network,
+    outset.begun_edges() + order,
+    schedule.jobs,
+    schedule.restored_at,
+  )
   schedule
 }
 

@@ -7,10 +7,23 @@ part of search
 const in_the_end: i128 = 1 << 124
 const never_repaired: i128 = 1 << 125
 
+spec fn are_times(times: [i128]) -> Bool {
+  every time in times { 0 <= time <= never_repaired }
+}
+
+spec fn are_links(damage: Damage, links: [Size]) -> Bool {
+  every link in links { link < damage.links.size }
+}
+
 // `ring` has the tree's links on the ring that this spare one closes. If one of them is under way,
 // a job on this link is an extra one, which has no place in the order yet. So it's tried at each
 // place where it would finish first.
 fn Search.go_round_by(edit self, link: Size, ring: [Size]) -> Bool fails OutOfEffort {
+  proved require link < @damage.links.size, are_links(@damage, ring)
+  claim if succeeds and result { @best.delay < old @best.delay }
+  claim never panics
+  claim terminates
+
   slowest = ring
       .filter(other => @damage.links[other].is_under_way)
       .map(other => @damage.links[other].time)
@@ -32,6 +45,11 @@ fn Search.go_round_by(edit self, link: Size, ring: [Size]) -> Bool fails OutOfEf
 // The links on this ring go round a job under way, so the plan could wait for that and do without
 // any one of them. Its crew could then take any other link, and not just one on the same ring.
 fn Search.wait_instead(edit self, ring: [Size]) -> Bool fails OutOfEffort {
+  proved require are_links(@damage, ring)
+  claim if succeeds and result { @best.delay < old @best.delay }
+  claim never panics
+  claim terminates
+
   jobs = @best.tree.new_jobs(@damage, @best.zones)
   for dropped in ring {
     if @damage.links[dropped].is_under_way { continue }
@@ -47,6 +65,14 @@ fn Search.wait_instead(edit self, ring: [Size]) -> Bool fails OutOfEffort {
 
 // Tries new jobs on these links, in this order.
 fn Search.try_jobs(edit self, jobs: [Size]) -> Bool fails OutOfEffort {
+  proved require are_links(@damage, jobs)
+  claim if succeeds {
+    if result { @best.delay < old @best.delay } else { identical(@best, old @best) }
+  }
+
+  claim never panics
+  claim terminates
+
   @spend(@damage.links.size)
   @keep_trimmed_if_better(by_first_ways(@damage, @waits, jobs))
 }
@@ -55,18 +81,31 @@ fn Search.try_jobs(edit self, jobs: [Size]) -> Bool fails OutOfEffort {
 // leaves out any whose ends are joined by the time that it finishes. The others then only finish
 // sooner, so those are still the first ways.
 fn by_first_ways(damage: Damage, waits: [Int], jobs: [Size]) -> Candidate {
+  proved require are_waits(waits), are_links(damage, jobs)
+  claim result.is_whole(damage)
+  claim never panics
+  claim terminates
+
   tree = Tree.first_ways(damage, finish_times(damage, waits, jobs))
   var place = List.filled(damage.links.size, -1)
   for at, link in jobs { place[link] = at }
 
   var zones = List.filled_by(damage.zone_count() - 1, at => Size(at + 1))
+  spec numbered = zones[..]
+  prove every zone in 1..damage.importance.size { zones[zone - 1] == zone }
   zones.sort_by_int(zone => place[tree.link[zone]])
+  proof reordering_keeps_zones(numbered, zones, damage.importance.size)
   in_order(damage, waits, tree, zones)
 }
 
 // The candidate without the new jobs that go round a job under way and gain nothing by it. Leaving
 // one out frees a crew, and the jobs that then finish sooner can make another needless.
 fn trimmed(damage: Damage, waits: [Int], take whole: Candidate) -> Candidate {
+  proved require are_waits(waits), whole.is_whole(damage)
+  claim result.is_whole(damage)
+  claim never panics
+  claim terminates
+
   if not whole.tree.goes_round(damage) { return whole }
 
   var jobs = whole.tree.new_jobs(damage, whole.zones)
@@ -84,16 +123,25 @@ fn trimmed(damage: Damage, waits: [Int], take whole: Candidate) -> Candidate {
 // For each link, when it would work if each new job finished as late as it could without delaying
 // a zone that matters. A job under way that's done by then does as well.
 fn deadlines(damage: Damage, waits: [Int], kept: Candidate) -> List<i128> {
+  proved require are_waits(waits), kept.is_whole(damage)
+  claim result.size == damage.links.size and are_times(result)
+  claim never panics
+  claim terminates
+
   tree = kept.tree
   var works_from = finish_times(damage, waits, tree.new_jobs(damage, kept.zones))
   top_down = tree.best_sequence(damage).zones
   var back_at = List.filled(damage.zone_count(), i128(0))
   for zone in top_down {
+    invariant are_times(back_at)
+
     back_at[zone] = max(back_at[tree.parent[zone]], works_from[tree.link[zone]])
   }
 
   var needed_by = List.filled(damage.zone_count(), in_the_end)
   for zone in reverse top_down {
+    invariant are_times(needed_by) and are_times(works_from)
+
     (parent, link) = (tree.parent[zone], tree.link[zone])
     if damage.importance[zone] > 0 { needed_by[zone] = back_at[zone] }
     needed_by[parent] = min(needed_by[parent], needed_by[zone])
@@ -105,10 +153,19 @@ fn deadlines(damage: Damage, waits: [Int], kept: Candidate) -> List<i128> {
 
 // For each link, when it works if these are the new jobs.
 fn finish_times(damage: Damage, waits: [Int], jobs: [Size]) -> List<i128> {
+  proved require are_waits(waits), are_links(damage, jobs)
+  claim result.size == damage.links.size and are_times(result)
+  claim never panics
+  claim terminates
+
   var finish =
     damage.links.map(link => if link.is_under_way { i128(link.time) } else { never_repaired })
   var free_at = Heap.of(waits.first_items(jobs.size).map(wait => i128(wait)), (a, b) => a < b)
-  for link in jobs {
+  for at, link in jobs {
+    invariant finish.size == damage.links.size and are_times(finish)
+    invariant free_at.size == min(waits.size, jobs.size)
+    invariant every time in free_at.items() { 0 <= time <= (at + 1) * Int.max_value() }
+
     finish[link] = (free_at.peek() else panic("a job has a crew")) + damage.links[link].time
     free_at.replace_first(finish[link], (a, b) => a < b)
   }

@@ -79,3 +79,15 @@ pub proof fn listing_is_ignored(
   prove is_permutation(given, listed)
   paths.same_connections(network, given, network, listed)
 }
+
+spec fn is_no_worse(edge: Edge, before: Edge) -> Bool {
+  edge.from == before.from
+    and edge.to == before.to
+    and 0 <= (edge.repair_time else 0) <= (before.repair_time else 0)
+}
+
+proof fn less_to_repair(edges: [Edge], before: [Edge]) {
+  require edges.size == before.size,
+    every number, edge in edges { is_no_worse(edge, before[number]) }
+  claim total_repair_time(edges) <= total_repair_time(before)
+}

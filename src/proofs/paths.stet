@@ -167,24 +167,48 @@ pub spec fn never_waits(network: Network, node: Int) -> Bool {
 pub proof fn connected_is_reachable(network: Network, repaired: [Int], node: Int) {
   claim if is_connected(network, repaired, node) { is_reachable(network, node) }
 
+  prove every edge in 0..network.edges.size { every_edge(network)[edge] == edge }
+
+  more_repairs_keep_connection(network, repaired, every_edge(network), node)
+}
+
+pub proof fn more_repairs_keep_connection(
+  network: Network,
+  repaired: [Int],
+  more: [Int],
+  node: Int,
+) {
+  require every edge in 0..network.edges.size {
+    if repaired.has(edge) { more.has(edge) }
+  }
+
+  claim if is_connected(network, repaired, node) { is_connected(network, more, node) }
+
   prove every route: Route {
     if would_lead_to(network, repaired, route.edges, node) {
-      would_lead_to(network, every_edge(network), route.edges, node)
+      would_lead_to(network, more, route.edges, node)
     }
   } by {
-    more_repairs_keep_path(network, repaired, route.edges, node)
+    more_repairs_keep_path(network, repaired, more, route.edges, node)
   }
 }
 
-proof fn more_repairs_keep_path(network: Network, repaired: [Int], path: [Int], node: Int) {
-  claim if would_lead_to(network, repaired, path, node) {
-    would_lead_to(network, every_edge(network), path, node)
+proof fn more_repairs_keep_path(
+  network: Network,
+  repaired: [Int],
+  more: [Int],
+  path: [Int],
+  node: Int,
+) {
+  require every edge in 0..network.edges.size {
+    if repaired.has(edge) { more.has(edge) }
   }
 
+  claim if would_lead_to(network, repaired, path, node) { would_lead_to(network, more, path, node) }
+
   if path.last() is some(last) and network.edges.get(last) is some(edge) {
-    prove every_edge(network)[last] == last
-    more_repairs_keep_path(network, repaired, path[..path.size - 1], edge.from)
-    more_repairs_keep_path(network, repaired, path[..path.size - 1], edge.to)
+    more_repairs_keep_path(network, repaired, more, path[..path.size - 1], edge.from)
+    more_repairs_keep_path(network, repaired, more, path[..path.size - 1], edge.to)
   }
 }
 
@@ -280,4 +304,14 @@ proof fn same_path(a: Network, in_a: [Int], b: Network, in_b: [Int], path: [Int]
     same_path(a, in_a, b, in_b, path[..path.size - 1], edge.from)
     same_path(a, in_a, b, in_b, path[..path.size - 1], edge.to)
   }
+}
+
+pub proof fn same_reach(a: Network, b: Network) {
+  require has_same_shape(a, b)
+  claim every node in 0..a.importance.size { is_reachable(a, node) == is_reachable(b, node) }
+  claim left_waiting(a, every_edge(a)) == left_waiting(b, every_edge(b))
+
+  prove every edge in 0..a.edges.size { every_edge(a)[edge] == edge }
+
+  same_connections(a, every_edge(a), b, every_edge(b))
 }

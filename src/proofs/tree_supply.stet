@@ -97,3 +97,59 @@ proof fn tree_connects_all(
     node => rules.is_left_waiting(network, rules.every_edge(network), node),
   )
 }
+
+proof fn new_jobs_are_unbegun(damage: Damage, tree: Tree, outset: Outset, zones: [Size]) {
+  require tree.spans(damage), damage.has_under_way(outset.begun)
+  require every zone in zones { 0 < zone < tree.parent.size }
+  claim zones
+      .map(zone => tree.link.get(zone) else 0)
+      .filter(at => damage.links.get(at) is some(link) and not link.is_under_way)
+      .map(at => if damage.links.get(at) is some(link) { link.edge } else { -1 })
+    == zones
+      .map(zone => tree.edge_into(damage, zone))
+      .filter(edge => not outset.begun_edges().has(edge))
+
+  if zones.size > 0 {
+    new_jobs_are_unbegun(damage, tree, outset, zones[..zones.size - 1])
+  }
+}
+
+// If these edges connect all that's in reach in what's left, so do the begun jobs and the rest of
+// them.
+proof fn rest_connects_all(
+  network: Network,
+  outset: Outset,
+  left: Network,
+  edges: [Int],
+  order: [Int],
+) {
+  require outset.suits(network), outset.leaves(network, left), rules.is_valid_order(left, edges)
+  require order == edges.filter(edge => not outset.begun_edges().has(edge))
+  require every node in 0..left.importance.size {
+    rules.is_connected(left, edges, node) == rules.is_reachable(left, node)
+  }
+
+  spec whole = outset.begun_edges() + order
+  claim rules.is_valid_order(network, whole)
+  claim every node in 0..network.importance.size {
+    rules.is_connected(network, whole, node) == rules.is_reachable(network, node)
+  }
+
+  claim rules.left_waiting(network, whole) == rules.left_waiting(left, rules.every_edge(left))
+  claim if outset.free_at.size == 1 { order == edges }
+
+  paths.same_reach(network, left)
+  paths.same_connections(network, whole, left, whole)
+  prove every node in 0..network.importance.size {
+    rules.is_connected(network, whole, node) == rules.is_reachable(left, node)
+  } by {
+    paths.connected_is_reachable(left, whole, node)
+    paths.more_repairs_keep_connection(left, edges, whole, node)
+  }
+
+  filter_same(
+    range_list(0, network.importance.size),
+    node => rules.is_left_waiting(network, whole, node),
+    node => rules.is_left_waiting(left, rules.every_edge(left), node),
+  )
+}
