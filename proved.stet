@@ -1,6 +1,6 @@
 // Laws about several calls. This file is only here for its proofs.
 
-import ./repair { CrewCount, Network, Plan, Schedule }
+import ./repair { CrewCount, Network, Plan, Schedule, Situation }
 import ./src/proofs/paths
 import ./src/rules
 
@@ -87,5 +87,37 @@ pub proof fn no_possible_plan_is_refused(
     if rules.is_connected(network, order, node) { rules.is_reachable(network, node) }
   } by {
     paths.connected_is_reachable(network, order, node)
+  }
+}
+
+// Rule 5 from a situation, in terms of the package's own calls.
+pub proof fn no_way_of_going_on_does_better(
+  network: Network,
+  situation: Situation,
+  effort: Size,
+  order: [Int],
+) {
+  require rules.is_forest(network), situation.arrivals.size == 1
+  claim if Schedule.from(network, situation, order) returns rival {
+    Plan.from(network, situation, effort) returns plan
+      and plan.quality is :optimal
+      and plan.schedule.total_delay <= rival.total_delay
+  }
+}
+
+// No crew is called off a job that it has begun, or sent to one in the past or before it's there.
+pub proof fn the_past_is_never_rewritten(network: Network, situation: Situation, effort: Size) {
+  claim if Plan.from(network, situation, effort) returns plan {
+    (every given in situation.begun {
+      any job in plan.schedule.jobs {
+        (job.edge, job.crew, job.start) == (given.edge, given.crew, given.start)
+      }
+    })
+      and every job in plan.schedule.jobs {
+        situation.begun.any(given => given.edge == job.edge)
+          or (job.start >= situation.now
+            and situation.arrivals.get(job.crew) is some(arrival)
+            and job.start >= arrival)
+      }
   }
 }

@@ -12,7 +12,7 @@ import ./network { Network }
 import ./proofs/capacity
 import ./proofs/paths
 import ./rules
-import ./schedule { Schedule }
+import ./schedule { Schedule, goes_on_alone, past_is_fixed, rest_is_sound, rest_of }
 import ./situation { Outset }
 import ./tree { Tree, back_by_deadline, spanning_tree_is_rooted }
 
@@ -23,35 +23,51 @@ data Outline { zone_of: List<Size>, parent: List<Size>, edge: List<Int?>, time: 
 // order for the work that's left. The merges' delay is a bound for that, and the test here carries
 // it over to the network. It's proved to pass.
 pub fn best_schedule(network: Network, outset: Outset, left: Network, damage: Damage) -> Schedule {
-  proved require damage.is_tree(), damage.describes(network), damage.has_importance_of(network)
-  proved require rules.left_waiting(network, rules.every_edge(network)).is_empty()
+  proved require outset.suits(network), outset.free_at.size == 1, outset.leaves(network, left)
+  proved require damage.is_tree(), damage.describes(left), damage.has_importance_of(left)
+  proved require damage.has_under_way(outset.begun)
+  proved require rules.left_waiting(left, rules.every_edge(left)).is_empty()
   claim rules.is_sound(network, 1, result) and rules.restores_all_in_reach(network, result)
-  claim rules.is_unbeatable(network, result.total_delay)
+  claim outset.is_kept_by(result.jobs)
+  claim every rival: Schedule {
+    if goes_on_alone(network, outset, rival) { result.total_delay <= rival.total_delay }
+  }
+
   claim never panics
   claim terminates
 
   tree = Tree.grow(damage, 0)
   outline = Outline.of(damage, tree)
-  proof tree_is_only_way(network, damage, tree, outline)
+  proof tree_is_only_way(left, damage, tree, outline)
   if not outline.is_only_way_through(left) { panic("the tree has every edge between zones") }
 
   proof spanning_tree_is_rooted(damage, tree)
   sequence = best_sequence(damage.importance, outline.parent, outline.time)
   schedule = tree.schedule(network, outset, proof_only(left), damage, sequence.zones)
-  proof no_rival_is_better(network, outline, damage.importance, sequence.delay, schedule)
+
+  spec rest = rest_of(network, outset, schedule)
+  proof rest_does_in_order(network, outset, left, damage, tree, sequence.zones, schedule)
   prove every timing: Timing {
     if is_back_to_back(tree.parent, tree.time, sequence.zones, timing.back_at) {
-      schedule.total_delay
-        <= weighted_delay(damage.importance, timing.back_at, damage.importance.size)
+      rest.total_delay <= weighted_delay(damage.importance, timing.back_at, damage.importance.size)
     }
   } by {
-    schedule_keeps_time(network, damage, tree, sequence.zones, schedule, timing.back_at)
+    schedule_keeps_time(left, damage, tree, sequence.zones, rest, timing.back_at)
   }
 
+  prove rest.total_delay <= sequence.delay
   prove every rival: Schedule {
-    if rules.is_sound(network, 1, rival) { sequence.delay <= rival.total_delay }
+    if goes_on_alone(network, outset, rival) { schedule.total_delay <= rival.total_delay }
   } by {
-    no_rival_is_better(network, outline, damage.importance, sequence.delay, rival)
+    rest_is_sound(network, outset, left, rival)
+    no_rival_is_better(
+      left,
+      outline,
+      damage.importance,
+      sequence.delay,
+      rest_of(network, outset, rival),
+    )
+    past_is_fixed(network, outset, schedule, rival)
   }
 
   schedule

@@ -4,8 +4,9 @@ import ./crews { CrewCount }
 import ./damage { Damage }
 import ./network { Network }
 import ./optimal
+import ./proofs/paths
 import ./rules
-import ./schedule { CutOff, Schedule }
+import ./schedule { CutOff, Schedule, goes_on_alone }
 import ./search
 import ./situation { Outset, Situation, SituationError }
 
@@ -48,11 +49,61 @@ pub fn Plan.of(network: Network, crews: CrewCount = 1, effort: Size = default_ef
 // The same from a situation. The plan keeps the begun jobs, and covers the whole outage.
 pub fn Plan.from(network: Network, situation: Situation, effort: Size = default_effort) -> Plan
     fails SituationError | CutOff {
+  spec crews = situation.arrivals.size
+  claim if succeeds { rules.is_sound(network, crews, result.schedule) }
+  claim if succeeds { rules.goes_on_from(network, situation, result.schedule.jobs) }
+  claim if succeeds { rules.restores_all_in_reach(network, result.schedule) }
+  claim if succeeds and result.quality is :optimal {
+    crews == 1 and rules.is_unbeatable_from(network, situation, result.schedule.total_delay)
+  }
+
+  spec is_valid = rules.is_valid_situation(network, situation)
+  claim if is_valid and crews == 1 and rules.is_forest(network) {
+    succeeds and result.quality is :optimal
+  }
+
+  claim (fails SituationError(_)) == not is_valid
+  claim if fails SituationError(error) { rules.is_fault_of_situation(network, situation, error) }
+
+  spec stranded = rules.left_waiting(network, rules.every_edge(network))
+  claim succeeds == (is_valid and stranded.is_empty())
+  claim if fails CutOff(cut_off) { cut_off.nodes == stranded }
+  claim never panics
+  claim terminates
+
   outset = Outset.of(network, situation)
+  prove every rival: Schedule {
+    if rules.goes_on_from(network, situation, rival.jobs) { outset.is_followed_by(rival.jobs) }
+  }
+
   plan_after(network, outset, outset.work_left(network), effort)
 }
 
 fn plan_after(network: Network, outset: Outset, left: Network, effort: Size) -> Plan fails CutOff {
+  proved require outset.suits(network), outset.leaves(network, left)
+
+  spec crews = outset.free_at.size
+  claim if succeeds {
+    rules.is_sound(network, crews, result.schedule)
+      and rules.restores_all_in_reach(network, result.schedule)
+      and outset.is_kept_by(result.schedule.jobs)
+  }
+
+  claim if succeeds and result.quality is :optimal {
+    crews == 1 and every rival: Schedule {
+      if goes_on_alone(network, outset, rival) { result.schedule.total_delay <= rival.total_delay }
+    }
+  }
+
+  claim if crews == 1 and rules.is_forest(network) { succeeds and result.quality is :optimal }
+
+  spec stranded = rules.left_waiting(network, rules.every_edge(network))
+  claim succeeds == stranded.is_empty()
+  claim if fails CutOff(cut_off) { cut_off.nodes == stranded }
+  claim never panics
+  claim terminates
+
+  proof paths.same_reach(network, left)
   damage = Damage.of(left, outset.begun)
   if outset.free_at.size == 1 and damage.is_tree() {
     return Plan {

@@ -273,3 +273,13 @@ pub spec fn goes_on_from(network: Network, situation: Situation, jobs: [Job]) ->
       is_free_at(network, situation, jobs[at].crew, jobs[at].start)
     }
 }
+
+// However one crew goes on from the situation, in any order and with any pauses, its total delay is
+// no less than this.
+pub spec fn is_unbeatable_from(network: Network, situation: Situation, total_delay: Int) -> Bool {
+  every rival: Schedule {
+    if is_sound(network, 1, rival) and goes_on_from(network, situation, rival.jobs) {
+      total_delay <= rival.total_delay
+    }
+  }
+}

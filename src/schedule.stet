@@ -1,10 +1,12 @@
 // What comes of repairing some edges in a given order.
 
+part proofs/rest
+
 import ./crews { CrewCount, Job, OrderError, assign_jobs }
 import ./network { Network }
 import ./proofs/paths
 import ./restoration { restoration_times }
-import ./rules
+import ./rules { counts_as_restored, delay_of, has_supply, works_at }
 import ./situation { Outset, Situation, SituationError, listing_is_ignored }
 
 pub type Schedule {

@@ -94,6 +94,17 @@ pub spec fn Outset.is_kept_by(self, jobs: [Job]) -> Bool {
   }
 }
 
+// The same, but the begun jobs may be listed in any order.
+pub spec fn Outset.is_followed_by(self, jobs: [Job]) -> Bool {
+  count = @begun.size
+  count <= jobs.size
+    and (every job in @begun { jobs[..count].has(job) })
+    and (every job in jobs[..count] { @begun.has(job) })
+    and every at in count..jobs.size {
+      @free_at.get(jobs[at].crew) is some(free) and free <= jobs[at].start
+    }
+}
+
 // `left` is the network without the begun jobs' work. One crew has finished them all when it's
 // free.
 pub spec fn Outset.leaves(self, network: Network, left: Network) -> Bool {

@@ -1,4 +1,4 @@
-// Why the two tests in best_schedule pass: a tree's outline has every way between its zones, and
+// Why best_schedule meets the merges' bound: a tree's outline has every way between its zones, and
 // its schedule brings each node back by the time that the merges gave its zone.
 
 part of optimal
@@ -51,6 +51,28 @@ spec fn does_in_order(
     and rules.has_no_pause(schedule.jobs)
     and schedule.jobs.size == zones.size
     and every at, job in schedule.jobs { job.edge == tree.edge_into(damage, zones[at]) }
+}
+
+proof fn rest_does_in_order(
+  network: Network,
+  outset: Outset,
+  left: Network,
+  damage: Damage,
+  tree: Tree,
+  zones: [Size],
+  schedule: Schedule,
+) {
+  require outset.suits(network), outset.free_at.size == 1, outset.leaves(network, left)
+  require rules.is_sound(network, 1, schedule), rules.restores_all_in_reach(network, schedule)
+  require outset.is_kept_by(schedule.jobs), outset.goes_straight_on(schedule.jobs)
+  require schedule.jobs.map(job => job.edge)
+    == outset.begun_edges() + zones.map(zone => tree.edge_into(damage, zone))
+  claim goes_on_alone(network, outset, schedule)
+  claim does_in_order(left, damage, tree, zones, rest_of(network, outset, schedule))
+  claim rules.restores_all_in_reach(left, rest_of(network, outset, schedule))
+
+  rest_is_sound(network, outset, left, schedule)
+  paths.same_reach(network, left)
 }
 
 proof fn schedule_keeps_time(

@@ -315,3 +315,50 @@ pub proof fn same_reach(a: Network, b: Network) {
 
   same_connections(a, every_edge(a), b, every_edge(b))
 }
+
+// If the same edges work, the same nodes have supply.
+pub proof fn same_supply(
+  a: Network,
+  jobs_a: [Job],
+  time_a: Int,
+  b: Network,
+  jobs_b: [Job],
+  time_b: Int,
+  node: Int,
+) {
+  require has_same_shape(a, b), time_a >= 0, time_b >= 0
+  require every edge in 0..a.edges.size {
+    works_at(a, jobs_a, edge, time_a) == works_at(b, jobs_b, edge, time_b)
+  }
+
+  claim has_supply(a, jobs_a, node, time_a) == has_supply(b, jobs_b, node, time_b)
+
+  prove every route: Route {
+    leads_to(a, jobs_a, route.edges, node, time_a) == leads_to(b, jobs_b, route.edges, node, time_b)
+  } by {
+    same_lead(a, jobs_a, time_a, b, jobs_b, time_b, route.edges, node)
+  }
+}
+
+proof fn same_lead(
+  a: Network,
+  jobs_a: [Job],
+  time_a: Int,
+  b: Network,
+  jobs_b: [Job],
+  time_b: Int,
+  path: [Int],
+  node: Int,
+) {
+  require has_same_shape(a, b)
+  require every edge in 0..a.edges.size {
+    works_at(a, jobs_a, edge, time_a) == works_at(b, jobs_b, edge, time_b)
+  }
+
+  claim leads_to(a, jobs_a, path, node, time_a) == leads_to(b, jobs_b, path, node, time_b)
+
+  if path.last() is some(last) and a.edges.get(last) is some(edge) {
+    same_lead(a, jobs_a, time_a, b, jobs_b, time_b, path[..path.size - 1], edge.from)
+    same_lead(a, jobs_a, time_a, b, jobs_b, time_b, path[..path.size - 1], edge.to)
+  }
+}
