@@ -90,11 +90,11 @@ fn by_first_ways(damage: Damage, waits: [Int], jobs: [Size]) -> Candidate {
   var place = List.filled(damage.links.size, -1)
   for at, link in jobs { place[link] = at }
 
-  var zones = List.filled_by(damage.zone_count() - 1, at => Size(at + 1))
-  spec numbered = zones[..]
-  prove every zone in 1..damage.importance.size { zones[zone - 1] == zone }
-  zones.sort_by_int(zone => place[tree.link[zone]])
-  proof reordering_keeps_zones(numbered, zones, damage.importance.size)
+  var placed =
+    List.filled_by(damage.zone_count() - 1, at => (place[tree.link[at + 1]], Size(at + 1)))
+  prove every zone in 1..damage.importance.size { placed[zone - 1].1 == zone }
+  placed.sort_by_int(entry => entry.0)
+  zones = placed.map(entry => entry.1)
   in_order(damage, waits, tree, zones)
 }
 
