@@ -6,7 +6,7 @@ A Stet package that orders the repair or building of edges, so that waiting node
 Add it to your program with `stet add PATH/TO/THIS/FOLDER local/repair`.
 
 ```stet
-import local/repair { Edge, Network, Plan }
+import local/repair { BegunJob, Edge, Network, Plan, Situation }
 
 fn main() {
   // Node 0 is a substation, 1 a farm, 2 a hospital and 3 a village.
@@ -23,6 +23,20 @@ fn main() {
 
   if plan.schedule.restored_at[2] is some(hour) { Console.print("the hospital is back at {hour}") }
   Console.print("total delay {plan.schedule.total_delay}, {plan.quality}")
+
+  // At hour 3, edge 0 turns out to need 9 hours in all, and a second crew is due at hour 4.
+  var edges = copy network.edges
+  edges[0] = Edge.broken(0, 1, repair_time: 9)
+  corrected = Network.new(network.importance, edges, network.sources)
+  begun = plan.schedule.jobs
+    .filter(job => job.start < 3)
+    .map(job => BegunJob { edge: job.edge, crew: job.crew, start: job.start })
+
+  replan = Plan.from(corrected, Situation { now: 3, arrivals: [0, 4], begun })
+  Console.print("replanned, with total delay {replan.schedule.total_delay}:")
+  for job in replan.schedule.jobs {
+    Console.print("crew {job.crew} repairs edge {job.edge} from {job.start} to {job.finish}")
+  }
 }
 ```
 ```text
@@ -30,6 +44,9 @@ crew 0 repairs edge 0 from 0 to 6
 crew 0 repairs edge 2 from 6 to 8
 the hospital is back at 6
 total delay 346, optimal
+replanned, with total delay 489:
+crew 0 repairs edge 0 from 0 to 9
+crew 1 repairs edge 2 from 4 to 6
 ```
 [demo/main.stet](demo/main.stet) goes further, with two crews and a line that could be built. Build it with `stet build demo/main.stet -o tmp/demo`.
 
@@ -40,6 +57,8 @@ Nodes and edges are numbered by their positions in the lists, and crews from 0. 
 | `Network.new(importance, edges, sources)` | Checks the input, or fails with a `NetworkError` that says what's wrong. |
 | `Plan.of(network, crews, effort)` | Returns a `schedule` and its `quality`. If no repairs could reach some nodes, it fails with `CutOff`, which names them. Give those an importance of 0 to plan for the rest. |
 | `Schedule.of(network, order, crews)` | Works out an order of your own, giving each edge in turn to the crew that's free first. It fails with `CutOff` too, or with an `OrderError` for an edge that isn't broken or comes twice. |
+| `Plan.from(network, situation, effort)` | Plans from partway through. It fails as `Plan.of` does, or with a `SituationError`. |
+| `Schedule.from(network, situation, order)` | Works out your own order of the new jobs. It fails as `Schedule.of` does, where a begun edge counts as repaired and can't come again, or with a `SituationError`. |
 
 `crews` is 1 unless you give it. Less than 1 is a panic, so check a number from outside with `CrewCount.of(n)`. An `effort` below 0 or above 2^56 is a panic too, even `Int.max_value()`, and `Size.of(n)` checks that.
 
@@ -47,36 +66,57 @@ A schedule has its `jobs` in the order that they start, `restored_at` for each n
 
 | Quality | When | Meaning |
 |-|-|-|
-| `optimal` | One crew on a tree with one source | No schedule does better. Jobs are merged by benefit per hour (Horn's rule). Only the damage has to be a tree, so rings of working edges are fine, and so are separate trees with a source each. |
-| `locally_best` | A mesh, a tree with several sources, or several crews | Nothing is gained by exchanging one edge for another, moving one job or swapping two. A better plan may exist, which takes several such changes at once. |
+| `optimal` | One crew on a tree with one source | No schedule from the same situation does better. Jobs are merged by benefit per hour (Horn's rule). Only the damage that's left has to be a tree, so rings of working or begun edges are fine, and so are separate trees with a source each. |
+| `locally_best` | A mesh, a tree with several sources, or several crews | Nothing is gained by exchanging one edge for another, moving one new job, swapping two, or adding or dropping one that goes round a job under way. A better plan may exist, which takes several such changes at once. |
 | `out_of_effort` | The same | The search was cut short, and this is its best so far. A larger `effort` than the default of 20,000,000 lets it go on. |
 
 On one core, a tree of 100,000 broken edges took 0.1 s for one crew, and one of a million took 2.5 s. With the default effort, a search took up to 2.5 s on 1,000 nodes, 6 s on 100,000 and 35 s on a million. It finished on a grid of some 300 repairs for one crew, and of 75 for several. Beyond that, expect `out_of_effort`.
 
+## Replanning
+A `Situation` has the time `now`, each crew's arrival, past or future, and the `begun` jobs, finished or under way, in any order. Give each job the start that it really had. Its edge stays broken in the network and it takes the repair time given there, so report an overrun by correcting that time. Newly found damage is one more broken edge.
+
+The schedule covers the whole outage. It lists the begun jobs first, by start and with ties as given, and then the new ones. Its times and its total still count from 0. Each new job goes to the crew that's free first, which is at the latest of now, its arrival and the finishes of its begun jobs.
+
+A plan keeps every begun job, however useless. With several crews it may go round a slow one by other edges, if that brings a node of some importance back sooner. A replan takes about as long as a first plan. Where there's a free crew for every job, both skip the search, and a replan with jobs under way has then taken up to six times as long (1.3 s on 100,000 nodes).
+
+A `SituationError` says why a situation is refused, and holds the jobs or the crew at fault:
+
+| Case | When |
+|-|-|
+| `no_crew` | There are no arrivals. |
+| `negative_now`, `negative_arrival`, `negative_start` | A time is negative. |
+| `edge_unknown`, `edge_not_broken`, `begun_twice`, `crew_unknown` | A begun job's edge or crew is wrong. |
+| `starts_after_now`, `starts_before_arrival` | A job couldn't have begun then. |
+| `overlap` | Two jobs of one crew overlap. One may start just as another finishes. |
+| `too_late` | The latest of now and the arrivals, plus all the repair times, is more than an Int holds. |
+
 ## What's proved
 [src/rules.stet](src/rules.stet) has the definitions, and [proved.stet](proved.stet) has the laws that compare calls.
 
-Of every schedule that `Plan.of` or `Schedule.of` returns:
+Of every schedule that any of the calls returns, with its begun and new jobs together:
 - No crew does two jobs at once. Each job takes the whole repair time of a broken edge, and no edge is repaired twice.
 - A node counts as restored exactly when a whole working path reaches it from a source.
 - Every node of some importance is restored, and the total delay is exactly the weighted sum of the times.
+- From a situation, the first jobs are just the begun ones, as they were given. No new job starts before now, before its crew arrives or before that crew has finished its begun jobs.
 
-Of plans:
+Of plans, first or from a situation:
 - One crew on a tree with one source always gets an `optimal` plan, whatever the effort. So does one on separate trees with a source each.
-- If a plan is called `optimal`, no schedule for one crew has a smaller total delay, whatever its order or its pauses.
+- If a plan is called `optimal`, no schedule for one crew has a smaller total delay, whatever its order or its pauses. From a situation, that's every schedule that keeps the begun jobs and starts no other before the crew is free.
 - A plan restores every node that repairs could reach, even one of no importance.
 
 Of failures:
 - `Network.new` fails just when a number is negative, a source or an edge's end isn't a node, or a sum is too large. What its error says is true of the input.
 - `Plan.of` fails just when no repairs could reach some node of importance. `CutOff` names exactly those nodes, from the lowest up.
 - `Schedule.of` fails with an `OrderError` just when the order has an edge that's unknown, isn't broken or comes twice, and it names such an edge. Otherwise it fails just when those repairs leave nodes of importance waiting, and `CutOff` names exactly those.
-- Given at least one crew and an effort that's a `Size`, none of the three calls panics, overflows or runs forever.
+- `Plan.from` and `Schedule.from` fail with a `SituationError` just in the cases of the table above, and what it says is true of the situation. Otherwise `Plan.from` fails just as `Plan.of` does, and `Schedule.from` as `Schedule.of` would with the begun edges at the front of the order.
+- Given a `crews` of at least 1 and an effort that's a `Size`, none of the five calls panics, overflows or runs forever.
 
 The proofs suppose that memory doesn't run out, and say nothing about how long a call takes. None relies on a check at run time: the few `panic`s in the code are proved to be out of reach.
 
 ## What's only tested
 - That a plan is `optimal` when the network has rings but its damage is a tree.
-- That jobs are listed in the order that they start, and each goes at once to the crew that's free first.
-- That a plan has no needless job, and repairs no edge when a quicker one joins the same two parts.
-- All that the search does to find a good plan, and whether it's rightly called `locally_best` or `out_of_effort`. The proofs only show that its plan is sound and complete. The tests cover its starts, its exchanges and moves for one crew and for several, and how it spends its effort.
+- That jobs are listed in the order that they start, with begun ones that tie as given, and that each new one goes at once to the crew that's free first.
+- That a situation at hour 0, with every crew there and nothing begun, gives the same answers as none.
+- That a plan has no needless new job, such as one whose ends are joined by the time that it finishes, and repairs no edge when a quicker one joins the same two parts.
+- All that the search does to find a good plan, and whether it's rightly called `locally_best` or `out_of_effort`. The proofs only show that its plan is sound and complete. The tests cover its starts, its exchanges and moves for one crew and for several, its ways round jobs under way, and how it spends its effort.
 - How good those plans are. Nothing bounds that, even on a small network: a `locally_best` plan for four nodes has been 24% worse than the best with two crews, and 11% with one. So an extra crew or a spare edge can make a plan worse, and with several crews so can more effort. On a fixed sample of networks of six or seven nodes, the tests ask that nine plans in ten are the best possible, and that none is more than 10% worse. [test/effort.stet](test/effort.stet) fails if the plans for four grids of up to 1,600 nodes get any worse than they are now.

@@ -1,6 +1,6 @@
 // Plans from a situation.
 
-import repair { BegunJob, CutOff, Edge, Network, Plan, Situation, SituationError }
+import repair { BegunJob, CutOff, Edge, Network, Plan, Schedule, Situation }
 import ./model
 import ./samples { Feeder, FewCrews, Tangle, jobs_of, situation_at }
 
@@ -107,10 +107,55 @@ test "any replan is sound, and restores all that it can" (
   expect schedule.restored_at.map(time => time is not none) == model.supplied(network, everything)
 }
 
-test "a situation at hour 0 with nothing begun gives the first plan" {
+test "a situation at hour 0 with nothing begun gives the same answers as none" {
   (crews, effort) = (each(1, 2, 3, 9, 40), each(0, 500, 100_000))
   for seed in 0..30 {
     network = samples.patchy_storm(seed, 10, seed % 6)
     expect Plan.from(network, samples.hour_zero(crews), effort) == Plan.of(network, crews, effort)
+
+    order = samples.broken_edges(network).reversed()
+    expect Schedule.from(network, samples.hour_zero(crews), order)
+      == Schedule.of(network, order, crews)
   }
+}
+
+test "a replan can start from an earlier plan's jobs, as README.md shows" {
+  begun = Plan.of(valley()).schedule.jobs
+    .filter(job => job.start < 3)
+    .map(job => BegunJob { edge: job.edge, crew: job.crew, start: job.start })
+
+  edges = [Edge.broken(0, 1, 9)] + valley().edges[1..]
+  corrected = Network.new(valley().importance, edges, [0])
+  plan = Plan.from(corrected, Situation { now: 3, arrivals: [0, 4], begun })
+  expect jobs_of(plan) == "0/0 0-9, 2/1 4-6" and plan.schedule.total_delay == 489
+}
+
+test "a replan only repairs the quickest edge that isn't begun between two parts" {
+  (crews, effort) = (each(2, 4, 20), each(0, 1_000, 100_000))
+  for seed in 0..100 {
+    (network, situation) = samples.overrun(seed, samples.patchy_storm(seed, 7, 8), crews)
+    parts = model.parts(network)
+    joins = network.edges.map(edge => [parts[edge.from], parts[edge.to]].sorted())
+    for job in Plan.from(network, situation, effort).schedule.jobs[situation.begun.size..] {
+      for other in samples.unbegun_edges(network, situation) {
+        expect joins[other] != joins[job.edge]
+          or (network.edges[other].repair_time else 0) >= job.finish - job.start
+      }
+    }
+  }
+}
+
+test "on small networks, several crews' replan is usually the best, and never far from it" {
+  set_time_limit(120s)
+  crews = each(2, 3)
+  var misses = 0
+  for seed in 0..50 {
+    (network, situation) = samples.overrun(seed, samples.storm(seed, 6, 2), crews)
+    found = Plan.from(network, situation).schedule.total_delay
+    least = model.least_delay_from(network, situation)
+    expect least <= found and found * 100 <= i128(least) * 110
+    if found > least { misses += 1 }
+  }
+
+  expect misses <= 5
 }
