@@ -55,6 +55,7 @@ pub fn best_schedule(network: Network, outset: Outset, left: Network, damage: Da
     schedule_keeps_time(left, damage, tree, sequence.zones, rest, timing.back_at)
   }
 
+  // So its rest meets the bound, which no rival's rest can beat, and their pasts are the same.
   prove rest.total_delay <= sequence.delay
   prove every rival: Schedule {
     if goes_on_alone(network, outset, rival) { schedule.total_delay <= rival.total_delay }

@@ -5,7 +5,7 @@ part proofs/checks
 import ./crews { CrewCount, Job, OrderError }
 import ./network { Edge, Network, total_repair_time }
 import ./proofs/paths
-import ./proofs/sums { picked_sum, picks_fit }
+import ./proofs/sums { picked_sum }
 import ./rules
 
 // A job that's finished or under way. It takes the repair time that the network gives its edge.
@@ -154,7 +154,6 @@ pub fn Outset.of(network: Network, situation: Situation) -> Outset fails Situati
     if last[crew] is some(job) { max(ready, job.finish) } else { ready }
   })
 
-  proof begun_jobs_fit(network, begun)
   Outset { begun, free_at }
 }
 
@@ -222,7 +221,6 @@ fn check_each_job(network: Network, situation: Situation) fails SituationError {
 
   var begun_at = List<Size?>.filled(network.edges.size, none)
   for at, job in situation.begun {
-    invariant could_all_have_begun(network, situation, at)
     invariant begun_at.size == network.edges.size and every number, found in begun_at {
       if found is some(first) { first < at and situation.begun[first].edge == number }
     }
@@ -249,7 +247,6 @@ fn jobs_by_start(network: Network, situation: Situation) -> List<Job> {
   claim rules.no_edge_is_repaired_twice(result) and result.sorted((a, b) => a.start < b.start)
   claim never panics
 
-  proof each_repair_fits(network)
   var by_start = copy situation.begun
   by_start.sort_by_int(job => job.start)
   by_start.map(job => {
@@ -275,7 +272,6 @@ fn last_jobs(jobs: [Job], crews: Size) -> List<Job?> fails SituationError {
   var last = List<Job?>.filled(crews, none)
   for at, job in jobs {
     invariant last.size == crews and are_last_jobs(jobs, at, last)
-    invariant rules.no_crew_does_two_jobs_at_once(jobs[..at])
 
     if last[job.crew] is some(other) {
       if job.start < other.finish and other.start < job.finish {

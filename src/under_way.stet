@@ -162,8 +162,6 @@ fn finish_times(damage: Damage, waits: [Int], jobs: [Size]) -> List<i128> {
     damage.links.map(link => if link.is_under_way { i128(link.time) } else { never_repaired })
   var free_at = Heap.of(waits.first_items(jobs.size).map(wait => i128(wait)), (a, b) => a < b)
   for at, link in jobs {
-    invariant finish.size == damage.links.size and are_times(finish)
-    invariant free_at.size == min(waits.size, jobs.size)
     invariant every time in free_at.items() { 0 <= time <= (at + 1) * Int.max_value() }
 
     finish[link] = (free_at.peek() else panic("a job has a crew")) + damage.links[link].time

@@ -1,4 +1,4 @@
-// The terms that the claims in situation.stet use.
+// The terms and lemmas that the claims in situation.stet use.
 
 part of situation
 
@@ -33,23 +33,6 @@ spec fn names_overlap(jobs: [Job], error: SituationError) -> Bool {
         and jobs[j].start < jobs[i].finish
     }
   }
-}
-
-proof fn each_repair_fits(network: Network) {
-  claim every edge in network.edges {
-    (edge.repair_time else 0) <= total_repair_time(network.edges)
-  }
-}
-
-// The time that they take in all is at least that of each.
-proof fn begun_jobs_fit(network: Network, jobs: [Job]) {
-  require every job in jobs {
-    network.edges.get(job.edge) is some(edge) and edge.repair_time == job.finish - job.start
-  }
-
-  spec done =
-    picked_sum(network.edges.map(edge => edge.repair_time else 0), jobs.map(job => job.edge))
-  claim done >= 0 and every job in jobs { job.finish - job.start <= done }
 }
 
 // Whether an order can follow the begun jobs doesn't depend on how those are listed.

@@ -167,8 +167,6 @@ pub spec fn never_waits(network: Network, node: Int) -> Bool {
 pub proof fn connected_is_reachable(network: Network, repaired: [Int], node: Int) {
   claim if is_connected(network, repaired, node) { is_reachable(network, node) }
 
-  prove every edge in 0..network.edges.size { every_edge(network)[edge] == edge }
-
   more_repairs_keep_connection(network, repaired, every_edge(network), node)
 }
 
@@ -283,8 +281,6 @@ pub proof fn same_connections(a: Network, in_a: [Int], b: Network, in_b: [Int]) 
     every route: Route {
       would_lead_to(a, in_a, route.edges, node) == would_lead_to(b, in_b, route.edges, node)
     }
-  } by {
-    same_path(a, in_a, b, in_b, route.edges, node)
   }
 
   filter_same(
@@ -294,24 +290,10 @@ pub proof fn same_connections(a: Network, in_a: [Int], b: Network, in_b: [Int]) 
   )
 }
 
-proof fn same_path(a: Network, in_a: [Int], b: Network, in_b: [Int], path: [Int], node: Int) {
-  require has_same_shape(a, b)
-  require every edge in 0..a.edges.size { would_work(a, in_a, edge) == would_work(b, in_b, edge) }
-  claim would_lead_to(a, in_a, path, node) == would_lead_to(b, in_b, path, node)
-
-  if path.last() is some(last) and a.edges.get(last) is some(edge) {
-    prove would_work(a, in_a, last) == would_work(b, in_b, last)
-    same_path(a, in_a, b, in_b, path[..path.size - 1], edge.from)
-    same_path(a, in_a, b, in_b, path[..path.size - 1], edge.to)
-  }
-}
-
 pub proof fn same_reach(a: Network, b: Network) {
   require has_same_shape(a, b)
   claim every node in 0..a.importance.size { is_reachable(a, node) == is_reachable(b, node) }
   claim left_waiting(a, every_edge(a)) == left_waiting(b, every_edge(b))
-
-  prove every edge in 0..a.edges.size { every_edge(a)[edge] == edge }
 
   same_connections(a, every_edge(a), b, every_edge(b))
 }
@@ -335,30 +317,5 @@ pub proof fn same_supply(
 
   prove every route: Route {
     leads_to(a, jobs_a, route.edges, node, time_a) == leads_to(b, jobs_b, route.edges, node, time_b)
-  } by {
-    same_lead(a, jobs_a, time_a, b, jobs_b, time_b, route.edges, node)
-  }
-}
-
-proof fn same_lead(
-  a: Network,
-  jobs_a: [Job],
-  time_a: Int,
-  b: Network,
-  jobs_b: [Job],
-  time_b: Int,
-  path: [Int],
-  node: Int,
-) {
-  require has_same_shape(a, b)
-  require every edge in 0..a.edges.size {
-    works_at(a, jobs_a, edge, time_a) == works_at(b, jobs_b, edge, time_b)
-  }
-
-  claim leads_to(a, jobs_a, path, node, time_a) == leads_to(b, jobs_b, path, node, time_b)
-
-  if path.last() is some(last) and a.edges.get(last) is some(edge) {
-    same_lead(a, jobs_a, time_a, b, jobs_b, time_b, path[..path.size - 1], edge.from)
-    same_lead(a, jobs_a, time_a, b, jobs_b, time_b, path[..path.size - 1], edge.to)
   }
 }

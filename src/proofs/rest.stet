@@ -60,8 +60,6 @@ pub proof fn rest_is_sound(network: Network, outset: Outset, left: Network, sche
       then = min(start + time, Int.max_value())
       rest_works_alike(network, outset, left, schedule, time, then)
       paths.same_supply(network, schedule.jobs, then, left, rest.jobs, time, node)
-      prove counts_as_restored(schedule.restored_at, node, then)
-        == has_supply(network, schedule.jobs, node, then)
     }
   }
 
@@ -134,6 +132,8 @@ pub proof fn past_is_fixed(network: Network, outset: Outset, own: Schedule, riva
   } by {
     if restored is some(time) and time < start {
       prove counts_as_restored(rival.restored_at, node, time)
+
+      // So far, both have only finished begun jobs.
       past_works_alike(network, outset, own, time)
       past_works_alike(network, outset, rival, time)
       paths.same_supply(network, own.jobs, time, network, rival.jobs, time, node)
@@ -141,7 +141,6 @@ pub proof fn past_is_fixed(network: Network, outset: Outset, own: Schedule, riva
   }
 
   rest_has_total(network, outset, own)
-  rest_has_total(network, outset, rival)
   past_adds_up(network, outset, own, rival, network.importance.size)
 }
 
