@@ -1,7 +1,7 @@
 # Notes
 
 ## Open questions about the spec
-None.
+- **Should the last crew's plan be `optimal` even while a released crew is still at work?** The ticket "Send crews home" asks for that on any tree, whatever the effort. But if a released crew's job ends after the last crew is free, two crews are working, and what's behind that job can't come back before it ends. Horn's rule can then miss the best order, and no quick rule is known, since it includes the NP-hard problem of weighted tardiness. So rule 9 wins: such a plan is improved locally, and is `locally_best` or `out_of_effort`. An exact search could keep the ticket's word, but could take exponential time.
 
 ## Rules that must always hold
 Rules 1 to 4 are about begun and new jobs together.
@@ -9,9 +9,11 @@ Rules 1 to 4 are about begun and new jobs together.
 2. Each job repairs one broken edge and takes its whole repair time, and no edge is repaired twice.
 3. A node counts as restored only when a whole working path reaches it from a source, and as soon as one does.
 4. The total delay is exactly the sum of each node's importance times the time that it's restored.
-5. For one crew on a tree with one source, no order does better, and from a situation, no other way of going on does.
+5. For one crew on a tree with one source, no order does better, and from a situation, no other way of going on does. That goes for the one crew that's left too, if the released ones have finished by the time that it's free.
 6. A plan leaves nobody waiting who could be reached.
-7. Replanning never rewrites the past: every begun job is kept as given, and no new job starts before now or before its crew arrives.
+7. Replanning never rewrites the past: every begun job is kept as given, and no new job starts before now or before its crew arrives. Releasing a crew changes none of the jobs that have begun.
+8. A released crew is never given a new job.
+9. A plan is only called `optimal` if no schedule from the same situation does better.
 
 ## Other rules
 - Times and importances are whole numbers from 0 up, so that every comparison and total is exact. A repair may take no time.
@@ -20,7 +22,9 @@ Rules 1 to 4 are about begun and new jobs together.
 - A plan restores nodes of importance 0 too, if it can reach them.
 - A plan has no new job whose ends the working edges and the other jobs have joined by the time that it finishes. A new job only closes a ring to go round a job under way, and only if that brings a node of some importance back sooner.
 - Of several broken edges that aren't begun between the same two parts of the network, a plan only ever repairs the quickest.
-- Crews are all equally fast, and never share or interrupt a job. Without a situation, they're all free at 0. With one, each is free at the latest of now, its arrival and the finishes of its begun jobs. Of crews that are free at once, the lowest number gets the next job.
+- Crews are all equally fast, and never share or interrupt a job. Without a situation, they're all free at 0. With one, each is free at the latest of now, its arrival and the finishes of its begun jobs. Of crews that are free at once and aren't released, the lowest number gets the next job.
+- A released crew keeps its number, and finishes a job that's under way. It may be released before it arrives, or be listed twice.
+- A situation that releases an unknown crew, or every crew, is refused. Any other fault of the situation is reported first, even a released crew's, and then the first unknown number in the list.
 - A begun job of no time may be at the start or the finish of another of its crew's, in either order. In the middle of one, it overlaps.
 - A situation at hour 0, with every crew there and nothing begun, gives the same answers as none.
 - The same input gives the same plan on any machine, since effort counts steps and not seconds.
