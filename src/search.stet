@@ -69,7 +69,7 @@ pub fn improve(damage: Damage, waits: [Int], effort: Size) -> (Candidate, Bool) 
   }
 
   // On a large mesh, choosing the tree would use all the effort, so half is kept for moving jobs.
-  kept = if waits.size > 1 { effort / 2 } else { 0 }
+  kept = if is_shared(damage, waits) { effort / 2 } else { 0 }
   useful_links = damage.quickest_links()
   var search = Search { damage, waits, useful_links, best: least_work, effort: effort - kept }
   var is_finished = true
@@ -78,11 +78,17 @@ pub fn improve(damage: Damage, waits: [Int], effort: Size) -> (Candidate, Bool) 
   }
 
   search.effort += kept
-  if waits.size > 1 {
+  if is_shared(damage, waits) {
     search.suit_crews() catch _ { is_finished = false }
   }
 
   (search.best, is_finished)
+}
+
+// Whether several crews have a part in the work. One that's been released has no wait, but may
+// still have a job under way.
+fn is_shared(damage: Damage, waits: [Int]) -> Bool {
+  waits.size > 1 or not damage.under_way.is_empty()
 }
 
 fn Search.choose_tree(edit self) fails OutOfEffort {
@@ -282,7 +288,7 @@ fn candidate(damage: Damage, waits: [Int], take tree: Tree) -> Candidate {
   claim terminates
 
   Sequence { zones, delay } = tree.best_sequence(damage)
-  if waits.size == 1 { return Candidate { tree, zones, delay, is_overtaken: false } }
+  if not is_shared(damage, waits) { return Candidate { tree, zones, delay, is_overtaken: false } }
   (shared, is_overtaken) = shared_delay(damage, waits, tree, zones, zones)
   Candidate { tree, zones, delay: shared, is_overtaken }
 }

@@ -1,3 +1,5 @@
+import ./crews { Job }
+import ./network { Edge, Network }
 import ./situation { Outset }
 import ../tests/samples { FewCrews, Mesh }
 
@@ -34,6 +36,16 @@ test "the search judges a replan as its schedule will, wherever its effort runs 
 
     expect best.delay == delay
   }
+}
+
+// Edge 0 is under way for 10 more hours, so the job behind it should come last.
+test "one crew's order allows for a job under way that isn't its own" {
+  edges = [Edge.broken(0, 1, 10), Edge.broken(1, 2, 2), Edge.broken(0, 3, 5)]
+  network = Network.new([0, 0, 100, 1], edges, [0])
+  damage = Damage.of(network, [Job { edge: 0, crew: 0, start: 0, finish: 10 }])
+  (best, is_finished) = improve(damage, at_once(1), 1_000)
+  expect best.tree.new_jobs(damage, best.zones).map(link => damage.links[link].edge) == [2, 1]
+  expect best.delay == 100 * 10 + 5 and is_finished
 }
 
 test "moves are still judged rightly after one has made a way round needless" {
