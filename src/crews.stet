@@ -1,4 +1,5 @@
-// Turns an order of repairs into jobs, by giving each in turn to the crew that's free first.
+// Turns an order of repairs into jobs, by giving each in turn to the crew on duty that's free
+// first.
 
 import ./network { Network }
 import ./proofs/sums { picked_sum, picks_fit }
@@ -42,7 +43,7 @@ pub fn assign_jobs(network: Network, outset: Outset, order: [Int]) -> List<Job> 
   spec times = network.edges.map(edge => edge.repair_time else 0)
   var jobs = copy outset.begun, is_assigned = edges_taken(network, outset.begun)
   var free_at = copy outset.free_at
-  var queue = Heap.of(List.filled_by(free_at.size, crew => (free_at[crew], crew)), (a, b) => a < b)
+  var queue = Heap.of(outset.on_duty.map(crew => (free_at[crew], crew)), (a, b) => a < b)
   for at, edge in order {
     invariant jobs.map(job => job.edge) == whole[..outset.begun.size + at]
     invariant outset.is_kept_by(jobs)

@@ -105,7 +105,9 @@ fn plan_after(network: Network, outset: Outset, left: Network, effort: Size) -> 
 
   proof paths.same_reach(network, left)
   damage = Damage.of(left, outset.begun)
-  if outset.free_at.size == 1 and damage.is_tree() {
+
+  // Horn's rule can miss the best order if a released crew is still at work. See NOTES.md.
+  if outset.is_alone() and damage.is_tree() {
     return Plan {
       schedule: optimal.best_schedule(network, outset, left, damage),
       quality: :optimal,

@@ -217,7 +217,7 @@ pub spec fn is_fault_of_situation(
   situation: Situation,
   error: SituationError,
 ) -> Bool {
-  Situation { now, arrivals, begun } = situation
+  Situation { now, arrivals, begun, released } = situation
   match error {
     :no_crew => arrivals.is_empty()
     :negative_now => now < 0
@@ -236,6 +236,8 @@ pub spec fn is_fault_of_situation(
     :overlap(a, b) => begun.has(a) and begun.has(b) and a != b and overlap(network, a, b)
     :too_late => not leaves_time(network, now)
       or any time in arrivals { not leaves_time(network, time) }
+    :released_unknown(crew) => released.has(crew) and not 0 <= crew < arrivals.size
+    :all_released => arrivals.size > 0 and every crew in 0..arrivals.size { released.has(crew) }
   }
 }
 

@@ -11,9 +11,15 @@ import ./rules
 // A job that's finished or under way. It takes the repair time that the network gives its edge.
 pub data BegunJob { edge: Int, crew: Int, start: Int }
 
-// A crew's number is its position in `arrivals`, which may be past or future. The begun jobs may be
-// in any order.
-pub data Situation { now: Int, arrivals: List<Int>, begun: List<BegunJob> }
+// A crew's number is its position in `arrivals`, which may be past or future. A crew whose number
+// is in `released` finishes what it has begun, and gets no new job. Both that and the begun jobs
+// may be in any order.
+pub data Situation {
+  now: Int,
+  arrivals: List<Int>,
+  begun: List<BegunJob>,
+  released: List<Int> = [],
+}
 
 // Each case holds the jobs that are at fault, or the number of the crew that is.
 pub type SituationError =
@@ -29,6 +35,8 @@ pub type SituationError =
   | starts_before_arrival(BegunJob)
   | overlap(BegunJob, BegunJob)
   | too_late
+  | released_unknown(Int)
+  | all_released
 
 BegunJob is Shown {
   fn text(self) -> Text { "crew {@crew} began edge {@edge} at {@start}" }
@@ -50,6 +58,8 @@ SituationError is Shown {
       :overlap(first, second) => "two jobs overlap: {first}, and {second}"
       :too_late =>
         "the latest of now and the arrivals, plus all the repair times, is more than an Int holds"
+      :released_unknown(crew) => "crew {crew} is released, but there's no such crew"
+      :all_released => "every crew is released, so none is left"
     }
   }
 }
@@ -58,8 +68,10 @@ SituationError is Shown {
 pub type Outset {
   // In the order that they start, with ties as they were given.
   pub readonly begun: List<Job>,
-  // For each crew, when it can start on a new job.
+  // For each crew, when it could start on a new job.
   pub readonly free_at: List<Int>,
+  // The numbers of the crews that haven't been released, from the lowest up.
+  pub readonly on_duty: List<Int>,
 }
 
 pub spec fn Outset.begun_edges(self) -> [Int] { @begun.map(job => job.edge) }
@@ -131,7 +143,12 @@ pub fn Outset.first(network: Network, crews: CrewCount) -> Outset {
   claim every time in result.free_at { time == 0 }
 
   // Beyond one for each edge, crews would have nothing to do. Two are enough to count as several.
-  Outset { begun: [], free_at: List.filled(min(crews, max(network.edges.size, 2)), 0) }
+  count = min(crews, max(network.edges.size, 2))
+  Outset {
+    begun: [],
+    free_at: List.filled(count, 0),
+    on_duty: List.filled_by(count, crew => Int(crew)),
+  }
 }
 
 pub fn Outset.of(network: Network, situation: Situation) -> Outset fails SituationError {
@@ -154,20 +171,27 @@ pub fn Outset.of(network: Network, situation: Situation) -> Outset fails Situati
     if last[crew] is some(job) { max(ready, job.finish) } else { ready }
   })
 
-  Outset { begun, free_at }
+  Outset { begun, free_at, on_duty: crews_left(situation) }
 }
 
-// When the first crew is free. The planner counts its times from then.
-pub fn Outset.start(self) -> Int { @free_at.min() else panic("there's a crew") }
+// When the first crew on duty is free. The planner counts its times from then.
+pub fn Outset.start(self) -> Int {
+  @on_duty.map(crew => @free_at[crew]).min() else panic("there's a crew")
+}
 
-// How long after the start each crew is free, from the soonest up.
+// Whether one crew is on duty, and has the network to itself from when it's free.
+pub fn Outset.is_alone(self) -> Bool {
+  @on_duty.size == 1 and @begun.all(job => job.finish <= @free_at[@on_duty[0]])
+}
+
+// How long after the start each crew on duty is free, from the soonest up.
 pub fn Outset.waits(self) -> List<Int> {
   proved require @free_at.size > 0, every time in @free_at { time >= 0 }
   claim result.size == @free_at.size and every wait in result { wait >= 0 }
   claim never panics
 
   start = @start()
-  @free_at.map(time => time - start).sorted()
+  @on_duty.map(crew => @free_at[crew] - start).sorted()
 }
 
 // The network as it is at the start. An edge whose job has finished works, and one whose job is
@@ -237,6 +261,19 @@ fn check_each_job(network: Network, situation: Situation) fails SituationError {
     if job.start > situation.now { fail :starts_after_now(job) }
     if job.start < arrival { fail :starts_before_arrival(job) }
   }
+}
+
+fn crews_left(situation: Situation) -> List<Int> fails SituationError {
+  count = situation.arrivals.size
+  var is_released = List.filled(count, false)
+  for crew in situation.released {
+    if not 0 <= crew < count { fail :released_unknown(crew) }
+    is_released[crew] = true
+  }
+
+  left = List.filled_by(count, crew => Int(crew)).filter(crew => not is_released[crew])
+  if left.is_empty() { fail :all_released }
+  left
 }
 
 fn jobs_by_start(network: Network, situation: Situation) -> List<Job> {

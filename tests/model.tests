@@ -63,10 +63,18 @@ pub fn free_times(network: Network, situation: Situation) -> List<Int> {
   free_at
 }
 
+// Of the crews that aren't released, the one that's free first. A tie goes to the lowest number.
+fn next_crew(free_at: [Int], released: [Int]) -> Int {
+  left = List.filled_by(free_at.size, crew => Int(crew)).filter(crew => not released.has(crew))
+  left.min_by(crew => (free_at[crew], crew)) else panic("a crew is left")
+}
+
 // Whether the situation could be so, for times that are far from the largest.
 pub fn is_possible(network: Network, situation: Situation) -> Bool {
-  Situation { now, arrivals, begun } = situation
+  Situation { now, arrivals, begun, released } = situation
   if arrivals.is_empty() or now < 0 or arrivals.any(time => time < 0) { return false }
+  if released.any(crew => not 0 <= crew < arrivals.size) { return false }
+  if Set.of(released).size == arrivals.size { return false }
   for at, given in begun {
     if not samples.broken_edges(network).has(given.edge) { return false }
     if not (0 <= given.crew < arrivals.size and arrivals[given.crew] <= given.start <= now) {
@@ -87,7 +95,7 @@ pub fn expect_sound(network: Network, crews: Int, schedule: Schedule) {
   expect_sound_from(network, samples.hour_zero(crews), schedule)
 }
 
-// Rules 1 to 4 and 7 of NOTES.md, and how jobs are listed and given out.
+// Rules 1 to 4, 7 and 8 of NOTES.md, and how jobs are listed and given out.
 pub fn expect_sound_from(network: Network, situation: Situation, schedule: Schedule) {
   count = situation.begun.size
   expect schedule.jobs[..count]
@@ -103,10 +111,10 @@ pub fn expect_sound_from(network: Network, situation: Situation, schedule: Sched
     }
   }
 
-  // Each new job goes at once to the crew that's free first, and a tie goes to the lowest number.
+  // Each new job goes at once to the crew that's free first.
   var free_at = free_times(network, situation)
   for job in schedule.jobs[count..] {
-    expect free_at.find_min_by(time => time) == job.crew and job.start == free_at[job.crew]
+    expect job.crew == next_crew(free_at, situation.released) and job.start == free_at[job.crew]
     free_at[job.crew] = job.finish
   }
 
@@ -158,11 +166,18 @@ pub fn least_delay_from(network: Network, situation: Situation) -> Int {
     network,
     begun,
     free_times(network, situation),
+    situation.released,
     samples.unbegun_edges(network, situation),
   )
 }
 
-fn least_delay_after(network: Network, jobs: [Job], free_at: [Int], left: [Int]) -> Int {
+fn least_delay_after(
+  network: Network,
+  jobs: [Job],
+  free_at: [Int],
+  released: [Int],
+  left: [Int],
+) -> Int {
   if left.is_empty() {
     var total = 0
     for node, time in times_restored(network, jobs) {
@@ -172,12 +187,12 @@ fn least_delay_after(network: Network, jobs: [Job], free_at: [Int], left: [Int])
     return total
   }
 
-  crew = free_at.find_min_by(time => time) else panic("there's a crew")
+  crew = next_crew(free_at, released)
   delays = left.map(edge => {
     var later = copy free_at
     later[crew] += network.edges[edge].repair_time else panic("it's broken")
     job = Job { edge, crew, start: free_at[crew], finish: later[crew] }
-    least_delay_after(network, jobs + [job], later, left.filter(other => other != edge))
+    least_delay_after(network, jobs + [job], later, released, left.filter(other => other != edge))
   })
 
   delays.min() else panic("a job is left")
