@@ -19,9 +19,10 @@ test "the search judges a candidate as its schedule will" (
 // Its times count from the start, so it leaves out the delay that came before that.
 test "the search judges a replan as its schedule will, wherever its effort runs out" {
   set_time_limit(120s)
-  (crews, effort) = (each(3, 5), each(1_000, 3_000, 100_000))
+  (crews, leaving) = each((3, 0), (5, 0), (3, 2), (5, 2))
+  effort = each(1_000, 3_000, 100_000)
   for seed in 0..100 {
-    (network, situation) = samples.overrun(seed, samples.storm(seed, 9, 4), crews)
+    (network, situation) = samples.overrun(seed, samples.storm(seed, 9, 4), crews, leaving)
     outset = Outset.of(network, situation)
     left = outset.work_left(network)
     damage = Damage.of(left, outset.begun)

@@ -1,6 +1,6 @@
 // Plans that go round a job under way, and those that shouldn't.
 
-import repair { Edge, Network, Plan, Schedule }
+import repair { Edge, Network, Plan, Schedule, Situation }
 import ./model
 import ./samples { jobs_of, situation_at }
 
@@ -26,6 +26,13 @@ test "nor if the other crew comes too late, or nobody gains" {
   expect jobs_of(Plan.from(slow_crossing(0), situation_at(5, [0, 0], [(0, 0, 0)]))) == "0/0 0-30"
 }
 
+test "the last crew goes round a released crew's slow job" {
+  situation = Situation { ..situation_at(5, [0, 0], [(0, 0, 0)]), released: [0] }
+  expect jobs_of(Plan.from(slow_crossing(100), situation)) == "0/0 0-30, 1/1 5-7"
+  expect jobs_of(Plan.from(slow_crossing(100), Situation { ..situation, released: [1] }))
+    == "0/0 0-30"
+}
+
 test "one slow job is gone round and another isn't, where only the first has anyone waiting" {
   slow = [Edge.broken(0, 1, 30), Edge.broken(0, 2, 30)]
   network = Network.new([0, 1, 0], slow + [Edge.broken(0, 1, 2), Edge.broken(0, 2, 2)], [0])
@@ -41,9 +48,10 @@ test "a slow job that's about to finish beats a quick one between the same nodes
 
 test "each new job connects a node or brings one that matters back sooner, whatever the effort" {
   set_time_limit(120s)
-  (crews, effort) = (each(1, 3, 5, 14), each(0, 300, 100_000))
+  (crews, leaving) = each((1, 0), (3, 0), (5, 0), (14, 0), (3, 2), (5, 3))
+  effort = each(0, 300, 100_000)
   for seed in 0..150 {
-    (network, situation) = samples.overrun(seed, samples.patchy_storm(seed, 8, 7), crews)
+    (network, situation) = samples.overrun(seed, samples.patchy_storm(seed, 8, 7), crews, leaving)
     schedule = Plan.from(network, situation, effort).schedule
     model.expect_sound_from(network, situation, schedule)
     for job in schedule.jobs[situation.begun.size..] {
@@ -60,7 +68,7 @@ test "each new job connects a node or brings one that matters back sooner, whate
 
 test "with free crews to spare, the total is as small as it could be, with no effort" {
   for seed in 0..200 {
-    (network, few) = samples.overrun(seed, samples.patchy_storm(seed, 8, 7), 4)
+    (network, few) = samples.overrun(seed, samples.patchy_storm(seed, 8, 7), 4, leaving: seed % 5)
     var situation = copy few
     situation.arrivals.grow_by(network.edges.size, situation.now)
     plan = Plan.from(network, situation, effort: 0)
@@ -71,11 +79,11 @@ test "with free crews to spare, the total is as small as it could be, with no ef
 
 test "no new job of a locally best replan is better placed elsewhere" {
   set_time_limit(120s)
-  crews = each(2, 3, 5)
+  (crews, leaving) = each((2, 0), (3, 0), (5, 0), (3, 2), (5, 3))
   for seed in 0..200 {
-    (network, situation) = samples.overrun(seed, samples.patchy_storm(seed, 9, 5), crews)
+    (network, situation) = samples.overrun(seed, samples.patchy_storm(seed, 9, 5), crews, leaving)
     plan = Plan.from(network, situation)
-    expect plan.quality == :locally_best
+    expect plan.quality == :locally_best or (crews - leaving == 1 and plan.quality == :optimal)
 
     order = plan.schedule.jobs[situation.begun.size..].map(job => job.edge)
     for from in 0..order.size {
@@ -92,9 +100,9 @@ test "no new job of a locally best replan is better placed elsewhere" {
 
 test "no way round a job under way improves a locally best replan, wherever it goes in the order" {
   set_time_limit(120s)
-  crews = each(2, 3, 5)
+  (crews, leaving) = each((2, 0), (3, 0), (5, 0), (3, 2), (5, 3))
   for seed in 0..200 {
-    (network, situation) = samples.overrun(seed, samples.patchy_storm(seed, 9, 5), crews)
+    (network, situation) = samples.overrun(seed, samples.patchy_storm(seed, 9, 5), crews, leaving)
     schedule = Plan.from(network, situation).schedule
     order = schedule.jobs[situation.begun.size..].map(job => job.edge)
     for spare in samples.unbegun_edges(network, situation).filter(edge => not order.has(edge)) {
@@ -114,9 +122,9 @@ test "no way round a job under way improves a locally best replan, wherever it g
 
 test "no new job of a locally best replan is better spent on another edge, or left out" {
   set_time_limit(120s)
-  crews = each(1, 2, 3, 5)
+  (crews, leaving) = each((1, 0), (2, 0), (3, 0), (5, 0), (3, 2), (5, 3))
   for seed in 0..200 {
-    (network, situation) = samples.overrun(seed, samples.patchy_storm(seed, 9, 5), crews)
+    (network, situation) = samples.overrun(seed, samples.patchy_storm(seed, 9, 5), crews, leaving)
     schedule = Plan.from(network, situation).schedule
     order = schedule.jobs[situation.begun.size..].map(job => job.edge)
     spares = samples.unbegun_edges(network, situation).filter(edge => not order.has(edge))

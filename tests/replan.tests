@@ -131,9 +131,10 @@ test "a replan can start from an earlier plan's jobs, as README.md shows" {
 }
 
 test "a replan only repairs the quickest edge that isn't begun between two parts" {
-  (crews, effort) = (each(2, 4, 20), each(0, 1_000, 100_000))
+  (crews, leaving) = each((2, 0), (4, 0), (20, 0), (4, 3))
+  effort = each(0, 1_000, 100_000)
   for seed in 0..100 {
-    (network, situation) = samples.overrun(seed, samples.patchy_storm(seed, 7, 8), crews)
+    (network, situation) = samples.overrun(seed, samples.patchy_storm(seed, 7, 8), crews, leaving)
     parts = model.parts(network)
     joins = network.edges.map(edge => [parts[edge.from], parts[edge.to]].sorted())
     for job in Plan.from(network, situation, effort).schedule.jobs[situation.begun.size..] {
@@ -147,10 +148,10 @@ test "a replan only repairs the quickest edge that isn't begun between two parts
 
 test "on small networks, several crews' replan is usually the best, and never far from it" {
   set_time_limit(120s)
-  crews = each(2, 3)
+  (crews, leaving) = each((2, 0), (3, 0), (3, 1), (3, 2))
   var misses = 0
   for seed in 0..50 {
-    (network, situation) = samples.overrun(seed, samples.storm(seed, 6, 2), crews)
+    (network, situation) = samples.overrun(seed, samples.storm(seed, 6, 2), crews, leaving)
     found = Plan.from(network, situation).schedule.total_delay
     least = model.least_delay_from(network, situation)
     expect least <= found and found * 100 <= i128(least) * 110

@@ -141,8 +141,14 @@ pub fn unbegun_edges(network: Network, situation: Situation) -> List<Int> {
   broken_edges(network).filter(edge => not situation.begun.any(job => job.edge == edge))
 }
 
-// A storm in which the jobs that are under way take far longer than they should have.
-pub fn overrun(seed: Int, network: Network, crews: Size) -> (Network, Situation) {
+// A storm in which the jobs that are under way take far longer than they should have. Some
+// of the crews may be leaving, which are chosen at random.
+pub fn overrun(
+  seed: Int,
+  network: Network,
+  crews: Size,
+  leaving: Size = 0,
+) -> (Network, Situation) {
   var rng = random.new(-seed), edges = copy network.edges
   situation = midway(seed, network, crews)
   for job in situation.begun {
@@ -152,5 +158,10 @@ pub fn overrun(seed: Int, network: Network, crews: Size) -> (Network, Situation)
     }
   }
 
-  (Network.new(network.importance, edges, network.sources), situation)
+  var numbers = List.filled_by(crews, crew => Int(crew))
+  rng.shuffle(edit numbers)
+  (
+    Network.new(network.importance, edges, network.sources),
+    Situation { ..situation, released: numbers[..leaving] },
+  )
 }
