@@ -1,7 +1,7 @@
 # Notes
 
 ## Open questions about the spec
-- **Should the last crew's plan be `optimal` even while a released crew is still at work?** The ticket "Send crews home" asks for that on any tree, whatever the effort. But if a released crew's job ends after the last crew is free, two crews are working, and what's behind that job can't come back before it ends. Horn's rule can then miss the best order, and no quick rule is known, since it includes the NP-hard problem of weighted tardiness. So rule 9 wins: such a plan is improved locally, and is `locally_best` or `out_of_effort`. An exact search could keep the ticket's word, but could take exponential time.
+- **Should the last crew's plan be `optimal` even while a released crew is still at work?** The ticket "Send crews home" asks for that on any tree, whatever the effort. But if a released crew's job ends after the last crew is free, two crews are working, and what's behind that job can't come back before it ends. Horn's rule can then miss the best order, and no quick rule is known, since it includes the NP-hard problem of weighted tardiness. So rule 9 wins: such a plan is `optimal` if it meets a quick lower bound, as most do. If not, it's improved locally, and is `locally_best` or `out_of_effort`. An exact search could keep the ticket's word, but could take exponential time.
 
 ## Rules that must always hold
 Rules 1 to 4 are about begun and new jobs together.

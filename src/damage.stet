@@ -222,7 +222,7 @@ fn queue_neighbors(network: Network, node: Int, edit stack: List<Int>, edit beyo
   }
 }
 
-fn importance_by_zone(importance: [Int], zone_of: [Size], zone_count: Size) -> List<Int> {
+pub fn importance_by_zone(importance: [Int], zone_of: [Size], zone_count: Size) -> List<Int> {
   proved require zone_of.size == importance.size, every zone in zone_of { zone < zone_count }
   proved require importance.sum() <= Int.max_value(), every weight in importance { weight >= 0 }
   claim result.size == zone_count

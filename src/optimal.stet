@@ -1,9 +1,9 @@
 // The schedule for one crew on a tree, which no other can beat.
 
-part proofs/own_timing, proofs/rival_timing
+part beside_released, proofs/own_timing, proofs/rival_timing
 
 import ./crews { Job }
-import ./damage { Damage, enough_links, importance_in, supplied, way_in }
+import ./damage { Damage, enough_links, importance_by_zone, importance_in, supplied, way_in }
 import ./merge {
   Timing, best_sequence, is_back_to_back, is_lower_bound, is_outward_tree, is_within_reach,
   weighted_delay, work_done,
@@ -11,8 +11,9 @@ import ./merge {
 import ./network { Network }
 import ./proofs/capacity
 import ./proofs/paths
+import ./restoration { restoration_times }
 import ./rules
-import ./schedule { Schedule, goes_on_alone, past_is_fixed, rest_is_sound, rest_of }
+import ./schedule { Schedule, goes_on_alone, past_is_fixed, rest_is_sound, rest_of, weighted_sum }
 import ./situation { Outset }
 import ./tree { Tree, back_by_deadline, spanning_tree_is_rooted }
 

@@ -106,12 +106,17 @@ fn plan_after(network: Network, outset: Outset, left: Network, effort: Size) -> 
   proof paths.same_reach(network, left)
   damage = Damage.of(left, outset.begun)
 
-  // Horn's rule can miss the best order if a released crew is still at work. See NOTES.md.
   if outset.is_alone() and damage.is_tree() {
     return Plan {
       schedule: optimal.best_schedule(network, outset, left, damage),
       quality: :optimal,
     }
+  }
+
+  if outset.on_duty.size == 1
+      and not outset.is_alone()
+      and optimal.best_beside_released(network, outset) is some(schedule) {
+    return Plan { schedule, quality: :optimal }
   }
 
   (best, is_finished) = search.improve(damage, outset.waits(), effort)

@@ -107,7 +107,7 @@ pub fn schedule_after(network: Network, outset: Outset, order: [Int]) -> Schedul
   Schedule { jobs, restored_at, total_delay }
 }
 
-fn weighted_sum(importance: [Int], restored_at: [Int?]) -> i128 fails CutOff {
+pub fn weighted_sum(importance: [Int], restored_at: [Int?]) -> i128 fails CutOff {
   proved require restored_at.size == importance.size, every weight in importance { weight >= 0 }
   proved require importance.sum() <= Int.max_value()
   claim if succeeds { rules.is_total_delay(importance, restored_at, result) }

@@ -202,7 +202,11 @@ pub fn Outset.work_left(self, network: Network) -> Network {
   claim never panics
   claim terminates
 
-  start = @start()
+  @work_left_at(network, @start())
+}
+
+// The same at a later time, if no new job has been started.
+pub fn Outset.work_left_at(self, network: Network, time: Int) -> Network {
   var edges = copy network.edges
   for at, job in @begun {
     invariant edges.size == network.edges.size and every number, edge in edges {
@@ -214,7 +218,7 @@ pub fn Outset.work_left(self, network: Network) -> Network {
         }
     }
 
-    edges[job.edge].repair_time = if job.finish > start { job.finish - start } else { none }
+    edges[job.edge].repair_time = if job.finish > time { job.finish - time } else { none }
   }
 
   proof less_to_repair(edges, network.edges)
