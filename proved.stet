@@ -105,6 +105,30 @@ pub proof fn no_way_of_going_on_does_better(
   }
 }
 
+// Rule 5 for the crew that's left, however many have gone home and whatever they did first.
+pub proof fn the_last_crew_does_as_well_as_it_could(
+  network: Network,
+  situation: Situation,
+  effort: Size,
+  order: [Int],
+  last: Int,
+) {
+  require rules.is_forest(network), 0 <= last < situation.arrivals.size
+  require every crew in 0..situation.arrivals.size {
+    situation.released.has(crew) == (crew != last)
+  }
+
+  require every job in situation.begun {
+    job.crew == last or rules.finish_of(network, job) <= situation.now
+  }
+
+  claim if Schedule.from(network, situation, order) returns rival {
+    Plan.from(network, situation, effort) returns plan
+      and plan.quality is :optimal
+      and plan.schedule.total_delay <= rival.total_delay
+  }
+}
+
 // No crew is called off a job that it has begun, or sent to one in the past or before it's there.
 pub proof fn the_past_is_never_rewritten(network: Network, situation: Situation, effort: Size) {
   claim if Plan.from(network, situation, effort) returns plan {
@@ -119,5 +143,40 @@ pub proof fn the_past_is_never_rewritten(network: Network, situation: Situation,
             and situation.arrivals.get(job.crew) is some(arrival)
             and job.start >= arrival)
       }
+  }
+}
+
+// A crew that's been sent home has no job but those that it had begun.
+pub proof fn nobody_is_called_back(
+  network: Network,
+  situation: Situation,
+  effort: Size,
+  order: [Int],
+) {
+  claim if Plan.from(network, situation, effort) returns plan {
+    lets_crews_go(situation, plan.schedule)
+  }
+
+  claim if Schedule.from(network, situation, order) returns own { lets_crews_go(situation, own) }
+}
+
+spec fn lets_crews_go(situation: Situation, schedule: Schedule) -> Bool {
+  every job in schedule.jobs {
+    not situation.released.has(job.crew) or any given in situation.begun {
+      (job.edge, job.crew, job.start) == (given.edge, given.crew, given.start)
+    }
+  }
+}
+
+// Whoever is released, the jobs that have begun are the same, down to their finishes.
+pub proof fn releasing_changes_no_begun_job(
+  network: Network,
+  situation: Situation,
+  released: List<Int>,
+  effort: Size,
+) {
+  claim if Plan.from(network, situation, effort) returns before
+      and Plan.from(network, Situation { ..situation, released }, effort) returns after {
+    every job in before.schedule.jobs[..situation.begun.size] { after.schedule.jobs.has(job) }
   }
 }

@@ -34,7 +34,7 @@ pub fn assign_jobs(network: Network, outset: Outset, order: [Int]) -> List<Job> 
     result.map(job => job.edge) == whole and outset.is_kept_by(result)
   }
 
-  claim if succeeds and outset.free_at.size == 1 { outset.goes_straight_on(result) }
+  claim if succeeds and outset.on_duty.size == 1 { outset.goes_straight_on(result) }
   claim succeeds == rules.is_valid_order(network, whole)
   claim if fails OrderError(error) { rules.is_fault_of_order(network, whole, error) }
   claim never panics
@@ -49,15 +49,16 @@ pub fn assign_jobs(network: Network, outset: Outset, order: [Int]) -> List<Job> 
     invariant outset.is_kept_by(jobs)
     invariant is_assigned.size == network.edges.size
       and every number, is_taken in is_assigned { is_taken == whole[..jobs.size].has(number) }
-    invariant queue.size == free_at.size
-      and every entry in queue.items() { 0 <= entry.1 < free_at.size }
+    invariant queue.size == outset.on_duty.size
+      and every entry in queue.items() { outset.on_duty.has(entry.1) }
     invariant every time in free_at {
       rules.leaves_time(network, time - picked_sum(times, whole[..jobs.size]))
     }
 
-    invariant if free_at.size == 1 {
+    invariant if outset.on_duty.size == 1 {
       outset.goes_straight_on(jobs)
-        and free_at[0] == if at == 0 { outset.free_at[0] } else { jobs[jobs.size - 1].finish }
+        and free_at.get(outset.on_duty[0])
+          == if at == 0 { outset.lone_start() } else { jobs[jobs.size - 1].finish }
     }
 
     invariant free_at.size == outset.free_at.size

@@ -1,19 +1,22 @@
 // The schedule for one crew on a tree, which no other can beat.
 
-part beside_released, proofs/own_timing, proofs/rival_timing
+part beside_released, proofs/released_bound, proofs/own_timing, proofs/rival_timing
 
 import ./crews { Job }
 import ./damage { Damage, enough_links, importance_by_zone, importance_in, supplied, way_in }
 import ./merge {
-  Timing, best_sequence, is_back_to_back, is_lower_bound, is_outward_tree, is_within_reach,
-  weighted_delay, work_done,
+  Timing, best_sequence, is_back_to_back, is_lower_bound, is_outward_tree, is_rooted_tree,
+  is_within_reach, weighted_delay, work_done,
 }
 import ./network { Network }
 import ./proofs/capacity
 import ./proofs/paths
 import ./restoration { restoration_times }
 import ./rules
-import ./schedule { Schedule, goes_on_alone, past_is_fixed, rest_is_sound, rest_of, weighted_sum }
+import ./schedule {
+  Schedule, goes_on_with_one_crew, past_is_fixed, rest_is_sound, rest_is_workable, rest_of,
+  weighted_sum,
+}
 import ./situation { Outset }
 import ./tree { Tree, back_by_deadline, spanning_tree_is_rooted }
 
@@ -24,14 +27,15 @@ data Outline { zone_of: List<Size>, parent: List<Size>, edge: List<Int?>, time: 
 // order for the work that's left. The merges' delay is a bound for that, and the test here carries
 // it over to the network. It's proved to pass.
 pub fn best_schedule(network: Network, outset: Outset, left: Network, damage: Damage) -> Schedule {
-  proved require outset.suits(network), outset.free_at.size == 1, outset.leaves(network, left)
+  proved require outset.suits(network), outset.is_alone(), outset.leaves(network, left)
   proved require damage.is_tree(), damage.describes(left), damage.has_importance_of(left)
   proved require damage.has_under_way(outset.begun)
   proved require rules.left_waiting(left, rules.every_edge(left)).is_empty()
-  claim rules.is_sound(network, 1, result) and rules.restores_all_in_reach(network, result)
+  claim rules.is_sound(network, outset.free_at.size, result)
+    and rules.restores_all_in_reach(network, result)
   claim outset.is_kept_by(result.jobs)
   claim every rival: Schedule {
-    if goes_on_alone(network, outset, rival) { result.total_delay <= rival.total_delay }
+    if goes_on_with_one_crew(network, outset, rival) { result.total_delay <= rival.total_delay }
   }
 
   claim never panics
@@ -59,12 +63,13 @@ pub fn best_schedule(network: Network, outset: Outset, left: Network, damage: Da
   // So its rest meets the bound, which no rival's rest can beat, and their pasts are the same.
   prove rest.total_delay <= sequence.delay
   prove every rival: Schedule {
-    if goes_on_alone(network, outset, rival) { schedule.total_delay <= rival.total_delay }
+    if goes_on_with_one_crew(network, outset, rival) { schedule.total_delay <= rival.total_delay }
   } by {
     rest_is_sound(network, outset, left, rival)
     no_rival_is_better(
       left,
       outline,
+      left.importance,
       damage.importance,
       sequence.delay,
       rest_of(network, outset, rival),

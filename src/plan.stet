@@ -6,9 +6,9 @@ import ./network { Network }
 import ./optimal
 import ./proofs/paths
 import ./rules
-import ./schedule { CutOff, Schedule, goes_on_alone }
+import ./schedule { CutOff, Schedule, goes_on_with_one_crew }
 import ./search
-import ./situation { Outset, Situation, SituationError }
+import ./situation { Outset, Situation, SituationError, crews_are_counted_alike }
 
 // What's known about how good a plan is.
 pub type Quality =
@@ -49,16 +49,19 @@ pub fn Plan.of(network: Network, crews: CrewCount = 1, effort: Size = default_ef
 // The same from a situation. The plan keeps the begun jobs, and covers the whole outage.
 pub fn Plan.from(network: Network, situation: Situation, effort: Size = default_effort) -> Plan
     fails SituationError | CutOff {
-  spec crews = situation.arrivals.size
-  claim if succeeds { rules.is_sound(network, crews, result.schedule) }
+  claim if succeeds {
+    rules.is_sound(network, situation.arrivals.size, result.schedule)
+  }
+
   claim if succeeds { rules.goes_on_from(network, situation, result.schedule.jobs) }
   claim if succeeds { rules.restores_all_in_reach(network, result.schedule) }
   claim if succeeds and result.quality is :optimal {
-    crews == 1 and rules.is_unbeatable_from(network, situation, result.schedule.total_delay)
+    rules.has_one_crew_left(situation)
+      and rules.is_unbeatable_from(network, situation, result.schedule.total_delay)
   }
 
   spec is_valid = rules.is_valid_situation(network, situation)
-  claim if is_valid and crews == 1 and rules.is_forest(network) {
+  claim if is_valid and rules.has_lone_crew(network, situation) and rules.is_forest(network) {
     succeeds and result.quality is :optimal
   }
 
@@ -72,6 +75,7 @@ pub fn Plan.from(network: Network, situation: Situation, effort: Size = default_
   claim terminates
 
   outset = Outset.of(network, situation)
+  proof crews_are_counted_alike(network, situation, outset)
   prove every rival: Schedule {
     if rules.goes_on_from(network, situation, rival.jobs) { outset.is_followed_by(rival.jobs) }
   }
@@ -82,20 +86,23 @@ pub fn Plan.from(network: Network, situation: Situation, effort: Size = default_
 fn plan_after(network: Network, outset: Outset, left: Network, effort: Size) -> Plan fails CutOff {
   proved require outset.suits(network), outset.leaves(network, left)
 
-  spec crews = outset.free_at.size
   claim if succeeds {
-    rules.is_sound(network, crews, result.schedule)
+    rules.is_sound(network, outset.free_at.size, result.schedule)
       and rules.restores_all_in_reach(network, result.schedule)
       and outset.is_kept_by(result.schedule.jobs)
   }
 
   claim if succeeds and result.quality is :optimal {
-    crews == 1 and every rival: Schedule {
-      if goes_on_alone(network, outset, rival) { result.schedule.total_delay <= rival.total_delay }
+    outset.on_duty.size == 1 and every rival: Schedule {
+      if goes_on_with_one_crew(network, outset, rival) {
+        result.schedule.total_delay <= rival.total_delay
+      }
     }
   }
 
-  claim if crews == 1 and rules.is_forest(network) { succeeds and result.quality is :optimal }
+  claim if outset.is_alone() and rules.is_forest(network) {
+    succeeds and result.quality is :optimal
+  }
 
   spec stranded = rules.left_waiting(network, rules.every_edge(network))
   claim succeeds == stranded.is_empty()

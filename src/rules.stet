@@ -203,8 +203,19 @@ pub spec fn could_have_begun(network: Network, situation: Situation, job: BegunJ
     and situation.arrivals[job.crew] <= job.start <= situation.now
 }
 
+pub spec fn is_on_duty(situation: Situation, crew: Int) -> Bool {
+  0 <= crew < situation.arrivals.size and not situation.released.has(crew)
+}
+
+// Only crews that there are have been released, and not all of them.
+pub spec fn has_valid_releases(situation: Situation) -> Bool {
+  (every crew in situation.released { 0 <= crew < situation.arrivals.size })
+    and any crew in 0..situation.arrivals.size { is_on_duty(situation, crew) }
+}
+
 pub spec fn is_valid_situation(network: Network, situation: Situation) -> Bool {
   has_valid_times(network, situation)
+    and has_valid_releases(situation)
     and (every job in situation.begun { could_have_begun(network, situation, job) })
     and situation.begun.all_distinct(job => job.edge)
     and every a in situation.begun {
@@ -248,9 +259,10 @@ pub spec fn is_as_begun(network: Network, job: Job, given: BegunJob) -> Bool {
     and job.finish == finish_of(network, given)
 }
 
-// It's now or later, and the crew has arrived and has finished its begun jobs.
+// It's now or later, and the crew has arrived, has finished its begun jobs and isn't released.
 pub spec fn is_free_at(network: Network, situation: Situation, crew: Int, time: Int) -> Bool {
   situation.now <= time
+    and not situation.released.has(crew)
     and (situation.arrivals.get(crew) is some(arrival) and arrival <= time)
     and every given in situation.begun { given.crew != crew or finish_of(network, given) <= time }
 }
@@ -266,7 +278,7 @@ pub spec fn are_as_begun(network: Network, begun: [BegunJob], jobs: [Job]) -> Bo
     }
 }
 
-// Rule 7 of NOTES.md. The begun jobs come first, and each of the others waits for its crew.
+// Rules 7 and 8 of NOTES.md. The begun jobs come first, and each of the others waits for its crew.
 pub spec fn goes_on_from(network: Network, situation: Situation, jobs: [Job]) -> Bool {
   count = situation.begun.size
   count <= jobs.size
@@ -276,11 +288,29 @@ pub spec fn goes_on_from(network: Network, situation: Situation, jobs: [Job]) ->
     }
 }
 
-// However one crew goes on from the situation, in any order and with any pauses, its total delay is
-// no less than this.
+pub spec fn is_last_crew(situation: Situation, crew: Int) -> Bool {
+  every other in 0..situation.arrivals.size { is_on_duty(situation, other) == (other == crew) }
+}
+
+pub spec fn has_one_crew_left(situation: Situation) -> Bool {
+  any crew in 0..situation.arrivals.size { is_last_crew(situation, crew) }
+}
+
+// One crew is left, and it isn't free before the others have finished their jobs.
+pub spec fn has_lone_crew(network: Network, situation: Situation) -> Bool {
+  any crew in 0..situation.arrivals.size {
+    is_last_crew(situation, crew) and every given in situation.begun {
+      given.crew == crew or not is_free_at(network, situation, crew, finish_of(network, given) - 1)
+    }
+  }
+}
+
+// However the crews go on from the situation, in any order and with any pauses, their total delay
+// is no less than this.
 pub spec fn is_unbeatable_from(network: Network, situation: Situation, total_delay: Int) -> Bool {
   every rival: Schedule {
-    if is_sound(network, 1, rival) and goes_on_from(network, situation, rival.jobs) {
+    if is_sound(network, situation.arrivals.size, rival)
+        and goes_on_from(network, situation, rival.jobs) {
       total_delay <= rival.total_delay
     }
   }

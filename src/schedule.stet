@@ -86,7 +86,7 @@ pub fn schedule_after(network: Network, outset: Outset, order: [Int]) -> Schedul
     result.jobs.map(job => job.edge) == whole and outset.is_kept_by(result.jobs)
   }
 
-  claim if succeeds and outset.free_at.size == 1 { outset.goes_straight_on(result.jobs) }
+  claim if succeeds and outset.on_duty.size == 1 { outset.goes_straight_on(result.jobs) }
   claim (fails OrderError(_)) == not rules.is_valid_order(network, whole)
   claim if fails OrderError(error) { rules.is_fault_of_order(network, whole, error) }
   claim if fails CutOff(cut_off) { cut_off.nodes == rules.left_waiting(network, whole) }

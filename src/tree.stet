@@ -278,7 +278,7 @@ pub fn Tree.schedule(
   proved require rules.left_waiting(left, rules.every_edge(left)).is_empty()
   claim rules.is_sound(network, outset.free_at.size, result) and outset.is_kept_by(result.jobs)
   claim rules.restores_all_in_reach(network, result)
-  claim if outset.free_at.size == 1 {
+  claim if outset.is_alone() {
     outset.goes_straight_on(result.jobs)
       and result.jobs.map(job => job.edge)
         == outset.begun_edges() + zones.map(zone => @edge_into(damage, zone))

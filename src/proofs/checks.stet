@@ -23,6 +23,15 @@ spec fn are_last_jobs(jobs: [Job], count: Int, last: [Job?]) -> Bool {
     }
 }
 
+// Each crew that's on duty is listed once, and no other is.
+spec fn are_crews_left(situation: Situation, crews: [Int]) -> Bool {
+  crews.all_distinct(crew => crew)
+    and (every crew in crews { rules.is_on_duty(situation, crew) })
+    and every crew in 0..situation.arrivals.size {
+      crews.has(crew) == rules.is_on_duty(situation, crew)
+    }
+}
+
 spec fn names_overlap(jobs: [Job], error: SituationError) -> Bool {
   error is :overlap(first, second) and any j in 0..jobs.size {
     any i in 0..j {
@@ -61,6 +70,12 @@ pub proof fn listing_is_ignored(
   prove every edge: Int { a.count_of(edge) == b.count_of(edge) }
   prove is_permutation(given, listed)
   paths.same_connections(network, given, network, listed)
+}
+
+pub proof fn crews_are_counted_alike(network: Network, situation: Situation, outset: Outset) {
+  require outset.suits(network), outset.stands_for(network, situation)
+  claim (outset.on_duty.size == 1) == rules.has_one_crew_left(situation)
+  claim if rules.has_lone_crew(network, situation) { outset.is_alone() }
 }
 
 spec fn is_no_worse(edge: Edge, before: Edge) -> Bool {

@@ -62,12 +62,13 @@ proof fn rest_does_in_order(
   zones: [Size],
   schedule: Schedule,
 ) {
-  require outset.suits(network), outset.free_at.size == 1, outset.leaves(network, left)
-  require rules.is_sound(network, 1, schedule), rules.restores_all_in_reach(network, schedule)
+  require outset.suits(network), outset.is_alone(), outset.leaves(network, left)
+  require rules.is_sound(network, outset.free_at.size, schedule),
+    rules.restores_all_in_reach(network, schedule)
   require outset.is_kept_by(schedule.jobs), outset.goes_straight_on(schedule.jobs)
   require schedule.jobs.map(job => job.edge)
     == outset.begun_edges() + zones.map(zone => tree.edge_into(damage, zone))
-  claim goes_on_alone(network, outset, schedule)
+  claim goes_on_with_one_crew(network, outset, schedule)
   claim does_in_order(left, damage, tree, zones, rest_of(network, outset, schedule))
   claim rules.restores_all_in_reach(left, rest_of(network, outset, schedule))
 

@@ -319,3 +319,52 @@ pub proof fn same_supply(
     leads_to(a, jobs_a, route.edges, node, time_a) == leads_to(b, jobs_b, route.edges, node, time_b)
   }
 }
+
+// If more edges work, no node loses its supply.
+pub proof fn more_supply(
+  a: Network,
+  jobs_a: [Job],
+  time_a: Int,
+  b: Network,
+  jobs_b: [Job],
+  time_b: Int,
+  node: Int,
+) {
+  require has_same_shape(a, b), has_supply(a, jobs_a, node, time_a), time_b >= 0
+  require every edge in 0..a.edges.size {
+    if works_at(a, jobs_a, edge, time_a) { works_at(b, jobs_b, edge, time_b) }
+  }
+
+  claim has_supply(b, jobs_b, node, time_b)
+
+  prove every route: Route {
+    if leads_to(a, jobs_a, route.edges, node, time_a) {
+      leads_to(b, jobs_b, route.edges, node, time_b)
+    }
+  } by {
+    more_supply_by(a, jobs_a, time_a, b, jobs_b, time_b, route.edges, node)
+  }
+}
+
+proof fn more_supply_by(
+  a: Network,
+  jobs_a: [Job],
+  time_a: Int,
+  b: Network,
+  jobs_b: [Job],
+  time_b: Int,
+  path: [Int],
+  node: Int,
+) {
+  require has_same_shape(a, b),
+    every edge in 0..a.edges.size {
+      if works_at(a, jobs_a, edge, time_a) { works_at(b, jobs_b, edge, time_b) }
+    }
+
+  claim if leads_to(a, jobs_a, path, node, time_a) { leads_to(b, jobs_b, path, node, time_b) }
+
+  if path.last() is some(last) and a.edges.get(last) is some(edge) {
+    more_supply_by(a, jobs_a, time_a, b, jobs_b, time_b, path[..path.size - 1], edge.from)
+    more_supply_by(a, jobs_a, time_a, b, jobs_b, time_b, path[..path.size - 1], edge.to)
+  }
+}

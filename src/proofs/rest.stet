@@ -11,9 +11,10 @@ spec fn since(start: Int, time: Int) -> Int {
 }
 
 pub spec fn rest_of(network: Network, outset: Outset, schedule: Schedule) -> Schedule {
-  start = outset.free_at.first() else 0
+  start = outset.lone_start()
   jobs = schedule.jobs[min(outset.begun.size, schedule.jobs.size)..].map(job => Job {
-    ..job,
+    edge: job.edge,
+    crew: 0,
     start: since(start, job.start),
     finish: since(start, job.finish),
   })
@@ -37,19 +38,20 @@ spec fn delay_up_to(network: Network, restored_at: [Int?], nodes: Int) -> Int {
   range_list(0, nodes).sum(node => delay_of(network.importance, restored_at, node))
 }
 
-// It's a sound schedule for the outset's one crew.
-pub spec fn goes_on_alone(network: Network, outset: Outset, schedule: Schedule) -> Bool {
+// It's a sound schedule, whose new jobs all go to the one crew that's on duty.
+pub spec fn goes_on_with_one_crew(network: Network, outset: Outset, schedule: Schedule) -> Bool {
   outset.suits(network)
-    and outset.free_at.size == 1
-    and rules.is_sound(network, 1, schedule)
+    and outset.on_duty.size == 1
+    and rules.is_sound(network, outset.free_at.size, schedule)
     and outset.is_followed_by(schedule.jobs)
 }
 
 pub proof fn rest_is_sound(network: Network, outset: Outset, left: Network, schedule: Schedule) {
-  require goes_on_alone(network, outset, schedule), outset.leaves(network, left)
+  require goes_on_with_one_crew(network, outset, schedule), outset.leaves(network, left)
+  require outset.is_alone()
   claim rules.is_sound(left, 1, rest_of(network, outset, schedule))
 
-  (start, rest) = (outset.free_at[0], rest_of(network, outset, schedule))
+  (start, rest) = (outset.lone_start(), rest_of(network, outset, schedule))
   rest_is_workable(network, outset, left, schedule)
   prove every node in 0..network.importance.size {
     every time: Int {
@@ -66,8 +68,8 @@ pub proof fn rest_is_sound(network: Network, outset: Outset, left: Network, sche
   rest_has_total(network, outset, schedule)
 }
 
-proof fn rest_is_workable(network: Network, outset: Outset, left: Network, schedule: Schedule) {
-  require goes_on_alone(network, outset, schedule), outset.leaves(network, left)
+pub proof fn rest_is_workable(network: Network, outset: Outset, left: Network, schedule: Schedule) {
+  require goes_on_with_one_crew(network, outset, schedule), outset.leaves(network, left)
   claim rules.is_workable(left, rest_of(network, outset, schedule).jobs, 1)
 
   prove every at in outset.begun.size..schedule.jobs.size {
@@ -83,8 +85,8 @@ proof fn rest_works_alike(
   time: Int,
   then: Int,
 ) {
-  require goes_on_alone(network, outset, schedule), outset.leaves(network, left)
-  require time >= 0, then == min(outset.free_at[0] + time, Int.max_value())
+  require goes_on_with_one_crew(network, outset, schedule), outset.leaves(network, left)
+  require outset.is_alone(), time >= 0, then == min(outset.lone_start() + time, Int.max_value())
   claim every edge in 0..network.edges.size {
     works_at(network, schedule.jobs, edge, then)
       == works_at(left, rest_of(network, outset, schedule).jobs, edge, time)
@@ -93,12 +95,12 @@ proof fn rest_works_alike(
   (count, rest) = (outset.begun.size, rest_of(network, outset, schedule))
   prove every at in count..schedule.jobs.size {
     rest.jobs[at - count].edge == schedule.jobs[at].edge
-      and rest.jobs[at - count].finish == schedule.jobs[at].finish - outset.free_at[0]
+      and rest.jobs[at - count].finish == schedule.jobs[at].finish - outset.lone_start()
   }
 }
 
 proof fn rest_has_total(network: Network, outset: Outset, schedule: Schedule) {
-  require goes_on_alone(network, outset, schedule)
+  require goes_on_with_one_crew(network, outset, schedule)
 
   spec rest = rest_of(network, outset, schedule)
   claim rules.is_total_delay(network.importance, rest.restored_at, rest.total_delay)
@@ -122,11 +124,11 @@ proof fn sooner_is_less(network: Network, sooner: [Int?], later: [Int?], nodes: 
 
 // Nothing that a rival does can lessen the first part of the delay.
 pub proof fn past_is_fixed(network: Network, outset: Outset, own: Schedule, rival: Schedule) {
-  require goes_on_alone(network, outset, own), goes_on_alone(network, outset, rival)
+  require goes_on_with_one_crew(network, outset, own), goes_on_with_one_crew(network, outset, rival)
   claim own.total_delay - rest_of(network, outset, own).total_delay
     <= rival.total_delay - rest_of(network, outset, rival).total_delay
 
-  start = outset.free_at[0]
+  start = outset.lone_start()
   prove every node, restored in rival.restored_at {
     if restored is some(time) and time < start { counts_as_restored(own.restored_at, node, time) }
   } by {
@@ -145,7 +147,7 @@ pub proof fn past_is_fixed(network: Network, outset: Outset, own: Schedule, riva
 }
 
 proof fn past_works_alike(network: Network, outset: Outset, schedule: Schedule, time: Int) {
-  require goes_on_alone(network, outset, schedule), time < outset.free_at[0]
+  require goes_on_with_one_crew(network, outset, schedule), time < outset.lone_start()
   claim every edge in 0..network.edges.size {
     works_at(network, schedule.jobs, edge, time) == works_at(network, outset.begun, edge, time)
   }
@@ -158,14 +160,14 @@ proof fn past_adds_up(
   rival: Schedule,
   nodes: Int,
 ) {
-  require outset.free_at.size == 1, outset.free_at[0] >= 0, 0 <= nodes <= network.importance.size
+  require outset.lone_start() >= 0, 0 <= nodes <= network.importance.size
   require own.restored_at.size == network.importance.size,
     rival.restored_at.size == network.importance.size
   require every node, weight in network.importance {
     weight == 0
       or (own.restored_at[node] is some(ours)
         and rival.restored_at[node] is some(theirs)
-        and min(ours, outset.free_at[0]) <= theirs)
+        and min(ours, outset.lone_start()) <= theirs)
   }
 
   claim delay_up_to(network, own.restored_at, nodes)
@@ -181,12 +183,12 @@ proof fn past_adds_up(
 }
 
 proof fn past_of_node(network: Network, outset: Outset, schedule: Schedule, node: Int) {
-  require outset.free_at.size == 1, outset.free_at[0] >= 0, 0 <= node < network.importance.size
+  require outset.lone_start() >= 0, 0 <= node < network.importance.size
   require schedule.restored_at.size == network.importance.size
 
   spec (whole, rest) = (schedule.restored_at, rest_of(network, outset, schedule).restored_at)
   claim delay_up_to(network, whole, node + 1) - delay_up_to(network, rest, node + 1)
     == delay_up_to(network, whole, node)
       - delay_up_to(network, rest, node)
-      + network.importance[node] * min(whole[node] else 0, outset.free_at[0])
+      + network.importance[node] * min(whole[node] else 0, outset.lone_start())
 }

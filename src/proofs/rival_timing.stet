@@ -4,21 +4,38 @@
 
 part of optimal
 
+// One crew could do the jobs, and no node counts as restored before it has its supply.
+spec fn is_never_early(network: Network, schedule: Schedule) -> Bool {
+  rules.is_workable(network, schedule.jobs, 1)
+    and schedule.restored_at.size == network.importance.size
+    and every node, restored in schedule.restored_at {
+      if restored is some(time) { rules.has_supply(network, schedule.jobs, node, time) }
+    }
+}
+
+// `weights` has the importance that's counted for each node, and `importance` that for each zone.
 proof fn no_rival_is_better(
   network: Network,
   outline: Outline,
+  weights: [Int],
   importance: [Int],
   delay: Int,
   rival: Schedule,
 ) {
-  require outline.is_only_way_through(network), rules.is_sound(network, 1, rival)
+  require outline.is_only_way_through(network), is_never_early(network, rival)
+  require weights.size == network.importance.size,
+    every node, weight in weights {
+      weight == 0 or (weight > 0 and rival.restored_at[node] is not none)
+    }
+
   require importance.size == outline.edge.size
   require every zone, total in importance {
-    total == importance_in(network.importance, outline.zone_of, zone, network.importance.size)
+    total == importance_in(weights, outline.zone_of, zone, weights.size)
   }
 
   require is_lower_bound(importance, outline.parent, outline.time, delay)
-  claim delay <= rival.total_delay
+  claim delay
+    <= range_list(0, weights.size).sum(node => rules.delay_of(weights, rival.restored_at, node))
 
   count = importance.size
   finish = range_list(0, count).map(zone => finish_of(outline, rival.jobs, zone))
@@ -29,10 +46,8 @@ proof fn no_rival_is_better(
   timing_is_within_reach(network, outline, rival.jobs, finish, timing.back_at)
 
   no_node_is_sooner(network, outline, rival, finish, timing.back_at)
-  delay_by_zone(network.importance, outline.zone_of, importance, timing.back_at, count)
-  delay_by_node(
-    network.importance, outline.zone_of, timing.back_at, rival.restored_at, network.importance.size,
-  )
+  delay_by_zone(weights, outline.zone_of, importance, timing.back_at, count)
+  delay_by_node(weights, outline.zone_of, timing.back_at, rival.restored_at, weights.size)
 }
 
 // When the zone's edge is repaired. One that never is counts as done when all the work could have
@@ -119,7 +134,7 @@ proof fn no_node_is_sooner(
   finish: [Int],
   back_at: [Int],
 ) {
-  require outline.is_only_way_through(network), rules.is_sound(network, 1, rival)
+  require outline.is_only_way_through(network), is_never_early(network, rival)
   require are_finishes(outline, rival.jobs, finish), follows_tree(outline.parent, finish, back_at)
   claim every node, restored in rival.restored_at {
     if restored is some(time) { back_at[outline.zone_of[node]] <= time }

@@ -136,7 +136,7 @@ proof fn rest_connects_all(
   }
 
   claim rules.left_waiting(network, whole) == rules.left_waiting(left, rules.every_edge(left))
-  claim if outset.free_at.size == 1 { order == edges }
+  claim if outset.is_alone() { order == edges }
 
   paths.same_reach(network, left)
   paths.same_connections(network, whole, left, whole)
