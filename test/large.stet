@@ -48,6 +48,17 @@ fn setback(network: Network, jobs: [Job], crews: Size) -> (Network, Situation) {
   (Network.new(network.importance, edges, network.sources), Situation { now, arrivals, begun })
 }
 
+// Whether the last crew gets all the new jobs, once the others are released partway through theirs.
+fn clears_up_alone(network: Network, situation: Situation, effort: Size) -> Bool {
+  last = situation.arrivals.size - 1
+  winding_down = Situation { ..situation, released: List.filled_by(last, crew => Int(crew)) }
+  start = Clock.monotonic()
+  plan = Plan.from(network, winding_down, effort)
+  Console.print("  last crew: {plan.quality} in {Clock.monotonic() - start}")
+  not plan.schedule.restored_at.has(none)
+    and plan.schedule.jobs[situation.begun.size..].all(job => job.crew == last)
+}
+
 fn main() {
   numbers = Env.args().map(arg => arg.to_int() else panic("the arguments are numbers"))
   (count, effort) = (numbers.get(0) else 100_000, numbers.get(1) else 1_000_000)
@@ -70,6 +81,10 @@ fn main() {
       replan = Plan.from(worse, situation, effort)
       Console.print("  replan: {replan.quality} in {Clock.monotonic() - restart}")
       if replan.schedule.restored_at.has(none) or (is_exact and replan.quality is not :optimal) {
+        fail Unsound { shape, crews }
+      }
+
+      if crews > 1 and not clears_up_alone(worse, situation, effort) {
         fail Unsound { shape, crews }
       }
     }
