@@ -290,6 +290,14 @@ fn candidate(damage: Damage, waits: [Int], take tree: Tree) -> Candidate {
   Sequence { zones, delay } = tree.best_sequence(damage)
   if not is_shared(damage, waits) { return Candidate { tree, zones, delay, is_overtaken: false } }
   (shared, is_overtaken) = shared_delay(damage, waits, tree, zones, zones)
+
+  // That order puts off what's behind a job under way as if the crew had that job to do. For the
+  // last crew, it's often better not to put it off at all.
+  if waits.size == 1 {
+    eager = in_order(damage, waits, tree, tree.best_sequence_of_new_jobs(damage).zones)
+    if eager.delay < shared { return eager }
+  }
+
   Candidate { tree, zones, delay: shared, is_overtaken }
 }
 
@@ -322,7 +330,7 @@ fn exchanged_in_place(
 
 fn in_order(damage: Damage, waits: [Int], take tree: Tree, take zones: List<Size>) -> Candidate {
   proved require are_waits(waits), tree.spans(damage), has_each_zone(zones, damage.importance.size)
-  claim result.is_whole(damage)
+  claim result.is_whole(damage) and result.tree.parent == tree.parent and result.zones == zones
   claim never panics
   claim terminates
 

@@ -254,6 +254,24 @@ pub fn Tree.best_sequence(self, damage: Damage) -> Sequence {
   best_sequence(damage.importance, @parent, @time)
 }
 
+// The same if the jobs under way were done already.
+pub fn Tree.best_sequence_of_new_jobs(self, damage: Damage) -> Sequence {
+  proved require @spans(damage)
+  claim is_top_down(@parent, result.zones)
+  claim never panics
+  claim terminates
+
+  proof spanning_tree_is_rooted(damage, self)
+  var time = copy @time
+  for zone in 1..time.size {
+    invariant is_rooted_tree(damage.importance, @parent, time)
+
+    if damage.links[@link[zone]].is_under_way { time[zone] = 0 }
+  }
+
+  best_sequence(damage.importance, @parent, time)
+}
+
 // The links of these zones that need a crew, in the same order.
 pub fn Tree.new_jobs(self, damage: Damage, zones: [Size]) -> List<Size> {
   proved require @spans(damage), has_each_zone(zones, @parent.size)

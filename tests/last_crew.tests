@@ -77,6 +77,19 @@ test "while they work, its plan is only called optimal if it is, as most on a tr
   expect ties > 0 or optimal >= 90
 }
 
+test "on a tree, its plan is never worse than the best order if their jobs were done" {
+  effort = each(0, 5_000)
+  for seed in 0..100 {
+    (network, situation) = samples.overrun(seed, samples.storm(seed, 40, 0), 6, leaving: 5)
+    var edges = copy network.edges
+    for job in situation.begun { edges[job.edge].repair_time = none }
+
+    order = Plan.of(Network.new(network.importance, edges, [0])).schedule.jobs.map(job => job.edge)
+    expect Plan.from(network, situation, effort).schedule.total_delay
+      <= Schedule.from(network, situation, order).total_delay
+  }
+}
+
 test "the largest numbers don't overflow the bound" {
   (most, fifth) = (Int.max_value(), Int.max_value() / 5)
   edges = [
