@@ -1,7 +1,8 @@
 # Notes
 
 ## Open questions about the spec
-- **Should the last crew's plan be `optimal` even while a released crew is still at work?** The ticket "Send crews home" asks for that on any tree, whatever the effort. But if a released crew's job ends after the last crew is free, two crews are working, and what's behind that job can't come back before it ends. Horn's rule can then miss the best order, and no quick rule is known, since it includes the NP-hard problem of weighted tardiness. So rule 9 wins: such a plan is `optimal` if it meets a quick lower bound, as most do. If not, it's improved locally, and is `locally_best` or `out_of_effort`. An exact search could keep the ticket's word, but could take exponential time.
+- **Should the last crew's plan be `optimal` even while a released crew is still at work?** The ticket "Send crews home" asks for that on any tree, whatever the effort. But if a released crew's job ends after the last crew is free, two crews are working, and what's behind that job can't come back before it ends. Horn's rule can then miss the best order, and no quick rule is known, since it includes the NP-hard problem of weighted tardiness. So rule 9 wins: such a plan is `optimal` if it meets a quick lower bound. If not, it's improved locally, and is `locally_best` or `out_of_effort`. An exact search could keep the ticket's word, but could take exponential time.
+- **Is it all right that two kinds of program need a small edit?** The ticket says that those that don't mention released crews need none. But Stet refuses a pattern that lists all of `Situation`'s old fields without `..`, and a `match` on all of `SituationError`'s old cases without `else`. Any new field or reason would do that. Programs that build situations, or catch and print errors, are unaffected.
 
 ## Rules that must always hold
 Rules 1 to 4 are about begun and new jobs together.
@@ -24,6 +25,7 @@ Rules 1 to 4 are about begun and new jobs together.
 - Of several broken edges that aren't begun between the same two parts of the network, a plan only ever repairs the quickest.
 - Crews are all equally fast, and never share or interrupt a job. Without a situation, they're all free at 0. With one, each is free at the latest of now, its arrival and the finishes of its begun jobs. Of crews that are free at once and aren't released, the lowest number gets the next job.
 - A released crew keeps its number, and finishes a job that's under way. It may be released before it arrives, or be listed twice.
+- On a tree, the last crew's plan is never worse than the order that would be best if the released crews' jobs were done already.
 - A situation that releases an unknown crew, or every crew, is refused. Any other fault of the situation is reported first, even a released crew's, and then the first unknown number in the list.
 - A begun job of no time may be at the start or the finish of another of its crew's, in either order. In the middle of one, it overlaps.
 - A situation at hour 0, with every crew there and nothing begun, gives the same answers as none.

@@ -66,8 +66,8 @@ A schedule has its `jobs` in the order that they start, `restored_at` for each n
 
 | Quality | When | Meaning |
 |-|-|-|
-| `optimal` | One crew on a tree with one source | No schedule from the same situation does better. Jobs are merged by benefit per hour (Horn's rule). Only the damage that's left has to be a tree, so rings of working or begun edges are fine, and so are separate trees with a source each. |
-| `locally_best` | A mesh, a tree with several sources, or several crews | Nothing is gained by exchanging one edge for another, moving one new job, swapping two, or adding or dropping one that goes round a job under way. A better plan may exist, which takes several such changes at once. |
+| `optimal` | One crew on a tree with one source, or [the last one left](#releasing-crews) | No schedule from the same situation does better. Jobs are merged by benefit per hour (Horn's rule). Only the damage that's left has to be a tree, so rings of working or begun edges are fine, and so are separate trees with a source each. |
+| `locally_best` | A mesh, a tree with several sources, or several crews, even if some are only finishing a job | Nothing is gained by exchanging one edge for another, moving one new job, swapping two, or adding or dropping one that goes round a job under way. A better plan may exist, which takes several such changes at once. |
 | `out_of_effort` | The same | The search was cut short, and this is its best so far. A larger `effort` than the default of 20,000,000 lets it go on. |
 
 On one core, a tree of 100,000 broken edges took 0.1 s for one crew, and one of a million took 2.5 s. With the default effort, a search took up to 2.5 s on 1,000 nodes, 6 s on 100,000 and 35 s on a million. It finished on a grid of some 300 repairs for one crew, and of 75 for several. Beyond that, expect `out_of_effort`.
@@ -75,7 +75,7 @@ On one core, a tree of 100,000 broken edges took 0.1 s for one crew, and one of 
 ## Replanning
 A `Situation` has the time `now`, each crew's arrival, past or future, and the `begun` jobs, finished or under way, in any order. Give each job the start that it really had. Its edge stays broken in the network and it takes the repair time given there, so report an overrun by correcting that time. Newly found damage is one more broken edge.
 
-The schedule covers the whole outage. It lists the begun jobs first, by start and with ties as given, and then the new ones. Its times and its total still count from 0. Each new job goes to the crew that's free first, which is at the latest of now, its arrival and the finishes of its begun jobs.
+The schedule covers the whole outage. It lists the begun jobs first, by start and with ties as given, and then the new ones. Its times and its total still count from 0. Each new job goes to the crew that's free first and isn't released. A crew is free at the latest of now, its arrival and the finishes of its begun jobs.
 
 A plan keeps every begun job, however useless. With several crews it may go round a slow one by other edges, if that brings a node of some importance back sooner. A replan takes about as long as a first plan. Where there's a free crew for every job, both skip the search, and a replan with jobs under way has then taken up to six times as long (1.3 s on 100,000 nodes).
 
@@ -89,6 +89,19 @@ A `SituationError` says why a situation is refused, and holds the jobs or the cr
 | `starts_after_now`, `starts_before_arrival` | A job couldn't have begun then. |
 | `overlap` | Two jobs of one crew overlap. One may start just as another finishes. |
 | `too_late` | The latest of now and the arrivals, plus all the repair times, is more than an Int holds. |
+| `released_unknown` | A released number isn't a crew's. |
+| `all_released` | No crew is left, even if no work is. |
+
+## Releasing crews
+To send crews home, list their numbers in the situation's `released`, in any order. Leave their arrivals and begun jobs as they are. In the example above, this releases crew 1 before it arrives, so that crew 0 repairs edge 2 from 9 to 11:
+
+```stet
+Plan.from(corrected, Situation { now: 3, arrivals: [0, 4], begun, released: [1] })
+```
+
+A released crew finishes a job that's under way, and gets no new one from `Plan.from` or `Schedule.from`. No crew's number changes, and listing one twice is the same as once.
+
+If one crew is left on a tree with one source, its plan is `optimal` whatever the effort, so long as the released crews have finished by the time that it's free. **If one is still at work then, the plan may not be `optimal`.** What's behind that job can't come back before it ends, and no quick rule always finds the best order. The plan is `optimal` if it meets a lower bound, and is otherwise improved locally, as for several crews. In random trials with three released crews, over 9 plans in 10 were `optimal` on trees of 7 nodes, and about 1 in 3 on trees of 30 to 2,000.
 
 ## What's proved
 [src/rules.stet](src/rules.stet) has the definitions, and [proved.stet](proved.stet) has the laws that compare calls.
@@ -98,10 +111,11 @@ Of every schedule that any of the calls returns, with its begun and new jobs tog
 - A node counts as restored exactly when a whole working path reaches it from a source.
 - Every node of some importance is restored, and the total delay is exactly the weighted sum of the times.
 - From a situation, the first jobs are just the begun ones, as they were given. No new job starts before now, before its crew arrives or before that crew has finished its begun jobs.
+- A released crew has no job but those that it had begun, and releasing crews changes no begun job.
 
 Of plans, first or from a situation:
-- One crew on a tree with one source always gets an `optimal` plan, whatever the effort. So does one on separate trees with a source each.
-- If a plan is called `optimal`, no schedule for one crew has a smaller total delay, whatever its order or its pauses. From a situation, that's every schedule that keeps the begun jobs and starts no other before the crew is free.
+- One crew on a tree with one source always gets an `optimal` plan, whatever the effort. So does one on separate trees with a source each. So does the one crew that's left, if the released ones have finished by the time that it's free.
+- If a plan is called `optimal`, no schedule for one crew has a smaller total delay, whatever its order or its pauses. From a situation, that's every schedule that keeps the begun jobs, and gives the others to the crew that's left, once it's free. While a released crew is still at work, that holds because each plan is checked against a proved lower bound before it's called `optimal`.
 - A plan restores every node that repairs could reach, even one of no importance.
 
 Of failures:
@@ -111,11 +125,12 @@ Of failures:
 - `Plan.from` and `Schedule.from` fail with a `SituationError` just in the cases of the table above, and what it says is true of the situation. Otherwise `Plan.from` fails just as `Plan.of` does, and `Schedule.from` as `Schedule.of` would with the begun edges at the front of the order.
 - Given a `crews` of at least 1 and an effort that's a `Size`, none of the five calls panics, overflows or runs forever.
 
-The proofs suppose that memory doesn't run out, and say nothing about how long a call takes. None relies on a check at run time: the few `panic`s in the code are proved to be out of reach.
+The proofs suppose that memory doesn't run out, and say nothing about how long a call takes. Apart from that bound, none relies on a check at run time: the few `panic`s in the code are proved to be out of reach.
 
 ## What's only tested
 - That a plan is `optimal` when the network has rings but its damage is a tree.
-- That jobs are listed in the order that they start, with begun ones that tie as given, and that each new one goes at once to the crew that's free first.
+- How often the last crew's plan is `optimal` while a released one is still at work, and that on a tree it's never worse than the best order if that job were done.
+- That jobs are listed in the order that they start, with begun ones that tie as given, and that each new one goes at once to the crew that's free first among those that are left.
 - That a situation at hour 0, with every crew there and nothing begun, gives the same answers as none.
 - That a plan has no needless new job, such as one whose ends are joined by the time that it finishes, and repairs no edge when a quicker one joins the same two parts.
 - All that the search does to find a good plan, and whether it's rightly called `locally_best` or `out_of_effort`. The proofs only show that its plan is sound and complete. The tests cover its starts, its exchanges and moves for one crew and for several, its ways round jobs under way, and how it spends its effort.

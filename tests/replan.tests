@@ -128,6 +128,9 @@ test "a replan can start from an earlier plan's jobs, as README.md shows" {
   corrected = Network.new(valley().importance, edges, [0])
   plan = Plan.from(corrected, Situation { now: 3, arrivals: [0, 4], begun })
   expect jobs_of(plan) == "0/0 0-9, 2/1 4-6" and plan.schedule.total_delay == 489
+
+  alone = Plan.from(corrected, Situation { now: 3, arrivals: [0, 4], begun, released: [1] })
+  expect jobs_of(alone) == "0/0 0-9, 2/0 9-11"
 }
 
 test "a replan only repairs the quickest edge that isn't begun between two parts" {
