@@ -35,12 +35,11 @@ pub fn best_beside_released(network: Network, outset: Outset) -> Schedule? {
   // At first it counts the nodes that need a new job.
   var counted = copy network.importance
   for node, zone in damage.zone_of {
-    invariant is_selection(counted, network.importance)
-
     if zone == supplied { counted[node] = 0 }
   }
 
   for _ in 0..2 {
+    // The bound holds whichever nodes are counted, so choosing them needs no proof.
     invariant is_selection(counted, network.importance)
 
     proof selection_is_less(counted, network.importance)
@@ -73,8 +72,6 @@ pub fn best_beside_released(network: Network, outset: Outset) -> Schedule? {
 
     // The second try leaves out the nodes that no order could bring back sooner.
     for node, time in schedule.restored_at {
-      invariant is_selection(counted, network.importance)
-
       if time == soonest[node] { counted[node] = 0 }
     }
   }

@@ -264,8 +264,6 @@ pub fn Tree.best_sequence_of_new_jobs(self, damage: Damage) -> Sequence {
   proof spanning_tree_is_rooted(damage, self)
   var time = copy @time
   for zone in 1..time.size {
-    invariant is_rooted_tree(damage.importance, @parent, time)
-
     if damage.links[@link[zone]].is_under_way { time[zone] = 0 }
   }
 

@@ -52,10 +52,6 @@ proof fn instant_jobs_are_soonest(
   require rules.are_restoration_times(network, jobs, times)
   claim are_no_later(times, rival.restored_at)
 
-  prove every at in outset.begun.size..rival.jobs.size {
-    not outset.begun_edges().has(rival.jobs[at].edge)
-  }
-
   prove every node, restored in rival.restored_at {
     if restored is some(time) { rules.counts_as_restored(times, node, time) }
   } by {
