@@ -30,4 +30,4 @@ Rules 1 to 4 are about begun and new jobs together.
 - A begun job of no time may be at the start or the finish of another of its crew's, in either order. In the middle of one, it overlaps.
 - A situation at hour 0, with every crew there and nothing begun, gives the same answers as none.
 - The same input gives the same plan on any machine, since effort counts steps and not seconds.
-- More help may give a worse plan, on a mesh or for several crews. In random trials on small meshes, an extra crew made up to 1 plan in 250 worse (by as much as 12%), a spare edge up to 1 in 50 (24%), and more effort for several crews up to 1 in 12 (23%). More effort never gives one crew a worse plan.
+- More help may give a worse plan, on a mesh or for several crews. In random trials on small meshes, an extra crew made up to 1 plan in 250 worse (by as much as 12%), a spare edge up to 1 in 50 (24%), and more effort for several crews up to 1 in 12 (23%). More effort never gives one crew a worse plan, but a released crew that's still at work makes it several.

@@ -66,7 +66,7 @@ A schedule has its `jobs` in the order that they start, `restored_at` for each n
 
 | Quality | When | Meaning |
 |-|-|-|
-| `optimal` | One crew on a tree with one source, or [the last one left](#releasing-crews) | No schedule from the same situation does better. Jobs are merged by benefit per hour (Horn's rule). Only the damage that's left has to be a tree, so rings of working or begun edges are fine, and so are separate trees with a source each. |
+| `optimal` | One crew on a tree with one source. For the last one left, see [Releasing crews](#releasing-crews). | No schedule from the same situation does better. Jobs are merged by benefit per hour (Horn's rule). Only the damage that's left has to be a tree, so rings of working or begun edges are fine, and so are separate trees with a source each. |
 | `locally_best` | A mesh, a tree with several sources, or several crews, even if some are only finishing a job | Nothing is gained by exchanging one edge for another, moving one new job, swapping two, or adding or dropping one that goes round a job under way. A better plan may exist, which takes several such changes at once. |
 | `out_of_effort` | The same | The search was cut short, and this is its best so far. A larger `effort` than the default of 20,000,000 lets it go on. |
 
