@@ -101,7 +101,7 @@ Plan.from(corrected, Situation { now: 3, arrivals: [0, 4], begun, released: [1] 
 
 A released crew finishes a job that's under way, and gets no new one from `Plan.from` or `Schedule.from`. No crew's number changes, and listing one twice is the same as once.
 
-If one crew is left on a tree with one source, its plan is `optimal` whatever the effort, so long as the released crews have finished by the time that it's free. **If one is still at work then, the plan may not be `optimal`.** What's behind that job can't come back before it ends, and no quick rule always finds the best order. The plan is `optimal` if it meets a lower bound, and is otherwise improved locally, as for several crews. In random trials with three released crews, over 9 plans in 10 were `optimal` on trees of 7 nodes, and about 1 in 3 on trees of 30 to 2,000.
+If one crew is left on a tree with one source, its plan is `optimal` whatever the effort, so long as the released crews have finished by the time that it's free. **If one is still at work then, the plan may not be `optimal`.** What's behind that job can't come back before it ends, and no quick rule always finds the best order. The plan is `optimal` if it meets a lower bound, and is otherwise improved locally, as for several crews. In random trials with three released crews, over 9 plans in 10 were `optimal` on trees of 7 nodes, and about 1 in 3 on trees of 30 to 2,000. That search has taken up to three times as long as a replan with no crew released (50 s on a million nodes).
 
 ## What's proved
 [src/rules.stet](src/rules.stet) has the definitions, and [proved.stet](proved.stet) has the laws that compare calls.
