@@ -110,12 +110,12 @@ Of every schedule that any of the calls returns, with its begun and new jobs tog
 - No crew does two jobs at once. Each job takes the whole repair time of a broken edge, and no edge is repaired twice.
 - A node counts as restored exactly when a whole working path reaches it from a source.
 - Every node of some importance is restored, and the total delay is exactly the weighted sum of the times.
-- From a situation, the first jobs are just the begun ones, as they were given. No new job starts before now, before its crew arrives or before that crew has finished its begun jobs.
+- From a situation, the begun jobs come first, each with the edge, crew and start that it was given. No new job starts before now, before its crew arrives or before that crew has finished its begun jobs.
 - A released crew has no job but those that it had begun, and releasing crews changes no begun job.
 
 Of plans, first or from a situation:
-- One crew on a tree with one source always gets an `optimal` plan, whatever the effort. So does one on separate trees with a source each. So does the one crew that's left, if the released ones have finished by the time that it's free.
-- If a plan is called `optimal`, no schedule for one crew has a smaller total delay, whatever its order or its pauses. From a situation, that's every schedule that keeps the begun jobs, and gives the others to the crew that's left, once it's free. While a released crew is still at work, that holds because each plan is checked against a proved lower bound before it's called `optimal`.
+- One crew on a tree with one source always gets an `optimal` plan, whatever the effort. The same goes for separate trees with a source each. The last crew left counts as one crew here only if the released ones have finished by the time that it's free.
+- A plan is only called `optimal` if there's just one crew for the new jobs, and that crew can't get a smaller total delay by any other edges, order or pauses. While a released crew is still at work, this is checked on every call, by comparing the plan with a proved lower bound.
 - A plan restores every node that repairs could reach, even one of no importance.
 
 Of failures:
@@ -125,7 +125,7 @@ Of failures:
 - `Plan.from` and `Schedule.from` fail with a `SituationError` just in the cases of the table above, and what it says is true of the situation. Otherwise `Plan.from` fails just as `Plan.of` does, and `Schedule.from` as `Schedule.of` would with the begun edges at the front of the order.
 - Given a `crews` of at least 1 and an effort that's a `Size`, none of the five calls panics, overflows or runs forever.
 
-The proofs suppose that memory doesn't run out, and say nothing about how long a call takes. Apart from that bound, none relies on a check at run time: the few `panic`s in the code are proved to be out of reach.
+The proofs suppose that memory doesn't run out, and say nothing about how long a call takes. Of an error, they cover its case and the numbers that it holds, but not the words that it prints.
 
 ## What's only tested
 - That a plan is `optimal` when the network has rings but its damage is a tree.
@@ -134,4 +134,4 @@ The proofs suppose that memory doesn't run out, and say nothing about how long a
 - That a situation at hour 0, with every crew there and nothing begun, gives the same answers as none.
 - That a plan has no needless new job, such as one whose ends are joined by the time that it finishes, and repairs no edge when a quicker one joins the same two parts.
 - All that the search does to find a good plan, and whether it's rightly called `locally_best` or `out_of_effort`. The proofs only show that its plan is sound and complete. The tests cover its starts, its exchanges and moves for one crew and for several, its ways round jobs under way, and how it spends its effort.
-- How good those plans are. Nothing bounds that, even on a small network: a `locally_best` plan for four nodes has been 24% worse than the best with two crews, and 11% with one. So an extra crew or a spare edge can make a plan worse, and with several crews so can more effort. On a fixed sample of networks of six or seven nodes, the tests ask that nine plans in ten are the best possible, and that none is more than 10% worse. [test/effort.stet](test/effort.stet) fails if the plans for four grids of up to 1,600 nodes get any worse than they are now.
+- How good those plans are. Nothing bounds that, even on a small network: a `locally_best` plan for four or five nodes has been 47% worse than the best with two crews, and 31% with one ([REVIEWS.md](REVIEWS.md) has the cases). So an extra crew or a spare edge can make a plan worse, and with several crews so can more effort. On a fixed sample of networks of six or seven nodes, the tests ask that nine plans in ten are the best possible, and that none is more than 10% worse. [test/effort.stet](test/effort.stet) fails if the plans for four grids of up to 1,600 nodes get any worse than they are now.
