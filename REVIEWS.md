@@ -20,3 +20,31 @@ README.md or NOTES.md allows each of these, but they could hurt a user. The sour
 4. **Replanning when nothing has changed can give a worse plan than carrying on,** and no page says so. It happened in 21 of 40 meshes of 60 nodes with four crews, by up to 0.6%, and in 16 of 500 of 15 nodes with three, by up to 1.3%. A dispatcher can check the old order with `Schedule.from`.
 5. **An `effort` of `Int.max_value()` panics,** though it's the natural way to ask for no limit.
 6. **An old program that takes a `Situation` apart without `..` no longer compiles.** This is the second open question in NOTES.md.
+
+## 2027-01-09, a second look: one bug, of speed
+What was tried, from a program that imports the package, against a new model in Python:
+- About 500,000 replans on 17 to 60 nodes with up to 40 crews. All matched the model, and no move, swap, exchange or drop of one job improved a `locally_best` or `optimal` one. On 70,000 of them, scaling the times and importances, starting later and listing jobs and crews backwards changed no order.
+- 68,000 storms played to the end, each replan starting from the last, with overruns, new crews and releases. None was refused or changed a past restoration. On 1.4 million small replans, no job could be left out without delaying a node that matters or leaving one cut off.
+- About 640 networks of 100 to 3,000 nodes with up to 1,500 crews, planned and then replanned.
+- The printed words of every error, the demo, no nodes, no sources, the largest numbers and count of crews, a million parallel edges, and 100,000 begun jobs with tied starts.
+- Networks built to make work that `effort` doesn't limit, which found the bug.
+
+The source is node 0, and an edge is (from, to, hours).
+
+### Bug: a replan can take minutes where it should take under a second, whatever the effort
+README.md says "A replan takes about as long as a first plan", and has seen at most six times as long. These took hundreds and thousands of times as long. No schedule was found to be wrong. Both inputs are valid, but were built for the purpose, and need many jobs under way that end one after another. None of 150 random networks of 20,000 nodes with up to 10,000 jobs under way took more than 0.3 s with a free crew for every job.
+
+Each has a line of k junctions of importance 0, numbered 1 to k, and customer k + i hangs from junction i. The edges are listed in three runs, each for i from 1 to k: the line (i - 1, i), the customers (i, k + i), and the direct edges (0, i). Now is 0, every crew arrived at 0, and crew i - 1 began the direct edge to junction i at 0.
+
+1. **A free crew for every job.** There are 3k crews, and customers have importance 1. The line's edges take 1 hour, and both other edges at junction i take k + 2 - i. The effort is 0.
+   - With k = 10,000, which is 20,001 nodes, `Plan.from` took **162 s**, and the default effort was no quicker. k = 1,000 took 1.2 s, 2,000 took 5 s, and 4,000 took 21 s.
+   - It should take well under a second. `Plan.of` on that network took 0.01 s. With the line's edges listed from the far end, `Plan.from` took 0.2 s for the same total, 50015000.
+2. **The last crew, with effort 0.** k = 1,000, and there are k + 1 crews, all released but the last. Customer k + i has importance i + 1. The line's edges take 0 hours, the customers' 1, and the direct edge to junction i takes k + 1 - i. After those come 100,000 more nodes of importance 1, each with an edge of 1 hour from the source, and last a spare edge of 5 hours between the first two of them.
+   - `Plan.from` took **57 s**. Even k = 100 took 10 s, on a busy machine.
+   - It should take under a second. With the line's edges listed from the far end it took 0.3 s, and without the spare edge 0.1 s, both for the same total, 5267717500. With no crew released it took 0.3 s.
+
+It also happens with the default effort, no repair of 0 hours, no crew released and far fewer crews than jobs: a like network of 102,003 nodes with 3,003 crews took 109 s on a busy machine.
+
+### For the owner to decide
+1. **An order that names a begun edge is refused with words that aren't true of it.** Importance [0,1,50,5], edges (0,1,6) (1,2,working) (0,3,2). Now is 2, two crews arrived at 0, and crew 0 began edge 2 at 0. `Schedule.from` with the order [2], or with [0,2], is rightly refused as `repeated(2)`, but prints "edge 2 is in the order twice". A dispatcher who passes the whole of an old order will look for a second 2, and isn't told that the job has begun. README.md allows it, since begun edges count as the front of the order.
+2. **More on item 4 above: a replan can be worse than carrying on by more than 1.3%.** With nothing changed it was up to 1.9% worse, on 200 nodes with 20 crews. After 10 of 20 crews were released on 100 nodes, a `locally_best` replan was 14% worse than giving the rest of the old order to the crews that were left. Nothing warns of it, and a replan can't be given the old order to start from.
