@@ -25,6 +25,11 @@ pub fn Tangle.network(self) -> Network {
   Network.new(@importance.map(weight => Int(weight)), edges, @sources.map(pick => pick % count))
 }
 
+// Each edge is its two ends and its hours, and the source is node 0.
+pub fn all_broken(importance: [Int], edges: [(Int, Int, Int)]) -> Network {
+  Network.new(importance, edges.map(((from, to, hours)) => Edge.broken(from, to, hours)), [0])
+}
+
 pub fn broken_edges(network: Network) -> List<Int> {
   List
     .filled_by(network.edges.size, edge => Int(edge))

@@ -1,0 +1,73 @@
+// With at most seven broken edges that haven't begun, no order beats the plan.
+
+import repair { BegunJob, Edge, Network, Plan, Situation }
+import ./samples { all_broken, situation_at }
+
+fn new_edges(plan: Plan, situation: Situation) -> List<Int> {
+  plan.schedule.jobs[situation.begun.size..].map(job => job.edge)
+}
+
+fn ring_of_five() -> Network {
+  all_broken([0, 0, 997, 77, 17], [(0, 1, 22), (1, 2, 21), (0, 3, 8), (2, 4, 16), (4, 3, 8)])
+}
+
+test "two crews take the way that has more jobs, if it's sooner done" {
+  schedule = Plan.of(ring_of_five(), crews: 2).schedule
+  expect schedule.total_delay == 16840
+  expect schedule.restored_at[2] == 16 and schedule.restored_at[1] is not none
+}
+
+test "one crew takes a tree that's two exchanges away" {
+  edges = [(0, 1, 14), (1, 2, 16), (1, 3, 19), (2, 3, 19), (0, 2, 16)]
+  schedule = Plan.of(all_broken([0, 0, 363, 791], edges)).schedule
+  expect schedule.total_delay == 33493 and schedule.restored_at[2..] == [16, 35]
+}
+
+test "the last crew gets the best order on a tree, while a released one is at work" {
+  edges = [(0, 1, 20), (1, 2, 20), (1, 3, 8), (3, 4, 5), (2, 5, 2)]
+  situation = Situation { ..situation_at(0, [0, 0], [(0, 0, 0)]), released: [0] }
+  plan = Plan.from(all_broken([0, 0, 14, 8, 11, 18], edges), situation)
+  expect new_edges(plan, situation) == [1, 4, 2, 3]
+  expect plan.schedule.restored_at == [0, 20, 20, 30, 35, 22] and plan.schedule.total_delay == 1301
+}
+
+test "a job that finishes after the one under way can take another's place" {
+  network = all_broken([1, 1, 1, 1], [(2, 3, 7), (0, 1, 7), (0, 3, 4), (1, 2, 7)])
+  situation = situation_at(3, [9, 0, 0], [(3, 2, 1)])
+  plan = Plan.from(network, situation)
+  expect new_edges(plan, situation) == [1, 2]
+  expect plan.schedule.restored_at == [0, 10, 10, 12] and plan.schedule.total_delay == 32
+}
+
+// Seven edges haven't begun, and one job is under way. Each of the `more` is under way too, on an
+// edge to a node of its own, by a crew that's released.
+fn seven_left(more: Size) -> (Network, Situation) {
+  var importance: List<Int> = [0, 200, 2, 2, 0, 200, 30, 1, 200]
+  var edges: List<(Int, Int, Int)> = [
+    (0, 1, 20),
+    (0, 2, 8),
+    (2, 3, 16),
+    (1, 4, 7),
+    (2, 5, 19),
+    (0, 6, 23),
+    (5, 7, 5),
+    (6, 8, 11),
+  ]
+  var situation = Situation { ..situation_at(3, [0, 0, 0, 0], [(5, 0, 0)]), released: [0, 3] }
+  for _ in 0..more {
+    crew = situation.arrivals.size
+    situation.arrivals.push(0)
+    situation.released.push(crew)
+    situation.begun.push(BegunJob { edge: edges.size, crew, start: 0 })
+    edges.push((0, importance.size, 30))
+    importance.push(1)
+  }
+
+  (all_broken(importance, edges), situation)
+}
+
+test "seven jobs get their best order, with one job under way or a hundred" {
+  (more, total) = each((0, 16684), (99, 19654))
+  (network, situation) = seven_left(more)
+  expect Plan.from(network, situation).schedule.total_delay == total
+}
