@@ -1,7 +1,9 @@
 // With at most seven broken edges that haven't begun, no order beats the plan.
 
-import repair { BegunJob, Edge, Network, Plan, Situation }
-import ./samples { all_broken, situation_at }
+import random
+import repair { BegunJob, CutOff, Edge, Network, Plan, Schedule, Situation }
+import ./model
+import ./samples { FewCrews, Tangle, all_broken, situation_at }
 
 fn new_edges(plan: Plan, situation: Situation) -> List<Int> {
   plan.schedule.jobs[situation.begun.size..].map(job => job.edge)
@@ -70,4 +72,78 @@ test "seven jobs get their best order, with one job under way or a hundred" {
   (more, total) = each((0, 16684), (99, 19654))
   (network, situation) = seven_left(more)
   expect Plan.from(network, situation).schedule.total_delay == total
+}
+
+// Tries each order that starts with this one, of any of the edges that are left.
+fn expect_unbeaten(network: Network, situation: Situation, plan: Plan, order: [Int] = []) {
+  total = Schedule.from(network, situation, order).total_delay catch CutOff(_) { i128.max_value() }
+  expect plan.schedule.total_delay <= total
+  for edge in samples.unbegun_edges(network, situation) {
+    if not order.has(edge) { expect_unbeaten(network, situation, plan, order + [edge]) }
+  }
+}
+
+// The plan also has to keep the rules that any other does.
+fn expect_best(network: Network, situation: Situation, plan: Plan) {
+  expect_unbeaten(network, situation, plan)
+  expect plan.quality != :out_of_effort
+  expect plan.schedule.restored_at.map(time => time is not none)
+    == model.supplied(network, samples.broken_edges(network))
+  model.expect_sound_from(network, situation, plan.schedule)
+  model.expect_no_needless_job(network, situation, plan.schedule)
+  model.expect_quickest_edges(network, situation, plan.schedule)
+}
+
+test "no order beats the plan for any network of a few edges" (
+  tangle: Tangle,
+  crews: FewCrews,
+  seed: u16,
+) {
+  (network, situation) = samples.overrun(seed, tangle.network(), crews, leaving: seed % crews)
+  if not model.left_waiting(network, samples.broken_edges(network)).is_empty() { return }
+  expect_best(network, samples.hour_zero(crews), Plan.of(network, crews))
+  expect_best(network, situation, Plan.from(network, situation))
+}
+
+test "no order beats a first plan for seven edges" {
+  set_time_limit(120s)
+  (crews, nodes) = (each(1, 2, 3), each(5, 6, 8))
+  for seed in 0..30 {
+    network = samples.storm(seed, nodes, 8 - nodes)
+    expect_best(network, samples.hour_zero(crews), Plan.of(network, crews))
+  }
+}
+
+// A storm of which only `left` edges are still to be begun. Each of the others works, or has a crew
+// of its own that's done or still at work, and is usually released. A few more crews are on duty.
+fn nearly_done(seed: Int, left: Size) -> (Network, Situation) {
+  var rng = random.new(-seed)
+  storm = samples.storm(seed, 5 + rng.below(8), 1 + rng.below(6))
+  var edges = copy storm.edges
+  rng.shuffle(edit edges)
+  arrivals = List.filled_by(1 + rng.below(3), _ => Int(rng.below(4)).pow(2))
+  var situation = Situation { now: 3, arrivals, begun: [] }
+  for number, edit edge in edges {
+    if rng.below(10) == 0 {
+      edge.repair_time = if number < left { 0 } else { none }
+    } else if number >= left {
+      crew = situation.arrivals.size
+      edge.repair_time = rng.below(40)
+      situation.arrivals.push(0)
+      situation.begun.push(BegunJob { edge: number, crew, start: rng.below(4) })
+      if rng.below(4) > 0 { situation.released.push(crew) }
+    }
+  }
+
+  sources: List<Int> = if seed % 4 == 0 { [0, 4] } else { [0] }
+  (Network.new(storm.importance, edges, sources), situation)
+}
+
+test "no order beats a replan for up to seven edges" {
+  set_time_limit(120s)
+  (left, count) = each((3, 1_000), (5, 1_000), (6, 300), (7, 100))
+  for seed in 0..count {
+    (network, situation) = nearly_done(seed, left)
+    expect_best(network, situation, Plan.from(network, situation))
+  }
 }

@@ -54,15 +54,7 @@ test "each new job connects a node or brings one that matters back sooner, whate
     (network, situation) = samples.overrun(seed, samples.patchy_storm(seed, 8, 7), crews, leaving)
     schedule = Plan.from(network, situation, effort).schedule
     model.expect_sound_from(network, situation, schedule)
-    for job in schedule.jobs[situation.begun.size..] {
-      others = schedule.jobs.filter(other => other != job)
-      done = others.filter(other => other.finish <= job.finish).map(other => other.edge)
-      expect not model.are_ends_joined(network, done, job.edge)
-      without = model.times_restored(network, others)
-      expect any node, time in without {
-        time != schedule.restored_at[node] and (time is none or network.importance[node] > 0)
-      }
-    }
+    model.expect_no_needless_job(network, situation, schedule)
   }
 }
 

@@ -130,6 +130,31 @@ pub fn expect_sound_from(network: Network, situation: Situation, schedule: Sched
   expect schedule.total_delay == total
 }
 
+// Each new job connects a node, or brings one that matters back sooner.
+pub fn expect_no_needless_job(network: Network, situation: Situation, schedule: Schedule) {
+  for job in schedule.jobs[situation.begun.size..] {
+    others = schedule.jobs.filter(other => other != job)
+    done = others.filter(other => other.finish <= job.finish).map(other => other.edge)
+    expect not are_ends_joined(network, done, job.edge)
+    without = times_restored(network, others)
+    expect any node, time in without {
+      time != schedule.restored_at[node] and (time is none or network.importance[node] > 0)
+    }
+  }
+}
+
+// No edge that isn't begun is quicker than a new job between the same two parts.
+pub fn expect_quickest_edges(network: Network, situation: Situation, schedule: Schedule) {
+  part_of = parts(network)
+  joins = network.edges.map(edge => [part_of[edge.from], part_of[edge.to]].sorted())
+  for job in schedule.jobs[situation.begun.size..] {
+    for other in samples.unbegun_edges(network, situation) {
+      expect joins[other] != joins[job.edge]
+        or (network.edges[other].repair_time else 0) >= job.finish - job.start
+    }
+  }
+}
+
 // The least total delay of any order for one crew. While an edge is being repaired, all the nodes
 // that have no supply yet wait for it, so the best way on depends only on which edges are done.
 pub fn least_delay_for_one_crew(network: Network) -> Int {

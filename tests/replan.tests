@@ -138,14 +138,7 @@ test "a replan only repairs the quickest edge that isn't begun between two parts
   effort = each(0, 1_000, 100_000)
   for seed in 0..100 {
     (network, situation) = samples.overrun(seed, samples.patchy_storm(seed, 7, 8), crews, leaving)
-    parts = model.parts(network)
-    joins = network.edges.map(edge => [parts[edge.from], parts[edge.to]].sorted())
-    for job in Plan.from(network, situation, effort).schedule.jobs[situation.begun.size..] {
-      for other in samples.unbegun_edges(network, situation) {
-        expect joins[other] != joins[job.edge]
-          or (network.edges[other].repair_time else 0) >= job.finish - job.start
-      }
-    }
+    model.expect_quickest_edges(network, situation, Plan.from(network, situation, effort).schedule)
   }
 }
 
