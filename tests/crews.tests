@@ -3,8 +3,9 @@ import ./model
 import ./samples { Feeder, FewCrews, Mesh }
 
 test "a second crew starts early on a long job that's deep in the tree" {
+  effort = samples.either_effort()
   edges = [Edge.broken(0, 1, 1), Edge.broken(1, 2, 1), Edge.broken(2, 3, 10)]
-  plan = Plan.of(Network.new([0, 1, 1, 100], edges, [0]), crews: 2)
+  plan = Plan.of(Network.new([0, 1, 1, 100], edges, [0]), crews: 2, effort)
   expect plan.schedule.restored_at == [0, 1, 2, 10] and plan.quality == :locally_best
 }
 
@@ -12,9 +13,10 @@ test "several crews do no worse on a tree than by sharing one crew's order" (
   feeder: Feeder,
   crews: FewCrews,
 ) {
+  effort = samples.either_effort()
   network = feeder.network()
   order = Plan.of(network).schedule.jobs.map(job => job.edge)
-  expect Plan.of(network, crews).schedule.total_delay
+  expect Plan.of(network, crews, effort).schedule.total_delay
     <= Schedule.of(network, order, crews).total_delay
 }
 
@@ -27,7 +29,7 @@ test "with crews to spare, each node is back as soon as it could be" (mesh: Mesh
 
 test "no job of a locally best plan is better placed elsewhere" (seed: u8, crews: FewCrews) {
   network = samples.storm(seed, 8, 2)
-  plan = Plan.of(network, crews)
+  plan = Plan.of(network, crews, samples.search_effort)
   expect plan.quality == :locally_best
 
   order = plan.schedule.jobs.map(job => job.edge)
@@ -47,7 +49,7 @@ test "no job of a locally best plan is better spent on another edge" {
   crews = each(1, 2, 3, 5)
   for seed in 0..200 {
     network = samples.patchy_storm(seed, 10, 5)
-    plan = Plan.of(network, crews)
+    plan = Plan.of(network, crews, samples.search_effort)
     expect plan.quality != :out_of_effort
 
     order = plan.schedule.jobs.map(job => job.edge)
@@ -72,8 +74,10 @@ test "on small networks, several crews' plan is usually the best, and never far 
   var misses = 0
   for seed in 0..50 {
     network = samples.storm(seed, nodes, ties)
-    (found, least) =
-      (Plan.of(network, crews).schedule.total_delay, model.least_delay(network, crews))
+    (found, least) = (
+      Plan.of(network, crews, samples.search_effort).schedule.total_delay,
+      model.least_delay(network, crews),
+    )
     expect least <= found and found * 100 <= i128(least) * 110
     if found > least { misses += 1 }
   }
@@ -85,7 +89,7 @@ test "on small networks, several crews' plan is usually the best, and never far 
 test "a plan is only called locally best if more effort would change nothing" {
   (crews, ties, seed) = (each(1, 2, 3), each(1, 25), each(0..3))
   network = samples.storm(seed, 6, ties)
-  finished = Plan.of(network, crews)
+  finished = Plan.of(network, crews, samples.search_effort)
   expect finished.quality == :locally_best
 
   var effort = 0
@@ -97,6 +101,7 @@ test "a plan is only called locally best if more effort would change nothing" {
 }
 
 test "several crews repair the quicker of two edges between the same nodes" {
+  effort = samples.either_effort()
   edges = [
     Edge.broken(0, 1, 4),
     Edge.broken(1, 2, 3),
@@ -105,13 +110,14 @@ test "several crews repair the quicker of two edges between the same nodes" {
     Edge.broken(0, 3, 11),
   ]
 
-  schedule = Plan.of(Network.new([0, 27, 27, 64], edges, [0]), crews: 2).schedule
+  schedule = Plan.of(Network.new([0, 27, 27, 64], edges, [0]), crews: 2, effort).schedule
   expect schedule.jobs.map(job => job.edge).sorted() == [0, 1, 2]
   expect schedule.restored_at == [0, 4, 7, 8]
 }
 
 test "two crews take the way round a ring that they can repair side by side" {
+  effort = samples.either_effort()
   edges = [Edge.broken(0, 1, 11), Edge.broken(1, 2, 8), Edge.broken(2, 3, 4), Edge.broken(3, 0, 4)]
-  plan = Plan.of(Network.new([0, 1, 0, 0], edges, [0]), crews: 2)
+  plan = Plan.of(Network.new([0, 1, 0, 0], edges, [0]), crews: 2, effort)
   expect plan.schedule.restored_at[1] == 8 and plan.quality == :locally_best
 }

@@ -10,40 +10,49 @@ fn slow_crossing(importance: Int) -> Network {
 }
 
 test "a free crew goes round a slow job" {
-  plan = Plan.from(slow_crossing(100), situation_at(5, [0, 0], [(0, 0, 0)]))
+  effort = samples.either_effort()
+  plan = Plan.from(slow_crossing(100), situation_at(5, [0, 0], [(0, 0, 0)]), effort)
   expect jobs_of(plan) == "0/0 0-30, 1/1 5-7"
   expect plan.schedule.restored_at == [0, 7, 7] and plan.schedule.total_delay == 700
 }
 
 test "it doesn't if that would finish no sooner" {
-  plan = Plan.from(slow_crossing(100), situation_at(28, [0, 0], [(0, 0, 0)]))
+  effort = samples.either_effort()
+  plan = Plan.from(slow_crossing(100), situation_at(28, [0, 0], [(0, 0, 0)]), effort)
   expect jobs_of(plan) == "0/0 0-30"
   expect plan.schedule.restored_at == [0, 30, 30] and plan.schedule.total_delay == 3000
 }
 
 test "nor if the other crew comes too late, or nobody gains" {
-  expect jobs_of(Plan.from(slow_crossing(100), situation_at(5, [0, 28], [(0, 0, 0)]))) == "0/0 0-30"
-  expect jobs_of(Plan.from(slow_crossing(0), situation_at(5, [0, 0], [(0, 0, 0)]))) == "0/0 0-30"
+  effort = samples.either_effort()
+  expect jobs_of(Plan.from(slow_crossing(100), situation_at(5, [0, 28], [(0, 0, 0)]), effort))
+    == "0/0 0-30"
+  expect jobs_of(Plan.from(slow_crossing(0), situation_at(5, [0, 0], [(0, 0, 0)]), effort))
+    == "0/0 0-30"
 }
 
 test "the last crew goes round a released crew's slow job" {
+  effort = samples.either_effort()
   situation = Situation { ..situation_at(5, [0, 0], [(0, 0, 0)]), released: [0] }
-  expect jobs_of(Plan.from(slow_crossing(100), situation)) == "0/0 0-30, 1/1 5-7"
-  expect jobs_of(Plan.from(slow_crossing(100), Situation { ..situation, released: [1] }))
+  expect jobs_of(Plan.from(slow_crossing(100), situation, effort)) == "0/0 0-30, 1/1 5-7"
+  expect jobs_of(Plan.from(slow_crossing(100), Situation { ..situation, released: [1] }, effort))
     == "0/0 0-30"
 }
 
 test "one slow job is gone round and another isn't, where only the first has anyone waiting" {
+  effort = samples.either_effort()
   slow = [Edge.broken(0, 1, 30), Edge.broken(0, 2, 30)]
   network = Network.new([0, 1, 0], slow + [Edge.broken(0, 1, 2), Edge.broken(0, 2, 2)], [0])
-  plan = Plan.from(network, situation_at(5, [0, 0, 0, 0], [(0, 0, 0), (1, 1, 0)]))
+  plan = Plan.from(network, situation_at(5, [0, 0, 0, 0], [(0, 0, 0), (1, 1, 0)]), effort)
   expect jobs_of(plan) == "0/0 0-30, 1/1 0-30, 2/2 5-7"
 }
 
 test "a slow job that's about to finish beats a quick one between the same nodes" {
+  effort = samples.either_effort()
   network = Network.new([0, 1], [Edge.broken(0, 1, 30), Edge.broken(0, 1, 2)], [0])
-  expect jobs_of(Plan.from(network, situation_at(29, [0, 0], [(0, 0, 0)]))) == "0/0 0-30"
-  expect jobs_of(Plan.from(network, situation_at(27, [0, 0], [(0, 0, 0)]))) == "0/0 0-30, 1/1 27-29"
+  expect jobs_of(Plan.from(network, situation_at(29, [0, 0], [(0, 0, 0)]), effort)) == "0/0 0-30"
+  expect jobs_of(Plan.from(network, situation_at(27, [0, 0], [(0, 0, 0)]), effort))
+    == "0/0 0-30, 1/1 27-29"
 }
 
 test "each new job connects a node or brings one that matters back sooner, whatever the effort" {
@@ -74,7 +83,7 @@ test "no new job of a locally best replan is better placed elsewhere" {
   (crews, leaving) = each((2, 0), (3, 0), (5, 0), (3, 2), (5, 3))
   for seed in 0..200 {
     (network, situation) = samples.overrun(seed, samples.patchy_storm(seed, 9, 5), crews, leaving)
-    plan = Plan.from(network, situation)
+    plan = Plan.from(network, situation, samples.search_effort)
     expect plan.quality == :locally_best or (crews - leaving == 1 and plan.quality == :optimal)
 
     order = plan.schedule.jobs[situation.begun.size..].map(job => job.edge)
@@ -95,7 +104,7 @@ test "no way round a job under way improves a locally best replan, wherever it g
   (crews, leaving) = each((2, 0), (3, 0), (5, 0), (3, 2), (5, 3))
   for seed in 0..200 {
     (network, situation) = samples.overrun(seed, samples.patchy_storm(seed, 9, 5), crews, leaving)
-    schedule = Plan.from(network, situation).schedule
+    schedule = Plan.from(network, situation, samples.search_effort).schedule
     order = schedule.jobs[situation.begun.size..].map(job => job.edge)
     for spare in samples.unbegun_edges(network, situation).filter(edge => not order.has(edge)) {
       for at in 0..=order.size {
@@ -117,7 +126,7 @@ test "no new job of a locally best replan is better spent on another edge, or le
   (crews, leaving) = each((1, 0), (2, 0), (3, 0), (5, 0), (3, 2), (5, 3))
   for seed in 0..200 {
     (network, situation) = samples.overrun(seed, samples.patchy_storm(seed, 9, 5), crews, leaving)
-    schedule = Plan.from(network, situation).schedule
+    schedule = Plan.from(network, situation, samples.search_effort).schedule
     order = schedule.jobs[situation.begun.size..].map(job => job.edge)
     spares = samples.unbegun_edges(network, situation).filter(edge => not order.has(edge))
     for at in 0..order.size {
@@ -132,11 +141,12 @@ test "no new job of a locally best replan is better spent on another edge, or le
 
 // Edge 2 would go round one slow job, for a total of 1389, and edge 4 goes round the other.
 test "a crew can be taken off one way round and put on another" {
+  effort = samples.either_effort()
   ends = [(0, 1), (0, 2), (2, 3), (2, 4), (4, 5), (2, 6), (0, 3), (5, 3)]
   hours = [3, 6, 8, 5, 6, 17, 16, 11]
   edges = List.filled_by(8, at => Edge.broken(ends[at].0, ends[at].1, hours[at]))
   network = Network.new([64, 0, 64, 27, 1, 27, 0], edges + [Edge.working(5, 6)], [0])
-  plan = Plan.from(network, situation_at(2, [7, 0, 0, 0], [(6, 3, 0), (5, 2, 0)]))
+  plan = Plan.from(network, situation_at(2, [7, 0, 0, 0], [(6, 3, 0), (5, 2, 0)]), effort)
   expect jobs_of(plan) == "6/3 0-16, 5/2 0-17, 1/1 2-8, 4/0 7-13, 3/1 8-13, 0/0 13-16"
   expect plan.schedule.total_delay == 1308
 }

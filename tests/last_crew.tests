@@ -36,8 +36,9 @@ test "and if it ends so late that what's behind it can come last" {
 }
 
 test "in between, Horn's order can be beaten, so the plan is searched for" {
+  effort = samples.either_effort()
   expect Schedule.from(crossing(10), handing_over(), [1, 2, 3]).total_delay == 310
-  plan = Plan.from(crossing(10), handing_over())
+  plan = Plan.from(crossing(10), handing_over(), effort)
   expect jobs_of(plan) == "0/0 0-10, 3/1 0-4, 1/1 4-10, 2/1 10-16"
   expect plan.schedule.total_delay == 290 and plan.quality == :locally_best
   expect Plan.from(crossing(10), handing_over(), effort: 0).quality == :out_of_effort

@@ -25,6 +25,7 @@ test "no order does better on a tree of a dozen broken edges either" {
 }
 
 test "any network's plan is sound, and restores all that it can" (tangle: Tangle, crews: FewCrews) {
+  effort = samples.either_effort()
   network = tangle.network()
   everything = samples.broken_edges(network)
   waiting = model.left_waiting(network, everything)
@@ -33,7 +34,7 @@ test "any network's plan is sound, and restores all that it can" (tangle: Tangle
     return
   }
 
-  schedule = Plan.of(network, crews).schedule
+  schedule = Plan.of(network, crews, effort).schedule
   model.expect_sound(network, crews, schedule)
   expect schedule.restored_at.map(time => time is not none) == model.supplied(network, everything)
 
@@ -46,23 +47,26 @@ test "any network's plan is sound, and restores all that it can" (tangle: Tangle
 }
 
 test "a network with nothing to repair has an empty plan" {
+  effort = samples.either_effort()
   network = each(Network.new([], [], []), Network.new([3, 4], [Edge.working(0, 1)], [1]))
-  schedule = Plan.of(network, each(1, 2)).schedule
+  schedule = Plan.of(network, each(1, 2), effort).schedule
   expect schedule.jobs == [] and schedule.total_delay == 0
 }
 
 test "the largest numbers don't overflow" {
+  effort = samples.either_effort()
   third = Int.max_value() / 3
   ring = [Edge.broken(0, 1, third), Edge.broken(1, 2, third), Edge.broken(2, 0, third)]
   edges = ring[..each(2, 3)]
   network = Network.new([third, third, third], edges, [0])
-  expect Plan.of(network).schedule.total_delay == i128(third) * third * 3
-  expect Plan.of(network, crews: 2).schedule.total_delay == i128(third) * third * 2
+  expect Plan.of(network, effort: effort).schedule.total_delay == i128(third) * third * 3
+  expect Plan.of(network, crews: 2, effort).schedule.total_delay == i128(third) * third * 2
 }
 
 test "any plan that's called optimal is" (tangle: Tangle) {
+  effort = samples.either_effort()
   network = tangle.network()
-  plan = Plan.of(network) catch _ { return }
+  plan = Plan.of(network, effort: effort) catch _ { return }
   least = model.least_delay_for_one_crew(network)
   expect plan.schedule.total_delay >= least
   expect plan.quality != :optimal or plan.schedule.total_delay == least
@@ -91,6 +95,7 @@ test "numbers of any size give a sound plan, or are refused" (
   times: [Int; 5],
   crews: FewCrews,
 ) {
+  effort = samples.either_effort()
   ends = [(0, 1), (1, 2), (0, 3), (2, 3), (1, 3)]
   edges = List.filled_by(each(3, 5), at => Edge.broken(ends[at].0, ends[at].1, times[at]))
   all_times = times[..edges.size]
@@ -102,7 +107,7 @@ test "numbers of any size give a sound plan, or are refused" (
   }
 
   network = Network.new(weights, edges, [0])
-  model.expect_sound(network, crews, Plan.of(network, crews).schedule)
+  model.expect_sound(network, crews, Plan.of(network, crews, effort).schedule)
 }
 
 test "no plan repairs an edge when a quicker one joins the same two parts" {

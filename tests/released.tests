@@ -40,7 +40,8 @@ fn star() -> Network {
 fn first_of_three_leaving() -> Situation { releasing([0], situation_at(1, [0, 0, 0], [(0, 0, 0)])) }
 
 test "a released crew finishes its job, and the two that are left share the rest" {
-  plan = Plan.from(star(), first_of_three_leaving())
+  effort = samples.either_effort()
+  plan = Plan.from(star(), first_of_three_leaving(), effort)
   expect plan.schedule.jobs.filter(job => job.crew == 0)
     == [Job { edge: 0, crew: 0, start: 0, finish: 3 }]
   expect plan.schedule.restored_at == [0, 3, 5, 6, 11]

@@ -23,16 +23,22 @@ test "an overrun and new damage are read from the network" {
 }
 
 test "a late crew only gets a job once it's the first to be free" {
+  effort = samples.either_effort()
   network = Network.new([0, 1, 10], [Edge.broken(0, 1, 4), Edge.broken(0, 2, 5)], [0])
-  alone = Plan.from(network, situation_at(0, [0, 20], []))
+  alone = Plan.from(network, situation_at(0, [0, 20], []), effort)
   expect jobs_of(alone) == "1/0 0-5, 0/0 5-9" and alone.schedule.total_delay == 59
-  helped = Plan.from(network, situation_at(0, [3, 0], []))
+  helped = Plan.from(network, situation_at(0, [3, 0], []), effort)
   expect jobs_of(helped) == "1/1 0-5, 0/0 3-7" and helped.schedule.total_delay == 57
 }
 
 test "what's behind a job under way can wait for it" {
+  effort = samples.either_effort()
   edges = [Edge.broken(0, 1, 20), Edge.broken(1, 2, 3), Edge.broken(0, 3, 4)]
-  plan = Plan.from(Network.new([0, 0, 100, 10], edges, [0]), situation_at(1, [0, 0], [(0, 0, 0)]))
+  plan = Plan.from(
+    Network.new([0, 0, 100, 10], edges, [0]),
+    situation_at(1, [0, 0], [(0, 0, 0)]),
+    effort,
+  )
   expect jobs_of(plan) == "0/0 0-20, 2/1 1-5, 1/1 5-8"
   expect plan.schedule.restored_at == [0, 20, 20, 5] and plan.schedule.total_delay == 2050
 }
@@ -62,11 +68,12 @@ test "a job may finish at the largest time, and no later" {
 }
 
 test "the largest numbers don't overflow the search" {
+  effort = samples.either_effort()
   (most, fifth) = (Int.max_value(), Int.max_value() / 5)
   edges = [Edge.broken(0, 1, 3 * fifth), Edge.broken(1, 2, 1), Edge.broken(2, 0, 2)]
   network = Network.new([0, most - 1, 1], edges, [0])
   situation = situation_at(1, [0, 0, most - 3 * fifth - 3][..each(1, 2, 3)], [(0, 0, 0)])
-  model.expect_sound_from(network, situation, Plan.from(network, situation).schedule)
+  model.expect_sound_from(network, situation, Plan.from(network, situation, effort).schedule)
 }
 
 test "for one crew on a tree, no other way of going on does better" (feeder: Feeder, seed: u16) {
@@ -78,10 +85,11 @@ test "for one crew on a tree, no other way of going on does better" (feeder: Fee
 }
 
 test "a replan on a mesh is only called optimal if it is" {
+  effort = samples.either_effort()
   for seed in 0..100 {
     network = samples.patchy_storm(seed, 5, 2)
     situation = samples.midway(seed, network, 1)
-    plan = Plan.from(network, situation)
+    plan = Plan.from(network, situation, effort)
     expect plan.quality != :optimal
       or plan.schedule.total_delay == model.least_delay_from(network, situation)
   }
@@ -148,7 +156,7 @@ test "on small networks, several crews' replan is usually the best, and never fa
   var misses = 0
   for seed in 0..50 {
     (network, situation) = samples.overrun(seed, samples.storm(seed, 6, 2), crews, leaving)
-    found = Plan.from(network, situation).schedule.total_delay
+    found = Plan.from(network, situation, samples.search_effort).schedule.total_delay
     least = model.least_delay_from(network, situation)
     expect least <= found and found * 100 <= i128(least) * 110
     if found > least { misses += 1 }

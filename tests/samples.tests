@@ -8,6 +8,13 @@ pub type Weight = Int where 0 <= it <= 9
 pub type Hours = Int where 0 <= it <= 9
 pub type FewCrews = Int where 1 <= it <= 4
 
+// One less than the default effort. That leaves even a plan for a few jobs to the search, which
+// larger plans rely on, so a small network can still show its faults.
+pub const search_effort = 19_999_999
+
+// Runs the test with that, and again with the default.
+pub fn either_effort() -> Int { each(search_effort, search_effort + 1) }
+
 // An edge that's usually broken. Its picks choose its ends from the nodes that there are.
 pub data Line { from: Pick, to: Pick, hours: Hours, luck: Pick }
 
