@@ -1,8 +1,7 @@
 # Notes
 
 ## Open questions about the spec
-- **Should the last crew's plan be `optimal` even while a released crew is still at work?** The ticket "Send crews home" asks for that on any tree, whatever the effort. But if a released crew's job ends after the last crew is free, two crews are working, and what's behind that job can't come back before it ends. Horn's rule can then miss the best order, and no quick rule is known, since it includes the NP-hard problem of weighted tardiness. So rule 9 wins: such a plan is `optimal` if it meets a quick lower bound. If not, it's improved locally, and is `locally_best` or `out_of_effort`. An exact search could keep the ticket's word, but could take exponential time.
-- **Is it all right that two kinds of program need a small edit?** The ticket says that those that don't mention released crews need none. But Stet refuses a pattern that lists all of `Situation`'s old fields without `..`, and a `match` on all of `SituationError`'s old cases without `else`. Any new field or reason would do that. Programs that build situations, or catch and print errors, are unaffected.
+None.
 
 ## Rules that must always hold
 Rules 1 to 4 are about begun and new jobs together.
@@ -15,6 +14,7 @@ Rules 1 to 4 are about begun and new jobs together.
 7. Replanning never rewrites the past: every begun job is kept as given, and no new job starts before now or before its crew arrives. Releasing a crew changes none of the jobs that have begun.
 8. A released crew is never given a new job.
 9. A plan is only called `optimal` if no schedule from the same situation does better.
+10. With the default effort or more, at most seven broken edges that haven't begun and at most 100 jobs under way, no order of the user's own has a smaller total than the plan.
 
 ## Other rules
 - Times and importances are whole numbers from 0 up, so that every comparison and total is exact. A repair may take no time.
@@ -30,4 +30,4 @@ Rules 1 to 4 are about begun and new jobs together.
 - A begun job of no time may be at the start or the finish of another of its crew's, in either order. In the middle of one, it overlaps.
 - A situation at hour 0, with every crew there and nothing begun, gives the same answers as none.
 - The same input gives the same plan on any machine, since effort counts steps and not seconds.
-- More help may give a worse plan, on a mesh or for several crews. In random trials on small meshes, an extra crew made up to 1 plan in 250 worse (by as much as 12%), a spare edge up to 1 in 50 (24%), and more effort for several crews up to 1 in 12 (23%). More effort never gives one crew a worse plan, but a released crew that's still at work makes it several.
+- Outside the limit of rule 10, more help may give a worse plan, on a mesh or for several crews. In random trials on small meshes, an extra crew made up to 1 plan in 250 worse (by as much as 12%), a spare edge up to 1 in 50 (24%), and more effort for several crews up to 1 in 12 (23%). More effort never gives one crew a worse plan, but a released crew that's still at work makes it several.

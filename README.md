@@ -67,10 +67,15 @@ A schedule has its `jobs` in the order that they start, `restored_at` for each n
 | Quality | When | Meaning |
 |-|-|-|
 | `optimal` | One crew on a tree with one source. For the last one left, see [Releasing crews](#releasing-crews). | No schedule from the same situation does better. Jobs are merged by benefit per hour (Horn's rule). Only the damage that's left has to be a tree, so rings of working or begun edges are fine, and so are separate trees with a source each. |
-| `locally_best` | A mesh, a tree with several sources, or several crews, even if some are only finishing a job | Nothing is gained by exchanging one edge for another, moving one new job, swapping two, or adding or dropping one that goes round a job under way. A better plan may exist, which takes several such changes at once. |
+| `locally_best` | A mesh, a tree with several sources, or several crews, even if some are only finishing a job | With [a few jobs](#a-few-jobs), no order does better. With more, nothing is gained by exchanging one edge for another, moving one new job, swapping two, dropping one, or adding one [that overtakes a job under way](#a-few-jobs). A better plan may exist, which takes some other change, or several at once. |
 | `out_of_effort` | The same | The search was cut short, and this is its best so far. A larger `effort` than the default of 20,000,000 lets it go on. |
 
 On one core, a tree of 100,000 broken edges took 0.1 s for one crew, and one of a million took 2.5 s. With the default effort, a search took up to 2.5 s on 1,000 nodes, 6 s on 100,000 and 35 s on a million. It finished on a grid of some 300 repairs for one crew, and of 75 for several. Beyond that, expect `out_of_effort`.
+
+## A few jobs
+**With the default effort or more, no order of yours has a smaller total than the plan, if at most seven broken edges haven't begun and at most 100 jobs are under way.** That goes for first plans and replans, with any crews, on a network of any size. Every broken edge that hasn't begun counts, even a useless one, and a job is under way if it finishes after `now`. Trying the orders has added up to 6 ms. The plan is still called `locally_best`, unless the table above says `optimal`.
+
+Beyond that limit, or with less effort, a plan relies on the search, and `locally_best` rules out only some added jobs. Put one more job anywhere in the order, and see when it would finish. Then take the working edges, all the plan's new jobs, and the begun jobs that have finished by that time. If those neither join its two ends nor supply them both, it overtakes a job under way, and is sure to gain nothing. **Any other added job may still gain,** by taking the place of one of the plan's. That includes one that closes a ring with a job under way, but finishes no sooner than that does.
 
 ## Replanning
 A `Situation` has the time `now`, each crew's arrival, past or future, and the `begun` jobs, finished or under way, in any order. Give each job the start that it really had. Its edge stays broken in the network and it takes the repair time given there, so report an overrun by correcting that time. Newly found damage is one more broken edge.
@@ -133,5 +138,6 @@ The proofs suppose that memory doesn't run out, and say nothing about how long a
 - That jobs are listed in the order that they start, with begun ones that tie as given, and that each new one goes at once to the crew that's free first among those that are left.
 - That a situation at hour 0, with every crew there and nothing begun, gives the same answers as none.
 - That a plan has no needless new job, such as one whose ends are joined by the time that it finishes, and repairs no edge when a quicker one joins the same two parts.
-- All that the search does to find a good plan, and whether it's rightly called `locally_best` or `out_of_effort`. The proofs only show that its plan is sound and complete. The tests cover its starts, its exchanges and moves for one crew and for several, its ways round jobs under way, and how it spends its effort.
-- How good those plans are. Nothing bounds that, even on a small network: a `locally_best` plan for four or five nodes has been 47% worse than the best with two crews, and 31% with one ([REVIEWS.md](REVIEWS.md) has the cases). So an extra crew or a spare edge can make a plan worse, and with several crews so can more effort. On a fixed sample of networks of six or seven nodes, the tests ask that nine plans in ten are the best possible, and that none is more than 10% worse. [test/effort.stet](test/effort.stet) fails if the plans for four grids of up to 1,600 nodes get any worse than they are now.
+- That no order beats the plan for [a few jobs](#a-few-jobs). The tests try every order against it, on thousands of drawn networks and situations.
+- All that the search does to find a good plan, and whether it's rightly called `locally_best` or `out_of_effort`. The proofs only show that its plan is sound and complete. The tests cover its starts, its exchanges and moves for one crew and for several, its ways round jobs under way, and how it spends its effort. On small networks they use just under the default effort, so that the plan is the search's own.
+- How good the search's plans are. Nothing bounds that, even on a small network: with less than the default effort, a `locally_best` plan for four or five nodes has been 47% worse than the best with two crews, and 31% with one ([REVIEWS.md](REVIEWS.md) has the cases). So an extra crew or a spare edge can make a plan worse, and with several crews so can more effort. On a fixed sample of networks of six or seven nodes, the tests ask that nine of the search's plans in ten are the best possible, and that none is more than 10% worse. [test/effort.stet](test/effort.stet) fails if the plans for four grids of up to 1,600 nodes get any worse than they are now.

@@ -22,10 +22,16 @@ pub type Quality =
 // A few seconds' work at most, unless the network is very large.
 pub const default_effort = 20_000_000
 
+// With that effort, every order is tried if no more broken edges than this are yet to be begun, and
+// no more jobs than this are under way.
+const few_unbegun = 7
+const few_under_way = 100
+
 pub type Plan { pub readonly schedule: Schedule, pub readonly quality: Quality }
 
 // Plans repairs that restore every node that can be reached. `effort` limits the search for a
-// better plan, where trying one costs about as much as it has jobs.
+// better plan, where trying one costs about as much as it has jobs. With the default or more, a few
+// jobs get their best order.
 pub fn Plan.of(network: Network, crews: CrewCount = 1, effort: Size = default_effort) -> Plan
     fails CutOff {
   claim if succeeds { rules.is_sound(network, crews, result.schedule) }
@@ -126,9 +132,17 @@ fn plan_after(network: Network, outset: Outset, left: Network, effort: Size) -> 
     return Plan { schedule, quality: :optimal }
   }
 
-  (best, is_finished) = search.improve(damage, outset.waits(), effort)
+  waits = outset.waits()
+  (found, is_finished) = search.improve(damage, waits, effort)
+  tries_all = effort >= default_effort and has_few_jobs_left(network, outset)
+  best = if tries_all { search.best_of_all(damage, waits, found) } else { found }
   Plan {
     schedule: best.tree.schedule(network, outset, proof_only(left), damage, best.zones),
-    quality: if is_finished { :locally_best } else { :out_of_effort },
+    quality: if is_finished or tries_all { :locally_best } else { :out_of_effort },
   }
+}
+
+fn has_few_jobs_left(network: Network, outset: Outset) -> Bool {
+  unbegun = network.edges.count(edge => edge.repair_time is not none) - outset.begun.size
+  unbegun <= few_unbegun and outset.begun.count(job => job.finish > outset.now) <= few_under_way
 }

@@ -3,7 +3,7 @@
 // Times here count from when the first crew is free, and `waits` has the time at which each crew
 // is, from the soonest up.
 
-part under_way
+part under_way, few_jobs
 
 import ./damage { Damage, Link }
 import ./merge { Sequence, has_each_zone, is_top_down }

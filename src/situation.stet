@@ -66,6 +66,7 @@ SituationError is Shown {
 
 // What new jobs start from. It's a situation that has been checked against its network.
 pub type Outset {
+  pub readonly now: Int,
   // In the order that they start, with ties as they were given.
   pub readonly begun: List<Job>,
   // For each crew, when it could start on a new job.
@@ -152,6 +153,7 @@ pub fn Outset.first(network: Network, crews: CrewCount) -> Outset {
   // Beyond one for each edge, crews would have nothing to do. Two are enough to count as several.
   count = min(crews, max(network.edges.size, 2))
   Outset {
+    now: 0,
     begun: [],
     free_at: List.filled(count, 0),
     on_duty: List.filled_by(count, crew => Int(crew)),
@@ -178,7 +180,7 @@ pub fn Outset.of(network: Network, situation: Situation) -> Outset fails Situati
     if last[crew] is some(job) { max(ready, job.finish) } else { ready }
   })
 
-  Outset { begun, free_at, on_duty: crews_left(situation) }
+  Outset { now: situation.now, begun, free_at, on_duty: crews_left(situation) }
 }
 
 // When the first crew on duty is free. The planner counts its times from then.

@@ -131,13 +131,7 @@ fn deadlines(damage: Damage, waits: [Int], kept: Candidate) -> List<i128> {
   tree = kept.tree
   var works_from = finish_times(damage, waits, tree.new_jobs(damage, kept.zones))
   top_down = tree.best_sequence(damage).zones
-  var back_at = List.filled(damage.zone_count(), i128(0))
-  for zone in top_down {
-    invariant are_times(back_at)
-
-    back_at[zone] = max(back_at[tree.parent[zone]], works_from[tree.link[zone]])
-  }
-
+  back_at = back_times(damage, tree, top_down, works_from)
   var needed_by = List.filled(damage.zone_count(), in_the_end)
   for zone in reverse top_down {
     invariant are_times(needed_by) and are_times(works_from)
@@ -151,21 +145,44 @@ fn deadlines(damage: Damage, waits: [Int], kept: Candidate) -> List<i128> {
   works_from
 }
 
-// For each link, when it works if these are the new jobs.
-fn finish_times(damage: Damage, waits: [Int], jobs: [Size]) -> List<i128> {
-  proved require are_waits(waits), are_links(damage, jobs)
+// For each zone, when the tree's links bring it back. `top_down` has each zone after the one that
+// it hangs from.
+fn back_times(damage: Damage, tree: Tree, top_down: [Size], works_from: [i128]) -> List<i128> {
+  proved require tree.spans(damage), has_each_zone(top_down, damage.importance.size)
+  proved require works_from.size == damage.links.size, are_times(works_from)
+  claim result.size == damage.importance.size and are_times(result)
+  claim never panics
+
+  var back_at = List.filled(damage.zone_count(), i128(0))
+  for zone in top_down {
+    invariant are_times(back_at)
+
+    back_at[zone] = max(back_at[tree.parent[zone]], works_from[tree.link[zone]])
+  }
+
+  back_at
+}
+
+// For each link, when it works if these are the new jobs. Any that come `after` them are given the
+// soonest time that they could have, as if each went to the crew that's free next.
+fn finish_times(damage: Damage, waits: [Int], jobs: [Size], after: [Size] = []) -> List<i128> {
+  proved require are_waits(waits), are_links(damage, jobs), are_links(damage, after)
   claim result.size == damage.links.size and are_times(result)
   claim never panics
   claim terminates
 
   var finish =
     damage.links.map(link => if link.is_under_way { i128(link.time) } else { never_repaired })
-  var free_at = Heap.of(waits.first_items(jobs.size).map(wait => i128(wait)), (a, b) => a < b)
+  var free_at = Heap.of(waits.first_items(jobs.size + 1).map(wait => i128(wait)), (a, b) => a < b)
   for at, link in jobs {
     invariant every time in free_at.items() { 0 <= time <= (at + 1) * Int.max_value() }
 
     finish[link] = (free_at.peek() else panic("a job has a crew")) + damage.links[link].time
     free_at.replace_first(finish[link], (a, b) => a < b)
+  }
+
+  for link in after {
+    finish[link] = (free_at.peek() else panic("a job has a crew")) + damage.links[link].time
   }
 
   finish

@@ -147,3 +147,37 @@ test "no order beats a replan for up to seven edges" {
     expect_best(network, situation, Plan.from(network, situation))
   }
 }
+
+test "finished jobs and working edges don't count towards the limit" {
+  (few, situation) = seven_left(99)
+  var edges = copy few.edges, importance = copy few.importance, longer = copy situation
+  for _ in 0..1_000 {
+    longer.begun.push(BegunJob { edge: edges.size, crew: 3, start: 3 })
+    edges += [
+      Edge.broken(0, importance.size, 0),
+      Edge.working(importance.size, importance.size + 1),
+    ]
+    importance += [0, 0]
+  }
+
+  expect Plan.from(Network.new(importance, edges, [0]), longer).schedule.total_delay == 19654
+}
+
+// The search misses these, so if it gets better, this test needs harder ones.
+test "with less effort, an eighth edge or one more job under way, the plan is the search's" {
+  ring = ring_of_five()
+  expect Plan.of(ring, 2, samples.search_effort).schedule.total_delay == 24677
+
+  eight = Network.new(ring.importance, ring.edges + List.filled(3, Edge.broken(1, 1, 1)), [0])
+  expect Plan.of(eight, 2).schedule.total_delay == 24677
+
+  (network, situation) = seven_left(100)
+  expect Plan.from(network, situation).schedule.total_delay == 18044 + 100 * 30
+}
+
+test "a search that found a best plan keeps it" (seed: u16) {
+  (network, situation) = nearly_done(seed, 6)
+  (found, plan) =
+    (Plan.from(network, situation, samples.search_effort), Plan.from(network, situation))
+  expect plan == found or plan.schedule.total_delay < found.schedule.total_delay
+}
