@@ -1,5 +1,6 @@
 // Plans that go round a job under way, and those that shouldn't.
 
+import random
 import repair { Edge, Network, Plan, Schedule, Situation }
 import ./model
 import ./samples { jobs_of, situation_at }
@@ -61,6 +62,35 @@ test "each new job connects a node or brings one that matters back sooner, whate
   effort = each(0, 300, 100_000)
   for seed in 0..150 {
     (network, situation) = samples.overrun(seed, samples.patchy_storm(seed, 8, 7), crews, leaving)
+    schedule = Plan.from(network, situation, effort).schedule
+    model.expect_sound_from(network, situation, schedule)
+    model.expect_no_needless_job(network, situation, schedule)
+  }
+}
+
+// A line of junctions that sometimes branches, each with a customer, and with a direct edge that's
+// under way. Those end one after another, so leaving out one job tends to make another needless.
+fn relay(seed: Int, junctions: Size) -> (Network, Situation) {
+  var rng = random.new(seed), edges = List<(Int, Int, Int)>(), begun = List<(Int, Int, Int)>()
+  for i in 1..=junctions {
+    hours = junctions + 2 - i + rng.below(4) / 3
+    begun.push((edges.size, begun.size, 0))
+    edges.push((if rng.below(8) == 0 { rng.below(junctions) } else { 0 }, i, hours))
+    edges.push((max(i - 1 - rng.below(8) / 7, 0), i, seed % 2))
+    edges.push((i, junctions + i, if seed % 3 == 0 { 1 } else { hours - rng.below(8) / 7 }))
+  }
+
+  importance =
+    List.filled(junctions + 1, 0) + List.filled_by(junctions, i => i * min(rng.below(8), 1))
+  crews = junctions + [1, 3, 2 * junctions][rng.below(3)]
+  (samples.all_broken(importance, edges), situation_at(0, List.filled(crews, 0), begun))
+}
+
+test "there's no needless job when many under way end one after another, either" {
+  set_time_limit(120s)
+  effort = each(0, 3_000)
+  for seed in 0..150 {
+    (network, situation) = relay(seed, 12)
     schedule = Plan.from(network, situation, effort).schedule
     model.expect_sound_from(network, situation, schedule)
     model.expect_no_needless_job(network, situation, schedule)
