@@ -82,7 +82,9 @@ A `Situation` has the time `now`, each crew's arrival, past or future, and the `
 
 The schedule covers the whole outage. It lists the begun jobs first, by start and with ties as given, and then the new ones. Its times and its total still count from 0. Each new job goes to the crew that's free first and isn't released. A crew is free at the latest of now, its arrival and the finishes of its begun jobs.
 
-A plan keeps every begun job, however useless. With several crews it may go round a slow one by other edges, if that brings a node of some importance back sooner. A replan takes about as long as a first plan. Where there's a free crew for every job, both skip the search, and a replan with jobs under way has then taken up to six times as long (1.3 s on 100,000 nodes).
+A plan keeps every begun job, however useless. With several crews it may go round a slow one by other edges, if that brings a node of some importance back sooner. A replan has no needless job, whatever the effort, and leaving those out takes a few passes over any network, however its edges are listed.
+
+With effort 0, or a free crew for every job, there's no search. A replan has then taken up to 0.2 s on 20,000 nodes with 10,000 jobs under way, and 1.3 s on 100,000 nodes. A search takes about as long as for a first plan, unless the jobs under way far outnumber the nodes (11 s for 100,000 of them on 100 nodes).
 
 A `SituationError` says why a situation is refused, and holds the jobs or the crew at fault:
 
@@ -139,5 +141,6 @@ The proofs suppose that memory doesn't run out, and say nothing about how long a
 - That a situation at hour 0, with every crew there and nothing begun, gives the same answers as none.
 - That a plan has no needless new job, such as one whose ends are joined by the time that it finishes, and repairs no edge when a quicker one joins the same two parts.
 - That no order beats the plan for [a few jobs](#a-few-jobs). The tests try every order against it, on thousands of drawn networks and situations.
+- How long a replan takes. [test/under_way.stet](test/under_way.stet) times some 90 networks with up to 10,000 jobs under way.
 - All that the search does to find a good plan, and whether it's rightly called `locally_best` or `out_of_effort`. The proofs only show that its plan is sound and complete. The tests cover its starts, its exchanges and moves for one crew and for several, its ways round jobs under way, and how it spends its effort. On small networks they use just under the default effort, so that the plan is the search's own.
 - How good the search's plans are. Nothing bounds that, even on a small network: with less than the default effort, a `locally_best` plan for four or five nodes has been 47% worse than the best with two crews, and 31% with one ([REVIEWS.md](REVIEWS.md) has the cases). So an extra crew or a spare edge can make a plan worse, and with several crews so can more effort. On a fixed sample of networks of six or seven nodes, the tests ask that nine of the search's plans in ten are the best possible, and that none is more than 10% worse. [test/effort.stet](test/effort.stet) fails if the plans for four grids of up to 1,600 nodes get any worse than they are now.

@@ -8,6 +8,7 @@ part under_way, few_jobs
 import ./damage { Damage, Link }
 import ./merge { Sequence, has_each_zone, is_top_down }
 import ./proofs/sums { picked_sum, picks_fit }
+import ./sets { Sets }
 import ./tree { Exchange, Tree, spanning_tree_is_rooted }
 
 // A tree, the order in which to start on its zones' links, and the total delay that comes of that.

@@ -98,8 +98,10 @@ fn by_first_ways(damage: Damage, waits: [Int], jobs: [Size]) -> Candidate {
   in_order(damage, waits, tree, zones)
 }
 
-// The candidate without the new jobs that go round a job under way and gain nothing by it. Leaving
-// one out frees a crew, and the jobs that then finish sooner can make another needless.
+// The candidate without the new jobs that go round a job under way and gain nothing by it. A round
+// leaves out those that are needless as things stand, which can make another needless. It nearly
+// always settles at once, but could take a round for each job, so `needed_jobs` finishes it off.
+// That would do by itself, but it often keeps other jobs, and so would change users' plans.
 fn trimmed(damage: Damage, waits: [Int], take whole: Candidate) -> Candidate {
   proved require are_waits(waits), whole.is_whole(damage)
   claim result.is_whole(damage)
@@ -109,8 +111,8 @@ fn trimmed(damage: Damage, waits: [Int], take whole: Candidate) -> Candidate {
   if not whole.tree.goes_round(damage) { return whole }
 
   var jobs = whole.tree.new_jobs(damage, whole.zones)
-  loop {
-    decreases jobs.size
+  for _ in 0..2 {
+    invariant are_links(damage, jobs)
 
     kept = by_first_ways(damage, waits, jobs)
     needed = Tree.first_ways(damage, deadlines(damage, waits, kept))
@@ -118,6 +120,62 @@ fn trimmed(damage: Damage, waits: [Int], take whole: Candidate) -> Candidate {
     jobs.retain(link => needed.has(damage, link))
     if jobs.size == count { return kept }
   }
+
+  by_first_ways(damage, waits, needed_jobs(damage, waits, by_first_ways(damage, waits, jobs)))
+}
+
+// Some of the candidate's new jobs, which delay no zone that matters and leave none cut off, and of
+// which none could be spared. Its tree has to have the first ways.
+//
+// The zones take turns, from the one that's needed soonest. Each has the use of the jobs that are
+// kept so far, and of those under way that end in time. From the highest zone that they lead to, it
+// keeps the tree's link, and so on up to the supply. A job is only kept if its ends aren't joined
+// yet, so no later one gives that zone another way, even if they all then finish sooner.
+fn needed_jobs(damage: Damage, waits: [Int], whole: Candidate) -> List<Size> {
+  proved require are_waits(waits), whole.is_whole(damage)
+  claim are_links(damage, result)
+  claim never panics
+  claim terminates
+
+  tree = whole.tree
+  jobs = tree.new_jobs(damage, whole.zones)
+  top_down = tree.best_sequence(damage).zones
+  back_at = back_times(damage, tree, top_down, finish_times(damage, waits, jobs))
+  turns = top_down
+    .map(zone => (if damage.importance[zone] > 0 { back_at[zone] } else { in_the_end }, zone))
+    .sorted()
+
+  // Each zone has a later place than the one that it hangs from, and the supplied zone's is 0.
+  var place = List.filled(damage.zone_count(), Size(0))
+  for at, zone in top_down {
+    invariant place.size == damage.importance.size and place[0] == 0
+    invariant every done in 0..at { place[top_down[done]] == done + 1 }
+    invariant every given in place { given < place.size }
+
+    place[zone] = at + 1
+  }
+
+  prove every at, zone in top_down { place[tree.parent[zone]] <= at }
+
+  ending = damage.under_way.map(link => damage.links[link]).sorted_by(link => link.time)
+  var joined = Sets.new(place.size), is_kept = List.filled(damage.links.size, false), ended = 0
+  for (needed_by, zone) in turns {
+    while ended < ending.size and ending[ended].time <= needed_by {
+      _ = joined.join(place[ending[ended].from], place[ending[ended].to])
+      ended += 1
+    }
+
+    var top = joined.least(place[zone])
+    while top > 0 {
+      decreases top
+
+      highest = top_down[top - 1]
+      is_kept[tree.link[highest]] = true
+      top = joined.join(top, place[tree.parent[highest]])
+    }
+  }
+
+  jobs.filter(link => is_kept[link])
 }
 
 // For each link, when it would work if each new job finished as late as it could without delaying
