@@ -1,7 +1,9 @@
 // An order of the user's own, from a situation.
 
 import random
-import repair { BegunJob, CutOff, Edge, Job, Network, Schedule, Situation, SituationError }
+import repair {
+  BegunJob, CutOff, Edge, Job, Network, OrderError, Schedule, Situation, SituationError,
+}
 import ./model
 import ./samples { FewCrews, Tangle }
 
@@ -28,6 +30,28 @@ test "begun jobs count as repairs, so an order can't name them again" {
   expect two_streets([2]) fails CutOff { nodes: [4] }
   expect two_streets([0, 2, 3]) fails :repeated(0)
   expect two_streets([2, 3, 4]) fails :unknown_edge(4)
+}
+
+// Edge 2 is under way at 1, and finished at 2.
+fn after_village(now: Int, order: [Int]) -> Schedule {
+  edges = [Edge.broken(0, 1, 6), Edge.working(1, 2), Edge.broken(0, 3, 2)]
+  situation = samples.situation_at(now, [0, 0], [(2, 0, 0)])
+  Schedule.from(Network.new([0, 1, 50, 5], edges, [0]), situation, order)
+}
+
+fn expect_refused(order: [Int], why: Str) {
+  expect after_village(each(1, 2), order) fails OrderError(error) and "{error}" == why
+}
+
+test "an order that names a begun edge is told so" {
+  orders: List<List<Int>> = [[2], [0, 2], [2, 2], [2, 9]]
+  expect_refused(orders[each(0..4)], "edge 2 has already been begun")
+}
+
+test "an earlier fault is reported first" {
+  expect_refused([0, 0, 2], "edge 0 is in the order twice")
+  expect_refused([9, 2], "there's no edge 9")
+  expect after_village(2, [0]).total_delay == 418
 }
 
 test "any order from a situation agrees with the model" (
