@@ -36,7 +36,10 @@ pub fn assign_jobs(network: Network, outset: Outset, order: [Int]) -> List<Job> 
 
   claim if succeeds and outset.on_duty.size == 1 { outset.goes_straight_on(result) }
   claim succeeds == rules.is_valid_order(network, whole)
-  claim if fails OrderError(error) { rules.is_fault_of_order(network, whole, error) }
+  claim if fails OrderError(error) {
+    rules.is_fault_of_order(network, outset.begun_edges(), order, error)
+  }
+
   claim never panics
   claim terminates
 

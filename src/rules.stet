@@ -119,12 +119,23 @@ pub spec fn is_valid_order(network: Network, order: [Int]) -> Bool {
   }
 }
 
-pub spec fn is_fault_of_order(network: Network, order: [Int], error: OrderError) -> Bool {
-  match error {
-    :unknown_edge(edge) => order.has(edge) and not 0 <= edge < network.edges.size
-    :not_broken(edge) =>
-      order.has(edge) and network.edges.get(edge) is some(named) and named.repair_time is none
-    :repeated(edge) => order.count_of(edge) > 1
+// The error names the order's first entry that's at fault, and is true of the order as it was
+// given.
+pub spec fn is_fault_of_order(
+  network: Network,
+  begun: [Int],
+  order: [Int],
+  error: OrderError,
+) -> Bool {
+  any at in 0..order.size {
+    is_valid_order(network, order[..at])
+      and (every edge in order[..at] { not begun.has(edge) })
+      and match error {
+        :unknown_edge(edge) => edge == order[at] and not 0 <= edge < network.edges.size
+        :not_broken(edge) =>
+          edge == order[at] and network.edges.get(edge) is some(named) and named.repair_time is none
+        :repeated(edge) => edge == order[at] and order[..at].has(edge)
+      }
   }
 }
 

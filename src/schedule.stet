@@ -35,7 +35,7 @@ pub fn Schedule.of(network: Network, order: [Int], crews: CrewCount = 1) -> Sche
 
   // It's refused just when the order is at fault or leaves someone waiting, and it says which.
   claim (fails OrderError(_)) == not rules.is_valid_order(network, order)
-  claim if fails OrderError(error) { rules.is_fault_of_order(network, order, error) }
+  claim if fails OrderError(error) { rules.is_fault_of_order(network, [], order, error) }
   claim if fails CutOff(cut_off) { cut_off.nodes == rules.left_waiting(network, order) }
   claim succeeds
     == (rules.is_valid_order(network, order) and rules.left_waiting(network, order).is_empty())
@@ -59,10 +59,11 @@ pub fn Schedule.from(network: Network, situation: Situation, order: [Int]) -> Sc
   claim (fails SituationError(_)) == not is_valid
   claim if fails SituationError(error) { rules.is_fault_of_situation(network, situation, error) }
 
-  // Otherwise it fails as an order that starts with the begun jobs would.
-  spec whole = situation.begun.map(job => job.edge) + order
+  // Otherwise it fails when an order that starts with the begun jobs would.
+  spec begun = situation.begun.map(job => job.edge)
+  spec whole = begun + order
   claim (fails OrderError(_)) == (is_valid and not rules.is_valid_order(network, whole))
-  claim if fails OrderError(error) { rules.is_fault_of_order(network, whole, error) }
+  claim if fails OrderError(error) { rules.is_fault_of_order(network, begun, order, error) }
   claim if fails CutOff(cut_off) { cut_off.nodes == rules.left_waiting(network, whole) }
   claim succeeds
     == (is_valid
@@ -88,7 +89,10 @@ pub fn schedule_after(network: Network, outset: Outset, order: [Int]) -> Schedul
 
   claim if succeeds and outset.on_duty.size == 1 { outset.goes_straight_on(result.jobs) }
   claim (fails OrderError(_)) == not rules.is_valid_order(network, whole)
-  claim if fails OrderError(error) { rules.is_fault_of_order(network, whole, error) }
+  claim if fails OrderError(error) {
+    rules.is_fault_of_order(network, outset.begun_edges(), order, error)
+  }
+
   claim if fails CutOff(cut_off) { cut_off.nodes == rules.left_waiting(network, whole) }
   claim succeeds
     == (rules.is_valid_order(network, whole) and rules.left_waiting(network, whole).is_empty())

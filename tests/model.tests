@@ -91,6 +91,18 @@ pub fn is_possible(network: Network, situation: Situation) -> Bool {
   true
 }
 
+// What's wrong with the order's first entry that's at fault, if one is.
+pub fn fault_of_order(network: Network, situation: Situation, order: [Int]) -> Text? {
+  for at, edge in order {
+    if not 0 <= edge < network.edges.size { return "there's no edge {edge}" }
+    if network.edges[edge].repair_time is none { return "edge {edge} isn't broken" }
+    if situation.begun.any(job => job.edge == edge) { return "edge {edge} has already been begun" }
+    if order[..at].has(edge) { return "edge {edge} is in the order twice" }
+  }
+
+  none
+}
+
 pub fn expect_sound(network: Network, crews: Int, schedule: Schedule) {
   expect_sound_from(network, samples.hour_zero(crews), schedule)
 }

@@ -54,6 +54,20 @@ test "an earlier fault is reported first" {
   expect after_village(2, [0]).total_delay == 418
 }
 
+test "any refusal of an order has the model's words" {
+  for seed in 0..1_000 {
+    network = samples.patchy_storm(seed, 6, 4)
+    situation = samples.midway(seed, network, 2)
+    var rng = random.new(-seed)
+    order = List.filled_by(rng.below(6), _ => rng.below(11) - 1)
+    if model.fault_of_order(network, situation, order) is some(why) {
+      expect Schedule.from(network, situation, order) fails OrderError(error) and "{error}" == why
+    } else {
+      _ = Schedule.from(network, situation, order) catch CutOff(_) { continue }
+    }
+  }
+}
+
 test "any order from a situation agrees with the model" (
   tangle: Tangle,
   crews: FewCrews,

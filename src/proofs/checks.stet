@@ -59,8 +59,8 @@ pub proof fn listing_is_ignored(
   claim rules.is_valid_order(network, given) == rules.is_valid_order(network, listed)
   claim rules.left_waiting(network, given) == rules.left_waiting(network, listed)
   claim every error: OrderError {
-    rules.is_fault_of_order(network, given, error)
-      == rules.is_fault_of_order(network, listed, error)
+    rules.is_fault_of_order(network, situation.begun.map(job => job.edge), order, error)
+      == rules.is_fault_of_order(network, outset.begun_edges(), order, error)
   }
 
   (a, b) = (situation.begun.map(job => job.edge), outset.begun_edges())
