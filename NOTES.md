@@ -16,6 +16,7 @@ Rules 1 to 4 are about begun and new jobs together.
 9. A plan is only called `optimal` if no schedule from the same situation does better.
 10. With the default effort or more, at most seven broken edges that haven't begun and at most 100 jobs under way, no order of the user's own has a smaller total than the plan.
 11. However quickly a plan is made, it has no needless job. Each new one connects a node, or brings one of some importance back sooner.
+12. What a refusal says is true of the order that the user gave, and is about its first entry at fault.
 
 ## Other rules
 - Times and importances are whole numbers from 0 up, so that every comparison and total is exact. A repair may take no time.

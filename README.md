@@ -58,7 +58,7 @@ Nodes and edges are numbered by their positions in the lists, and crews from 0. 
 | `Plan.of(network, crews, effort)` | Returns a `schedule` and its `quality`. If no repairs could reach some nodes, it fails with `CutOff`, which names them. Give those an importance of 0 to plan for the rest. |
 | `Schedule.of(network, order, crews)` | Works out an order of your own, giving each edge in turn to the crew that's free first. It fails with `CutOff` too, or with an `OrderError` for an edge that isn't broken or comes twice. |
 | `Plan.from(network, situation, effort)` | Plans from partway through. It fails as `Plan.of` does, or with a `SituationError`. |
-| `Schedule.from(network, situation, order)` | Works out your own order of the new jobs. It fails as `Schedule.of` does, where a begun edge counts as repaired and can't come again, or with a `SituationError`. |
+| `Schedule.from(network, situation, order)` | Works out your own order of the new jobs. It fails as `Schedule.of` does, or with a `SituationError`. A begun edge counts as repaired, and naming one is the `OrderError` `already_begun`, whether its job is finished or under way. |
 
 `crews` is 1 unless you give it. Less than 1 is a panic, so check a number from outside with `CrewCount.of(n)`. An `effort` below 0 or above 2^56 is a panic too, even `Int.max_value()`, and `Size.of(n)` checks that.
 
@@ -128,8 +128,8 @@ Of plans, first or from a situation:
 Of failures:
 - `Network.new` fails just when a number is negative, a source or an edge's end isn't a node, or a sum is too large. What its error says is true of the input.
 - `Plan.of` fails just when no repairs could reach some node of importance. `CutOff` names exactly those nodes, from the lowest up.
-- `Schedule.of` fails with an `OrderError` just when the order has an edge that's unknown, isn't broken or comes twice, and it names such an edge. Otherwise it fails just when those repairs leave nodes of importance waiting, and `CutOff` names exactly those.
-- `Plan.from` and `Schedule.from` fail with a `SituationError` just in the cases of the table above, and what it says is true of the situation. Otherwise `Plan.from` fails just as `Plan.of` does, and `Schedule.from` as `Schedule.of` would with the begun edges at the front of the order.
+- `Schedule.of` fails with an `OrderError` just when the order has an edge that's unknown, isn't broken or comes twice. The error names the first entry at fault, and is true of the order. Otherwise it fails just when those repairs leave nodes of importance waiting, and `CutOff` names exactly those.
+- `Plan.from` and `Schedule.from` fail with a `SituationError` just in the cases of the table above, and what it says is true of the situation. Otherwise `Plan.from` fails just as `Plan.of` does, and `Schedule.from` just when `Schedule.of` would with the begun edges at the front of the order. Its `OrderError` names the first entry at fault too, and is true of the order that you gave.
 - Given a `crews` of at least 1 and an effort that's a `Size`, none of the five calls panics, overflows or runs forever.
 
 The proofs suppose that memory doesn't run out, and say nothing about how long a call takes. Of an error, they cover its case and the numbers that it holds, but not the words that it prints.

@@ -12,7 +12,7 @@ pub type CrewCount = Int where it >= 1
 pub data Job { edge: Int, crew: Int, start: Int, finish: Int }
 
 // Each case holds the number that the order gave.
-pub type OrderError = unknown_edge(Int) | not_broken(Int) | repeated(Int)
+pub type OrderError = unknown_edge(Int) | not_broken(Int) | repeated(Int) | already_begun(Int)
 
 OrderError is Shown {
   fn text(self) -> Text {
@@ -20,6 +20,7 @@ OrderError is Shown {
       :unknown_edge(edge) => "there's no edge {edge}"
       :not_broken(edge) => "edge {edge} isn't broken"
       :repeated(edge) => "edge {edge} is in the order twice"
+      :already_begun(edge) => "edge {edge} has already been begun"
     }
   }
 }
@@ -72,7 +73,10 @@ pub fn assign_jobs(network: Network, outset: Outset, order: [Int]) -> List<Job> 
 
     broken = network.edges.get(edge) else fail :unknown_edge(edge)
     repair_time = broken.repair_time else fail :not_broken(edge)
-    if is_assigned[edge] { fail :repeated(edge) }
+    if is_assigned[edge] {
+      fail if order[..at].has(edge) { :repeated(edge) } else { :already_begun(edge) }
+    }
+
     is_assigned[edge] = true
 
     (_, crew) = queue.peek() else panic("there's a crew")

@@ -135,6 +135,7 @@ pub spec fn is_fault_of_order(
         :not_broken(edge) =>
           edge == order[at] and network.edges.get(edge) is some(named) and named.repair_time is none
         :repeated(edge) => edge == order[at] and order[..at].has(edge)
+        :already_begun(edge) => edge == order[at] and begun.has(edge)
       }
   }
 }

@@ -28,7 +28,7 @@ test "an order goes on from the begun jobs, and nodes that are back keep their t
 
 test "begun jobs count as repairs, so an order can't name them again" {
   expect two_streets([2]) fails CutOff { nodes: [4] }
-  expect two_streets([0, 2, 3]) fails :repeated(0)
+  expect two_streets([0, 2, 3]) fails :already_begun(0)
   expect two_streets([2, 3, 4]) fails :unknown_edge(4)
 }
 
