@@ -164,3 +164,13 @@ test "on small networks, several crews' replan is usually the best, and never fa
 
   expect misses <= 5
 }
+
+test "the largest effort is no limit" {
+  effort = each(Int.max_value(), Int.max_value() - 1, (1 << 56) + 1)
+  replan = Plan.from(valley(), situation_at(2, [0, 0], [(2, 0, 0)]), effort)
+  expect replan.schedule.total_delay == 418
+  expect Plan.of(valley(), 2, effort).schedule.total_delay == 316
+
+  alone = Plan.of(valley(), 1, effort)
+  expect alone.schedule.total_delay == 346 and alone.quality == :optimal
+}
