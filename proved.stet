@@ -90,6 +90,20 @@ pub proof fn no_possible_plan_is_refused(
   }
 }
 
+// Any effort from 0 up is accepted, and has no say in whether there's a plan.
+pub proof fn every_effort_is_accepted(
+  network: Network,
+  crews: CrewCount,
+  situation: Situation,
+  effort: Int,
+) {
+  require 0 <= effort <= Int.max_value()
+  claim if Plan.of(network, crews, 0) returns _ { Plan.of(network, crews, effort) returns _ }
+  claim if Plan.from(network, situation, 0) returns _ {
+    Plan.from(network, situation, effort) returns _
+  }
+}
+
 // Rule 5 from a situation, in terms of the package's own calls.
 pub proof fn no_way_of_going_on_does_better(
   network: Network,
