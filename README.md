@@ -60,7 +60,7 @@ Nodes and edges are numbered by their positions in the lists, and crews from 0. 
 | `Plan.from(network, situation, effort)` | Plans from partway through. It fails as `Plan.of` does, or with a `SituationError`. |
 | `Schedule.from(network, situation, order)` | Works out your own order of the new jobs. It fails as `Schedule.of` does, or with a `SituationError`. A begun edge counts as repaired, and naming one is the `OrderError` `already_begun`, whether its job is finished or under way. |
 
-`crews` is 1 unless you give it. Less than 1 is a panic, so check a number from outside with `CrewCount.of(n)`. An `effort` below 0 or above 2^56 is a panic too, even `Int.max_value()`, and `Size.of(n)` checks that.
+`crews` is 1 unless you give it. Less than 1 is a panic, so check a number from outside with `CrewCount.of(n)`. An `effort` below 0 is a panic too, and `Effort.of(n)` checks that. For no limit, give `Int.max_value()`, but a large search may then take a very long time.
 
 A schedule has its `jobs` in the order that they start, `restored_at` for each node, and the `total_delay`, which is an i128. A node's time is 0 if it never lost its supply, and none if it has no importance and is left cut off.
 
@@ -130,7 +130,7 @@ Of failures:
 - `Plan.of` fails just when no repairs could reach some node of importance. `CutOff` names exactly those nodes, from the lowest up.
 - `Schedule.of` fails with an `OrderError` just when the order has an edge that's unknown, isn't broken or comes twice. The error names the first entry at fault, and is true of the order. Otherwise it fails just when those repairs leave nodes of importance waiting, and `CutOff` names exactly those.
 - `Plan.from` and `Schedule.from` fail with a `SituationError` just in the cases of the table above, and what it says is true of the situation. Otherwise `Plan.from` fails just as `Plan.of` does, and `Schedule.from` just when `Schedule.of` would with the begun edges at the front of the order. Its `OrderError` names the first entry at fault too, and is true of the order that you gave.
-- Given a `crews` of at least 1 and an effort that's a `Size`, none of the five calls panics, overflows or runs forever.
+- Given a `crews` of at least 1 and an `effort` of at least 0, none of the five calls panics, overflows or runs forever.
 
 The proofs suppose that memory doesn't run out, and say nothing about how long a call takes. Of an error, they cover its case and the numbers that it holds, but not the words that it prints.
 

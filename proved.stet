@@ -1,11 +1,11 @@
 // Laws about several calls. This file is only here for its proofs.
 
-import ./repair { CrewCount, Network, Plan, Schedule, Situation }
+import ./repair { CrewCount, Effort, Network, Plan, Schedule, Situation }
 import ./src/proofs/paths
 import ./src/rules
 
 // Rule 5 of NOTES.md, in terms of the package's own calls.
-pub proof fn no_order_does_better_on_a_tree(network: Network, effort: Size, order: [Int]) {
+pub proof fn no_order_does_better_on_a_tree(network: Network, effort: Effort, order: [Int]) {
   require rules.is_forest(network)
   claim Plan.of(network, 1, effort) returns plan
     and plan.quality is :optimal
@@ -50,7 +50,7 @@ proof fn reached_with_first(network: Network, node: Int) {
 }
 
 // On any other network too, a plan is only called optimal if it is.
-pub proof fn no_order_does_better(network: Network, effort: Size, order: [Int]) {
+pub proof fn no_order_does_better(network: Network, effort: Effort, order: [Int]) {
   claim if Plan.of(network, 1, effort) returns plan
       and plan.quality is :optimal
       and Schedule.of(network, order, 1) returns rival {
@@ -62,7 +62,7 @@ pub proof fn no_order_does_better(network: Network, effort: Size, order: [Int]) 
 pub proof fn nobody_is_left_in_the_dark(
   network: Network,
   crews: CrewCount,
-  effort: Size,
+  effort: Effort,
   node: Size,
 ) {
   require node < network.node_count() and network.importance[node] > 0
@@ -76,7 +76,7 @@ pub proof fn nobody_is_left_in_the_dark(
 pub proof fn no_possible_plan_is_refused(
   network: Network,
   crews: CrewCount,
-  effort: Size,
+  effort: Effort,
   order: [Int],
 ) {
   claim if Schedule.of(network, order, crews) returns _ {
@@ -98,17 +98,16 @@ pub proof fn every_effort_is_accepted(
   effort: Int,
 ) {
   require 0 <= effort <= Int.max_value()
-  claim if Plan.of(network, crews, 0) returns _ { Plan.of(network, crews, effort) returns _ }
-  claim if Plan.from(network, situation, 0) returns _ {
-    Plan.from(network, situation, effort) returns _
-  }
+  claim (Plan.of(network, crews, effort) fails _) == (Plan.of(network, crews, 0) fails _)
+  claim (Plan.from(network, situation, effort) fails _)
+    == (Plan.from(network, situation, 0) fails _)
 }
 
 // Rule 5 from a situation, in terms of the package's own calls.
 pub proof fn no_way_of_going_on_does_better(
   network: Network,
   situation: Situation,
-  effort: Size,
+  effort: Effort,
   order: [Int],
 ) {
   require rules.is_forest(network), situation.arrivals.size == 1
@@ -123,7 +122,7 @@ pub proof fn no_way_of_going_on_does_better(
 pub proof fn the_last_crew_does_as_well_as_it_could(
   network: Network,
   situation: Situation,
-  effort: Size,
+  effort: Effort,
   order: [Int],
   last: Int,
 ) {
@@ -144,7 +143,7 @@ pub proof fn the_last_crew_does_as_well_as_it_could(
 }
 
 // No crew is called off a job that it has begun, or sent to one in the past or before it's there.
-pub proof fn the_past_is_never_rewritten(network: Network, situation: Situation, effort: Size) {
+pub proof fn the_past_is_never_rewritten(network: Network, situation: Situation, effort: Effort) {
   claim if Plan.from(network, situation, effort) returns plan {
     (every given in situation.begun {
       any job in plan.schedule.jobs {
@@ -164,7 +163,7 @@ pub proof fn the_past_is_never_rewritten(network: Network, situation: Situation,
 pub proof fn nobody_is_called_back(
   network: Network,
   situation: Situation,
-  effort: Size,
+  effort: Effort,
   order: [Int],
 ) {
   claim if Plan.from(network, situation, effort) returns plan {
@@ -187,7 +186,7 @@ pub proof fn releasing_changes_no_begun_job(
   network: Network,
   situation: Situation,
   released: List<Int>,
-  effort: Size,
+  effort: Effort,
 ) {
   claim if Plan.from(network, situation, effort) returns before
       and Plan.from(network, Situation { ..situation, released }, effort) returns after {

@@ -7,6 +7,7 @@ import ./src/crews
 import ./src/network as networks
 import ./src/plan
 import ./src/schedule
+import ./src/search
 import ./src/situation
 
 pub type Edge = networks.Edge
@@ -26,3 +27,4 @@ pub type CutOff = schedule.CutOff
 
 pub type Plan = plan.Plan
 pub type Quality = plan.Quality
+pub type Effort = search.Effort

@@ -7,7 +7,7 @@ import ./optimal
 import ./proofs/paths
 import ./rules
 import ./schedule { CutOff, Schedule, goes_on_with_one_crew }
-import ./search
+import ./search { Effort }
 import ./situation { Outset, Situation, SituationError, crews_are_counted_alike }
 
 // What's known about how good a plan is.
@@ -32,7 +32,7 @@ pub type Plan { pub readonly schedule: Schedule, pub readonly quality: Quality }
 // Plans repairs that restore every node that can be reached. `effort` limits the search for a
 // better plan, where trying one costs about as much as it has jobs. With the default or more, a few
 // jobs get their best order.
-pub fn Plan.of(network: Network, crews: CrewCount = 1, effort: Size = default_effort) -> Plan
+pub fn Plan.of(network: Network, crews: CrewCount = 1, effort: Effort = default_effort) -> Plan
     fails CutOff {
   claim if succeeds { rules.is_sound(network, crews, result.schedule) }
   claim if succeeds { rules.restores_all_in_reach(network, result.schedule) }
@@ -53,7 +53,7 @@ pub fn Plan.of(network: Network, crews: CrewCount = 1, effort: Size = default_ef
 }
 
 // The same from a situation. The plan keeps the begun jobs, and covers the whole outage.
-pub fn Plan.from(network: Network, situation: Situation, effort: Size = default_effort) -> Plan
+pub fn Plan.from(network: Network, situation: Situation, effort: Effort = default_effort) -> Plan
     fails SituationError | CutOff {
   claim if succeeds {
     rules.is_sound(network, situation.arrivals.size, result.schedule)
@@ -89,7 +89,8 @@ pub fn Plan.from(network: Network, situation: Situation, effort: Size = default_
   plan_after(network, outset, outset.work_left(network), effort)
 }
 
-fn plan_after(network: Network, outset: Outset, left: Network, effort: Size) -> Plan fails CutOff {
+fn plan_after(network: Network, outset: Outset, left: Network, effort: Effort) -> Plan
+    fails CutOff {
   proved require outset.suits(network), outset.leaves(network, left)
 
   claim if succeeds {

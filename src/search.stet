@@ -25,6 +25,9 @@ pub spec fn are_waits(waits: [Int]) -> Bool {
   waits.size > 0 and every wait in waits { wait >= 0 }
 }
 
+// How many steps a search may take. The largest is as good as no limit.
+pub type Effort = Int where it >= 0
+
 type Search {
   damage: read Damage,
   waits: List<Int>,
@@ -47,7 +50,7 @@ type Exchanges = no_slower | all | in_place | ways_round
 type Move = swap | advance | put_off
 
 // Returns the best candidate that it finds, and whether it tried all that it wanted to.
-pub fn improve(damage: Damage, waits: [Int], effort: Size) -> (Candidate, Bool) {
+pub fn improve(damage: Damage, waits: [Int], effort: Effort) -> (Candidate, Bool) {
   proved require are_waits(waits)
   claim result.0.is_whole(damage)
   claim never panics
