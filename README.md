@@ -99,6 +99,55 @@ A `SituationError` says why a situation is refused, and holds the jobs or the cr
 | `released_unknown` | A released number isn't a crew's. |
 | `all_released` | No crew is left, even if no work is. |
 
+## Carrying on
+**A replan can be worse than carrying on with the old order, even if nothing has changed, and also after releasing crews.** It isn't told the old order, and its search starts afresh. It has been 5% worse with nothing changed, and 14% after half the crews were released. That can't happen if the replan is `optimal`, or is for [a few jobs](#a-few-jobs). Otherwise, work out the rest of the old order from the same situation, and keep the better one:
+
+```stet
+import local/repair { BegunJob, CutOff, Edge, Network, Plan, Schedule, Situation }
+
+// The rest of the schedule that the crews are following, unless a replan is better.
+fn carry_on_or_replan(network: Network, situation: Situation, current: Schedule) -> Schedule {
+  replan = Plan.from(network, situation).schedule
+  begun = Set.of(situation.begun.map(job => job.edge))
+  rest = current.jobs
+    .map(job => job.edge)
+    .filter(edge => not begun.has(edge) and network.edges[edge].repair_time is not none)
+
+  // After new damage, the old order may no longer reach every node.
+  carried_on = Schedule.from(network, situation, rest) catch CutOff(_) { return replan }
+  reaches_all = carried_on.restored_at.count(time => time is none)
+    == replan.restored_at.count(time => time is none)
+  if reaches_all and carried_on.total_delay <= replan.total_delay { carried_on } else { replan }
+}
+
+fn main() {
+  lines = [
+    (0, 1, 17), (1, 2, 10), (0, 3, 3), (1, 4, 2), (2, 5, 22), (2, 6, 24), (5, 7, 2),
+    (4, 8, 2), (2, 9, 24), (7, 10, 5), (5, 11, 23), (11, 7, 14), (8, 2, 3), (2, 7, 14),
+  ]
+  edges = lines.map(((from, to, hours)) => Edge.broken(from, to, hours))
+  network = Network.new([0, 2, 1, 200, 2, 0, 5, 2, 5, 5, 200, 0], edges, sources: [0])
+  first = Plan.of(network, crews: 3).schedule
+  Console.print("first plan: {first.total_delay}")
+
+  // An hour later, all has gone as planned.
+  begun = first.jobs
+    .filter(job => job.start < 1)
+    .map(job => BegunJob { edge: job.edge, crew: job.crew, start: job.start })
+  situation = Situation { now: 1, arrivals: [0, 0, 0], begun }
+  Console.print("replan: {Plan.from(network, situation).schedule.total_delay}")
+
+  kept = carry_on_or_replan(network, situation, first)
+  Console.print("kept: {kept.total_delay}, by {kept.jobs[begun.size..].map(job => job.edge)}")
+}
+```
+```text
+first plan: 4589
+replan: 4820
+kept: 4589, by [13, 9, 3, 7, 5, 8, 6, 11]
+```
+Keep the edges' numbers as they were, with any new ones at the end. `Schedule.from` does every job that it's given, even one that has become needless.
+
 ## Releasing crews
 To send crews home, list their numbers in the situation's `released`, in any order. Leave their arrivals and begun jobs as they are. In the example above, this releases crew 1 before it arrives, so that crew 0 repairs edge 2 from 9 to 11:
 
@@ -106,7 +155,7 @@ To send crews home, list their numbers in the situation's `released`, in any ord
 Plan.from(corrected, Situation { now: 3, arrivals: [0, 4], begun, released: [1] })
 ```
 
-A released crew finishes a job that's under way, and gets no new one from `Plan.from` or `Schedule.from`. No crew's number changes, and listing one twice is the same as once.
+A released crew finishes a job that's under way, and gets no new one from `Plan.from` or `Schedule.from`. No crew's number changes, and listing one twice is the same as once. The crews that are left may do better by [carrying on](#carrying-on) with the old order than by a replan.
 
 If one crew is left on a tree with one source, its plan is `optimal` whatever the effort, so long as the released crews have finished by the time that it's free. **If one is still at work then, the plan may not be `optimal`.** What's behind that job can't come back before it ends, and no quick rule always finds the best order. The plan is `optimal` if it meets a lower bound, and is otherwise improved locally, as for several crews. In random trials with three released crews, over 9 plans in 10 were `optimal` on trees of 7 nodes, and about 1 in 3 on trees of 30 to 2,000. That search has taken up to three times as long as a replan with no crew released (50 s on a million nodes).
 
@@ -141,6 +190,7 @@ The proofs suppose that memory doesn't run out, and say nothing about how long a
 - That a situation at hour 0, with every crew there and nothing begun, gives the same answers as none.
 - That a plan has no needless new job, such as one whose ends are joined by the time that it finishes, and repairs no edge when a quicker one joins the same two parts.
 - That no order beats the plan for [a few jobs](#a-few-jobs). The tests try every order against it, on thousands of drawn networks and situations.
+- That the two programs above print what they're shown to, by [test/readme.sh](test/readme.sh).
 - How long a replan takes. [test/under_way.stet](test/under_way.stet) times some 90 networks with up to 10,000 jobs under way.
 - All that the search does to find a good plan, and whether it's rightly called `locally_best` or `out_of_effort`. The proofs only show that its plan is sound and complete. The tests cover its starts, its exchanges and moves for one crew and for several, its ways round jobs under way, and how it spends its effort. On small networks they use just under the default effort, so that the plan is the search's own.
 - How good the search's plans are. Nothing bounds that, even on a small network: with less than the default effort, a `locally_best` plan for four or five nodes has been 47% worse than the best with two crews, and 31% with one ([REVIEWS.md](REVIEWS.md) has the cases). So an extra crew or a spare edge can make a plan worse, and with several crews so can more effort. On a fixed sample of networks of six or seven nodes, the tests ask that nine of the search's plans in ten are the best possible, and that none is more than 10% worse. [test/effort.stet](test/effort.stet) fails if the plans for four grids of up to 1,600 nodes get any worse than they are now.
