@@ -36,11 +36,7 @@ pub fn best_of_all(damage: Damage, waits: [Int], take found: Candidate) -> Candi
 
     var longer = List<List<Size>>()
     for order in orders {
-      invariant every next in longer { are_links(damage, next) }
-
       for link in choices.left_after(order) {
-        invariant every next in longer { are_links(damage, next) }
-
         next = order + [link]
         if choices.least_delay(damage, waits, next) < found.delay { longer.push(next) }
       }

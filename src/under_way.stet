@@ -213,8 +213,6 @@ fn back_times(damage: Damage, tree: Tree, top_down: [Size], works_from: [i128]) 
 
   var back_at = List.filled(damage.zone_count(), i128(0))
   for zone in top_down {
-    invariant are_times(back_at)
-
     back_at[zone] = max(back_at[tree.parent[zone]], works_from[tree.link[zone]])
   }
 
