@@ -3,6 +3,7 @@ import ./crews { Job }
 import ./network { Edge, Network }
 import ./schedule { Schedule }
 import ./situation { Outset }
+import ../tests/grids
 import ../tests/model
 import ../tests/samples { FewCrews, Mesh }
 
@@ -54,7 +55,7 @@ test "one crew's order allows for a job under way that isn't its own" {
 
 test "moves are still judged rightly after one has made a way round needless" {
   for seed in 0..300 {
-    (network, situation) = samples.overrun(seed, samples.grid(seed, 4), 5)
+    (network, situation) = samples.overrun(seed, grids.square(seed, 4), 5)
     outset = Outset.of(network, situation)
     (damage, waits) = (Damage.of(outset.work_left(network), outset.begun), outset.waits())
     start = trimmed(damage, waits, candidate(damage, waits, Tree.grow(damage, 100)))
@@ -91,7 +92,7 @@ test "one pass keeps just the jobs that are needed, and delays nobody who matter
 
 test "once the search has finished, no exchange of links helps several crews" {
   (crews, seed) = (each(2, 3), each(0..200))
-  damage = Damage.of(samples.grid(seed, 4))
+  damage = Damage.of(grids.square(seed, 4))
   (best, is_finished) = improve(damage, at_once(crews), 1_000_000)
   expect is_finished
   for link in 0..damage.links.size {
@@ -104,7 +105,7 @@ test "once the search has finished, no exchange of links helps several crews" {
 }
 
 test "an exchange in place changes one job's link, and moves no job" {
-  damage = Damage.of(samples.grid(each(0..5), 4))
+  damage = Damage.of(grids.square(each(0..5), 4))
   before = candidate(damage, at_once(3), Tree.grow(damage, 0))
   for link in 0..damage.links.size {
     if before.tree.has(damage, link) { continue }
@@ -123,7 +124,7 @@ test "an exchange in place changes one job's link, and moves no job" {
 // Given more effort, exchanges would catch up and hide a start that was left out.
 test "the first effort goes on five starts, from least work to shortest paths" {
   (crews, seed) = (each(1, 3), each(0..10))
-  damage = Damage.of(samples.grid(seed, 8))
+  damage = Damage.of(grids.square(seed, 8))
   var starts = search_from(damage, crews, Tree.grow(damage, 0), 100_000)
   for percentage in [0, 10, 25, 50, 100] { starts.settle(Tree.grow(damage, percentage)) }
 
@@ -133,7 +134,7 @@ test "the first effort goes on five starts, from least work to shortest paths" {
 }
 
 test "settling improves a start, until the best tree for its order gains nothing" {
-  damage = Damage.of(samples.grid(each(0..10), 8))
+  damage = Damage.of(grids.square(each(0..10), 8))
   var search = search_from(damage, 1, Tree.grow(damage, 100), 100_000)
   start = search.best.delay
   search.settle(Tree.grow(damage, 100))
@@ -143,7 +144,7 @@ test "settling improves a start, until the best tree for its order gains nothing
 }
 
 test "jobs are still moved when choosing the tree could use all the effort" {
-  damage = Damage.of(samples.grid(each(0..5), 8))
+  damage = Damage.of(grids.square(each(0..5), 8))
   var greedy = search_from(damage, 3, Tree.grow(damage, 0), 20_000)
   expect greedy.choose_tree() fails OutOfEffort {}
 

@@ -1,19 +1,20 @@
 import ./network { Edge }
+import ../tests/samples
 
 // Edge 1 works, and edges 0, 2 and 3 take 6, 2 and 0 hours.
-fn valley() -> Network {
-  edges = [Edge.broken(0, 1, 6), Edge.working(1, 2), Edge.broken(0, 3, 2), Edge.broken(2, 3, 0)]
-  Network.new([0, 1, 50, 5], edges, [0])
+fn with_instant_repair() -> Network {
+  valley = samples.valley()
+  Network.new(valley.importance, valley.edges + [Edge.broken(2, 3, 0)], valley.sources)
 }
 
 fn job(edge: Int, crew: Int, start: Int) -> BegunJob { BegunJob { edge, crew, start } }
 
 fn at_ten(begun: [BegunJob]) -> Outset {
-  Outset.of(valley(), Situation { now: 10, arrivals: [0, 4], begun })
+  Outset.of(with_instant_repair(), Situation { now: 10, arrivals: [0, 4], begun })
 }
 
 fn idle(now: Int, arrivals: [Int]) -> Outset {
-  Outset.of(valley(), Situation { now, arrivals, begun: [] })
+  Outset.of(with_instant_repair(), Situation { now, arrivals, begun: [] })
 }
 
 test "begun jobs are listed by start, with ties as given" {

@@ -3,11 +3,7 @@
 import random
 import repair { BegunJob, CutOff, Edge, Network, Plan, Schedule, Situation }
 import ./model
-import ./samples { FewCrews, Tangle, all_broken, situation_at }
-
-fn new_edges(plan: Plan, situation: Situation) -> List<Int> {
-  plan.schedule.jobs[situation.begun.size..].map(job => job.edge)
-}
+import ./samples { FewCrews, Tangle, all_broken, new_edges, releasing, situation_at }
 
 fn ring_of_five() -> Network {
   all_broken([0, 0, 997, 77, 17], [(0, 1, 22), (1, 2, 21), (0, 3, 8), (2, 4, 16), (4, 3, 8)])
@@ -27,9 +23,9 @@ test "one crew takes a tree that's two exchanges away" {
 
 test "the last crew gets the best order on a tree, while a released one is at work" {
   edges = [(0, 1, 20), (1, 2, 20), (1, 3, 8), (3, 4, 5), (2, 5, 2)]
-  situation = Situation { ..situation_at(0, [0, 0], [(0, 0, 0)]), released: [0] }
+  situation = releasing([0], situation_at(0, [0, 0], [(0, 0, 0)]))
   plan = Plan.from(all_broken([0, 0, 14, 8, 11, 18], edges), situation)
-  expect new_edges(plan, situation) == [1, 4, 2, 3]
+  expect new_edges(plan.schedule, situation) == [1, 4, 2, 3]
   expect plan.schedule.restored_at == [0, 20, 20, 30, 35, 22] and plan.schedule.total_delay == 1301
 }
 
@@ -37,7 +33,7 @@ test "a job that finishes after the one under way can take another's place" {
   network = all_broken([1, 1, 1, 1], [(2, 3, 7), (0, 1, 7), (0, 3, 4), (1, 2, 7)])
   situation = situation_at(3, [9, 0, 0], [(3, 2, 1)])
   plan = Plan.from(network, situation)
-  expect new_edges(plan, situation) == [1, 2]
+  expect new_edges(plan.schedule, situation) == [1, 2]
   expect plan.schedule.restored_at == [0, 10, 10, 12] and plan.schedule.total_delay == 32
 }
 
@@ -55,7 +51,7 @@ fn seven_left(more: Size) -> (Network, Situation) {
     (5, 7, 5),
     (6, 8, 11),
   ]
-  var situation = Situation { ..situation_at(3, [0, 0, 0, 0], [(5, 0, 0)]), released: [0, 3] }
+  var situation = releasing([0, 3], situation_at(3, [0, 0, 0, 0], [(5, 0, 0)]))
   for _ in 0..more {
     crew = situation.arrivals.size
     situation.arrivals.push(0)

@@ -3,7 +3,7 @@
 import random
 import repair { Edge, Network, Plan, Schedule, Situation }
 import ./model
-import ./samples { jobs_of, situation_at }
+import ./samples { jobs_of, new_edges, releasing, situation_at }
 
 fn slow_crossing(importance: Int) -> Network {
   edges = [Edge.broken(0, 1, 30), Edge.broken(0, 2, 2), Edge.working(2, 1)]
@@ -34,10 +34,9 @@ test "nor if the other crew comes too late, or nobody gains" {
 
 test "the last crew goes round a released crew's slow job" {
   effort = samples.either_effort()
-  situation = Situation { ..situation_at(5, [0, 0], [(0, 0, 0)]), released: [0] }
+  situation = releasing([0], situation_at(5, [0, 0], [(0, 0, 0)]))
   expect jobs_of(Plan.from(slow_crossing(100), situation, effort)) == "0/0 0-30, 1/1 5-7"
-  expect jobs_of(Plan.from(slow_crossing(100), Situation { ..situation, released: [1] }, effort))
-    == "0/0 0-30"
+  expect jobs_of(Plan.from(slow_crossing(100), releasing([1], situation), effort)) == "0/0 0-30"
 }
 
 test "one slow job is gone round and another isn't, where only the first has anyone waiting" {
@@ -116,7 +115,7 @@ test "no new job of a locally best replan is better placed elsewhere" {
     plan = Plan.from(network, situation, samples.search_effort)
     expect plan.quality == :locally_best or (crews - leaving == 1 and plan.quality == :optimal)
 
-    order = plan.schedule.jobs[situation.begun.size..].map(job => job.edge)
+    order = new_edges(plan.schedule, situation)
     for from in 0..order.size {
       for to in 0..order.size {
         var moved = copy order, swapped = copy order
@@ -135,7 +134,7 @@ test "no way round a job under way improves a locally best replan, wherever it g
   for seed in 0..200 {
     (network, situation) = samples.overrun(seed, samples.patchy_storm(seed, 9, 5), crews, leaving)
     schedule = Plan.from(network, situation, samples.search_effort).schedule
-    order = schedule.jobs[situation.begun.size..].map(job => job.edge)
+    order = new_edges(schedule, situation)
     for spare in samples.unbegun_edges(network, situation).filter(edge => not order.has(edge)) {
       for at in 0..=order.size {
         rival = Schedule.from(network, situation, order[..at] + [spare] + order[at..])
@@ -157,7 +156,7 @@ test "no new job of a locally best replan is better spent on another edge, or le
   for seed in 0..200 {
     (network, situation) = samples.overrun(seed, samples.patchy_storm(seed, 9, 5), crews, leaving)
     schedule = Plan.from(network, situation, samples.search_effort).schedule
-    order = schedule.jobs[situation.begun.size..].map(job => job.edge)
+    order = new_edges(schedule, situation)
     spares = samples.unbegun_edges(network, situation).filter(edge => not order.has(edge))
     for at in 0..order.size {
       for instead in 0..=spares.size {

@@ -2,11 +2,11 @@
 
 import repair { Edge, Network, Plan, Schedule, Situation }
 import ./model
-import ./samples { Feeder, FewCrews, jobs_of, situation_at }
+import ./samples { Feeder, FewCrews, jobs_of, releasing, situation_at }
 
 // Crew 0 has just begun edge 0, and will then go home.
 fn handing_over(arrival: Int = 0) -> Situation {
-  Situation { ..situation_at(0, [0, arrival], [(0, 0, 0)]), released: [0] }
+  releasing([0], situation_at(0, [0, arrival], [(0, 0, 0)]))
 }
 
 // Edge 0 leads to two large villages, and edge 3 to a small one.

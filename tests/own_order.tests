@@ -34,9 +34,7 @@ test "begun jobs count as repairs, so an order can't name them again" {
 
 // Edge 2 is under way at 1, and finished at 2.
 fn after_village(now: Int, order: [Int]) -> Schedule {
-  edges = [Edge.broken(0, 1, 6), Edge.working(1, 2), Edge.broken(0, 3, 2)]
-  situation = samples.situation_at(now, [0, 0], [(2, 0, 0)])
-  Schedule.from(Network.new([0, 1, 50, 5], edges, [0]), situation, order)
+  Schedule.from(samples.valley(), samples.situation_at(now, [0, 0], [(2, 0, 0)]), order)
 }
 
 fn expect_refused(order: [Int], why: Str) {
@@ -82,7 +80,7 @@ test "any order from a situation agrees with the model" (
   waiting = model.left_waiting(network, situation.begun.map(job => job.edge) + order)
   if waiting.is_empty() {
     schedule = Schedule.from(network, situation, order)
-    expect schedule.jobs[situation.begun.size..].map(job => job.edge) == order
+    expect samples.new_edges(schedule, situation) == order
     model.expect_sound_from(network, situation, schedule)
   } else {
     expect Schedule.from(network, situation, order) fails CutOff { nodes } and nodes == waiting

@@ -3,8 +3,7 @@ import ./model
 import ./samples { Feeder, FewCrews, Mesh, Tangle }
 
 test "a slow repair comes first because of the hospital behind it" {
-  edges = [Edge.broken(0, 1, 6), Edge.working(1, 2), Edge.broken(0, 3, 2)]
-  plan = Plan.of(Network.new([0, 1, 50, 5], edges, [0]))
+  plan = Plan.of(samples.valley())
   expect plan.schedule.jobs.map(job => job.edge) == [0, 2]
   expect plan.schedule.restored_at == [0, 6, 6, 8]
   expect plan.schedule.total_delay == 346 and plan.quality == :optimal
@@ -115,14 +114,7 @@ test "no plan repairs an edge when a quicker one joins the same two parts" {
   (crews, effort) = (each(1, 2, 4), each(0, 500, 1_000, 100_000))
   for seed in 0..200 {
     network = samples.patchy_storm(seed, 10, 8)
-    parts = model.parts(network)
-    joins = network.edges.map(edge => [parts[edge.from], parts[edge.to]].sorted())
-    for job in Plan.of(network, crews, effort).schedule.jobs {
-      for number, edge in network.edges {
-        if joins[number] == joins[job.edge] {
-          expect (edge.repair_time else 0) >= job.finish - job.start
-        }
-      }
-    }
+    schedule = Plan.of(network, crews, effort).schedule
+    model.expect_quickest_edges(network, samples.hour_zero(crews), schedule)
   }
 }

@@ -2,15 +2,7 @@
 
 import repair { CutOff, Edge, Job, Network, Plan, Schedule, Situation, SituationError }
 import ./model
-import ./samples { FewCrews, Tangle, jobs_of, situation_at }
-
-fn releasing(released: [Int], situation: Situation) -> Situation {
-  Situation { ..situation, released }
-}
-
-fn valley() -> Network {
-  Network.new([0, 1, 50, 5], [Edge.broken(0, 1, 6), Edge.working(1, 2), Edge.broken(0, 3, 2)], [0])
-}
+import ./samples { FewCrews, Tangle, jobs_of, releasing, situation_at, valley }
 
 fn village_done(released: [Int]) -> Situation {
   releasing(released, situation_at(2, [0, 0], [(2, 0, 0)]))

@@ -2,11 +2,7 @@
 
 import repair { BegunJob, CutOff, Edge, Network, Plan, Schedule, Situation }
 import ./model
-import ./samples { Feeder, FewCrews, Tangle, jobs_of, situation_at }
-
-fn valley() -> Network {
-  Network.new([0, 1, 50, 5], [Edge.broken(0, 1, 6), Edge.working(1, 2), Edge.broken(0, 3, 2)], [0])
-}
+import ./samples { Feeder, FewCrews, Tangle, jobs_of, situation_at, valley }
 
 test "a begun job is kept, though a first plan wouldn't have started with it" {
   plan = Plan.from(valley(), situation_at(1, [0], [(2, 0, 0)]))

@@ -1,7 +1,7 @@
 // Small networks for tests to generate. They have few values, so that ties and zeros are common.
 
 import random
-import repair { BegunJob, Edge, Network, Plan, Situation }
+import repair { BegunJob, Edge, Network, Plan, Schedule, Situation }
 
 pub type Pick = Int where 0 <= it < 60
 pub type Weight = Int where 0 <= it <= 9
@@ -35,6 +35,11 @@ pub fn Tangle.network(self) -> Network {
 // Each edge is its two ends and its hours, and the source is node 0.
 pub fn all_broken(importance: [Int], edges: [(Int, Int, Int)]) -> Network {
   Network.new(importance, edges.map(((from, to, hours)) => Edge.broken(from, to, hours)), [0])
+}
+
+// A substation, a farm, a hospital behind the farm, and a village. It's README.md's first example.
+pub fn valley() -> Network {
+  Network.new([0, 1, 50, 5], [Edge.broken(0, 1, 6), Edge.working(1, 2), Edge.broken(0, 3, 2)], [0])
 }
 
 pub fn broken_edges(network: Network) -> List<Int> {
@@ -98,19 +103,6 @@ pub fn patchy_storm(seed: Int, node_count: Size, tie_count: Size) -> Network {
   Network.new(network.importance, edges, if seed % 2 == 0 { [0] } else { [0, node_count - 1] })
 }
 
-// A square grid with all its edges broken, and its source in a corner.
-pub fn grid(seed: Int, side: Size) -> Network {
-  var rng = random.new(seed), edges = List<Edge>()
-  for node in 0..side * side {
-    if node % side > 0 { edges.push(Edge.broken(node - 1, node, 1 + rng.below(48))) }
-    if node >= side {
-      edges.push(Edge.broken(node - side, node, 1 + rng.below(48)))
-    }
-  }
-
-  Network.new(List.filled_by(side * side, _ => Int(rng.below(5)).pow(3)), edges, [0])
-}
-
 pub fn hour_zero(crews: Size) -> Situation {
   Situation { now: 0, arrivals: List.filled(crews, 0), begun: [] }
 }
@@ -122,6 +114,15 @@ pub fn situation_at(now: Int, arrivals: [Int], begun: [(Int, Int, Int)]) -> Situ
     arrivals,
     begun: begun.map(((edge, crew, start)) => BegunJob { edge, crew, start }),
   }
+}
+
+pub fn releasing(released: [Int], situation: Situation) -> Situation {
+  Situation { ..situation, released }
+}
+
+// The edges of the jobs that hadn't begun, in their order.
+pub fn new_edges(schedule: Schedule, situation: Situation) -> List<Int> {
+  schedule.jobs[situation.begun.size..].map(job => job.edge)
 }
 
 // Each job as "edge/crew start-finish".
@@ -174,6 +175,6 @@ pub fn overrun(
   rng.shuffle(edit numbers)
   (
     Network.new(network.importance, edges, network.sources),
-    Situation { ..situation, released: numbers[..leaving] },
+    releasing(numbers[..leaving], situation),
   )
 }
