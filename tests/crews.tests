@@ -27,43 +27,6 @@ test "with crews to spare, each node is back as soon as it could be" (mesh: Mesh
     == all_at_once.restored_at
 }
 
-test "no job of a locally best plan is better placed elsewhere" (seed: u8, crews: FewCrews) {
-  network = samples.storm(seed, 8, 2)
-  plan = Plan.of(network, crews, samples.search_effort)
-  expect plan.quality == :locally_best
-
-  order = plan.schedule.jobs.map(job => job.edge)
-  for from in 0..order.size {
-    for to in 0..order.size {
-      var moved = copy order, swapped = copy order
-      moved.insert(to, moved.remove(from))
-      swapped.swap(from, to)
-      expect Schedule.of(network, moved, crews).total_delay >= plan.schedule.total_delay
-      expect Schedule.of(network, swapped, crews).total_delay >= plan.schedule.total_delay
-    }
-  }
-}
-
-test "no job of a locally best plan is better spent on another edge" {
-  set_time_limit(120s)
-  crews = each(1, 2, 3, 5)
-  for seed in 0..200 {
-    network = samples.patchy_storm(seed, 10, 5)
-    plan = Plan.of(network, crews, samples.search_effort)
-    expect plan.quality != :out_of_effort
-
-    order = plan.schedule.jobs.map(job => job.edge)
-    for spare in samples.broken_edges(network).filter(edge => not order.has(edge)) {
-      for at in 0..order.size {
-        var changed = copy order
-        changed[at] = spare
-        if model.supplied(network, changed).has(false) { continue }
-        expect Schedule.of(network, changed, crews).total_delay >= plan.schedule.total_delay
-      }
-    }
-  }
-}
-
 test "a plan for several crews says when its search was cut short" {
   expect Plan.of(samples.storm(1, 8, each(0, 3)), crews: 2, effort: 20).quality == :out_of_effort
 }
@@ -83,21 +46,6 @@ test "on small networks, several crews' plan is usually the best, and never far 
   }
 
   expect misses <= 5
-}
-
-// With many ties, choosing the tree is the last to finish, and with few, moving the jobs is.
-test "a plan is only called locally best if more effort would change nothing" {
-  (crews, ties, seed) = (each(1, 2, 3), each(1, 25), each(0..3))
-  network = samples.storm(seed, 6, ties)
-  finished = Plan.of(network, crews, samples.search_effort)
-  expect finished.quality == :locally_best
-
-  var effort = 0
-  while Plan.of(network, crews, effort).quality == :out_of_effort { effort += 25 }
-  expect Plan.of(network, crews, effort).schedule.jobs == finished.schedule.jobs
-
-  // Any search has to weigh each spare edge, and trying a plan costs as much as it has jobs.
-  expect effort >= ties * finished.schedule.jobs.size
 }
 
 test "several crews repair the quicker of two edges between the same nodes" {

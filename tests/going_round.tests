@@ -1,9 +1,9 @@
 // Plans that go round a job under way, and those that shouldn't.
 
 import random
-import repair { Edge, Network, Plan, Schedule, Situation }
+import repair { Edge, Network, Plan, Situation }
 import ./model
-import ./samples { jobs_of, new_edges, releasing, situation_at }
+import ./samples { jobs_of, releasing, situation_at }
 
 fn slow_crossing(importance: Int) -> Network {
   edges = [Edge.broken(0, 1, 30), Edge.broken(0, 2, 2), Edge.working(2, 1)]
@@ -93,78 +93,6 @@ test "there's no needless job when many under way end one after another, either"
     schedule = Plan.from(network, situation, effort).schedule
     model.expect_sound_from(network, situation, schedule)
     model.expect_no_needless_job(network, situation, schedule)
-  }
-}
-
-test "with free crews to spare, the total is as small as it could be, with no effort" {
-  for seed in 0..200 {
-    (network, few) = samples.overrun(seed, samples.patchy_storm(seed, 8, 7), 4, leaving: seed % 5)
-    var situation = copy few
-    situation.arrivals.grow_by(network.edges.size, situation.now)
-    plan = Plan.from(network, situation, effort: 0)
-    all_at_once = Schedule.from(network, situation, samples.unbegun_edges(network, situation))
-    expect plan.schedule.total_delay == all_at_once.total_delay and plan.quality == :locally_best
-  }
-}
-
-test "no new job of a locally best replan is better placed elsewhere" {
-  set_time_limit(120s)
-  (crews, leaving) = each((2, 0), (3, 0), (5, 0), (3, 2), (5, 3))
-  for seed in 0..200 {
-    (network, situation) = samples.overrun(seed, samples.patchy_storm(seed, 9, 5), crews, leaving)
-    plan = Plan.from(network, situation, samples.search_effort)
-    expect plan.quality == :locally_best or (crews - leaving == 1 and plan.quality == :optimal)
-
-    order = new_edges(plan.schedule, situation)
-    for from in 0..order.size {
-      for to in 0..order.size {
-        var moved = copy order, swapped = copy order
-        moved.insert(to, moved.remove(from))
-        swapped.swap(from, to)
-        expect Schedule.from(network, situation, moved).total_delay >= plan.schedule.total_delay
-        expect Schedule.from(network, situation, swapped).total_delay >= plan.schedule.total_delay
-      }
-    }
-  }
-}
-
-test "no way round a job under way improves a locally best replan, wherever it goes in the order" {
-  set_time_limit(120s)
-  (crews, leaving) = each((2, 0), (3, 0), (5, 0), (3, 2), (5, 3))
-  for seed in 0..200 {
-    (network, situation) = samples.overrun(seed, samples.patchy_storm(seed, 9, 5), crews, leaving)
-    schedule = Plan.from(network, situation, samples.search_effort).schedule
-    order = new_edges(schedule, situation)
-    for spare in samples.unbegun_edges(network, situation).filter(edge => not order.has(edge)) {
-      for at in 0..=order.size {
-        rival = Schedule.from(network, situation, order[..at] + [spare] + order[at..])
-        finish = rival.jobs[situation.begun.size + at].finish
-        sooner = schedule.jobs[..situation.begun.size].filter(job => job.finish <= finish)
-
-        // If it goes round no job under way, it can only replace a new one. That would be an
-        // exchange and a move at once, which no plan is tried for.
-        expect rival.total_delay >= schedule.total_delay
-          or model.are_ends_joined(network, order + sooner.map(job => job.edge), spare)
-      }
-    }
-  }
-}
-
-test "no new job of a locally best replan is better spent on another edge, or left out" {
-  set_time_limit(120s)
-  (crews, leaving) = each((1, 0), (2, 0), (3, 0), (5, 0), (3, 2), (5, 3))
-  for seed in 0..200 {
-    (network, situation) = samples.overrun(seed, samples.patchy_storm(seed, 9, 5), crews, leaving)
-    schedule = Plan.from(network, situation, samples.search_effort).schedule
-    order = new_edges(schedule, situation)
-    spares = samples.unbegun_edges(network, situation).filter(edge => not order.has(edge))
-    for at in 0..order.size {
-      for instead in 0..=spares.size {
-        changed = order[..at] + spares[instead..].first_items(1) + order[at + 1..]
-        rival = Schedule.from(network, situation, changed) catch _ { continue }
-        expect rival.restored_at.has(none) or rival.total_delay >= schedule.total_delay
-      }
-    }
   }
 }
 

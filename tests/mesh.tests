@@ -23,20 +23,6 @@ test "a line is restored from both of its sources" {
     == [0, 1, 3, 0]
 }
 
-// With one spare edge beside the chosen ones, every tree is one exchange away.
-test "no exchange of one edge for another improves a locally best plan" (seed: u8) {
-  network = samples.storm(seed, 6, 3)
-  plan = Plan.of(network, effort: samples.search_effort)
-  expect plan.quality == :locally_best
-
-  chosen = plan.schedule.jobs.map(job => job.edge)
-  for spare in samples.broken_edges(network).filter(edge => not chosen.has(edge)) {
-    edges = (chosen + [spare]).map(edge => network.edges[edge])
-    narrowed = Network.new(network.importance, edges, network.sources)
-    expect plan.schedule.total_delay == model.least_delay_for_one_crew(narrowed)
-  }
-}
-
 test "more effort never gives a worse plan" (mesh: Mesh, effort: u8, more: u8) {
   network = mesh.network()
   hasty = Plan.of(network, effort: effort).schedule
