@@ -67,6 +67,17 @@ test "each new job connects a node or brings one that matters back sooner, whate
   }
 }
 
+// The order [0, 2] has the same total, and is the plan if `trimmed` skips its first method.
+test "of two ways round that are as good, the plan keeps the one that it always has" {
+  edges = [(0, 1, 7), (1, 2, 5), (1, 3, 4), (0, 3, 10), (3, 1, 9), (3, 2, 7)]
+  network = samples.all_broken([0, 200, 2, 200], edges)
+  situation = situation_at(0, [0, 0, 0, 0, 0], [(3, 0, 0), (5, 1, 0)])
+  plan = Plan.from(network, situation, each(0, 20_000_000))
+  expect samples.new_edges(plan.schedule, situation) == [0, 1]
+  expect plan.schedule.restored_at == [0, 7, 7, 7]
+  expect plan.schedule.total_delay == 2814 and plan.quality == :locally_best
+}
+
 // A line of junctions that sometimes branches, each with a customer, and with a direct edge that's
 // under way. Those end one after another, so leaving out one job tends to make another needless.
 fn relay(seed: Int, junctions: Size) -> (Network, Situation) {

@@ -2,7 +2,7 @@
 
 import random
 import repair {
-  BegunJob, CutOff, Edge, Job, Network, OrderError, Schedule, Situation, SituationError,
+  BegunJob, CutOff, Edge, Job, Network, OrderError, Plan, Schedule, Situation, SituationError,
 }
 import ./model
 import ./samples { FewCrews, Tangle }
@@ -30,6 +30,20 @@ test "begun jobs count as repairs, so an order can't name them again" {
   expect two_streets([2]) fails CutOff { nodes: [4] }
   expect two_streets([0, 2, 3]) fails :already_begun(0)
   expect two_streets([2, 3, 4]) fails :unknown_edge(4)
+}
+
+test "an order's needless job is done, though a replan leaves it out" {
+  network = samples.all_broken([0, 1, 10], [(0, 1, 2), (1, 0, 5), (1, 2, 3)])
+  situation = samples.situation_at(2, [0], [(0, 0, 0)])
+  own = Schedule.from(network, situation, [1, 2])
+  expect own.jobs[1..] == [
+    Job { edge: 1, crew: 0, start: 2, finish: 7 },
+    Job { edge: 2, crew: 0, start: 7, finish: 10 },
+  ]
+
+  replan = Plan.from(network, situation).schedule
+  expect samples.new_edges(replan, situation) == [2]
+  expect own.total_delay == 102 and replan.total_delay == 52
 }
 
 // Edge 2 is under way at 1, and finished at 2.

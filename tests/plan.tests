@@ -9,6 +9,14 @@ test "a slow repair comes first because of the hospital behind it" {
   expect plan.schedule.total_delay == 346 and plan.quality == :optimal
 }
 
+test "jobs of equal benefit per hour stay as they're listed, and a source may be listed twice" {
+  edges = [Edge.broken(0, 3, 3), Edge.broken(0, 1, 1), Edge.broken(0, 2, 2)]
+  plan = Plan.of(Network.new([0, 2, 4, 6], edges, [0, 0]))
+  expect plan.schedule.jobs.map(job => job.edge) == [0, 1, 2]
+  expect plan.schedule.restored_at == [0, 4, 6, 3]
+  expect plan.schedule.total_delay == 50 and plan.quality == :optimal
+}
+
 test "for one crew on a tree, no order does better" (feeder: Feeder) {
   network = feeder.network()
   plan = Plan.of(network)

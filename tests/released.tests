@@ -2,6 +2,7 @@
 
 import repair { CutOff, Edge, Job, Network, Plan, Schedule, Situation, SituationError }
 import ./model
+import ./refusals { expect_refused }
 import ./samples { FewCrews, Tangle, jobs_of, releasing, situation_at, valley }
 
 fn village_done(released: [Int]) -> Situation {
@@ -57,11 +58,6 @@ test "a crew can be called off on its way" {
   plan = Plan.from(network, releasing([1, 1][..each(1, 2)], situation_at(0, [0, 3], [])))
   expect jobs_of(plan) == "1/0 0-5, 0/0 5-9"
   expect plan.schedule.total_delay == 59 and plan.quality == :optimal
-}
-
-fn expect_refused(situation: Situation, why: Str) {
-  expect Plan.from(valley(), situation) fails SituationError(error) and "{error}" == why
-  expect Schedule.from(valley(), situation, [0]) fails SituationError(error) and "{error}" == why
 }
 
 test "an unknown crew can't be released, and the error names it" {

@@ -10,6 +10,15 @@ test "a begun job is kept, though a first plan wouldn't have started with it" {
   expect plan.schedule.total_delay == 418 and plan.quality == :optimal
 }
 
+test "so are begun jobs on a ring, a loop and an edge that no source can reach" {
+  edges = [(0, 1, 1), (1, 2, 1), (2, 0, 1), (2, 3, 5), (1, 1, 2), (4, 5, 3)]
+  begun = [(0, 0, 0), (1, 0, 1), (2, 0, 2), (4, 0, 3), (5, 0, 5)]
+  plan = Plan.from(samples.all_broken([0, 1, 2, 4, 0, 0], edges), situation_at(6, [0], begun))
+  expect jobs_of(plan) == "0/0 0-1, 1/0 1-2, 2/0 2-3, 4/0 3-5, 5/0 5-8, 3/0 8-13"
+  expect plan.schedule.restored_at == [0, 1, 2, 13, none, none]
+  expect plan.schedule.total_delay == 57 and plan.quality == :optimal
+}
+
 test "an overrun and new damage are read from the network" {
   edges = [Edge.broken(0, 1, 9), Edge.broken(1, 2, 3), Edge.broken(0, 3, 2)]
   plan = Plan.from(Network.new([0, 1, 50, 5], edges, [0]), situation_at(7, [0], [(0, 0, 0)]))
