@@ -92,25 +92,28 @@ fn Choices.least_delay(self, damage: Damage, waits: [Int], order: [Size]) -> i12
   claim never panics
   claim terminates
 
-  finish = finish_times(damage, waits, order, after: @left_after(order))
+  // A choice that isn't in the order yet can start no sooner than the next job would.
+  starts = start_times(damage, waits, order)
+  finish = @all.map(choice => {
+    starts[order.find(choice.link) else order.size] + damage.links[choice.link].time
+  })
 
   // A zone is back once some new jobs have finished, and so have any under way that it then needs.
-  // A u64 has room for a crew's wait and all the links' times, so none is later than this.
-  var back_at = List.filled(damage.zone_count(), i128(u64.max_value()))
-  for time in @all.map(choice => finish[choice.link]) + [0] {
+  var back_at = List.filled(damage.zone_count(), in_the_end)
+  for time in finish + [0] {
     invariant back_at.size == damage.importance.size
-      and every back in back_at { 0 <= back <= u64.max_value() }
+      and every back in back_at { 0 <= back <= in_the_end }
 
     var done = 0
     for at, choice in @all {
       invariant 0 <= done <= @all[..at].sum(earlier => earlier.bit)
 
-      if finish[choice.link] <= time { done += choice.bit }
+      if finish[at] <= time { done += choice.bit }
     }
 
     for zone, ready in @back_with[done] {
       invariant back_at.size == damage.importance.size
-        and every back in back_at { 0 <= back <= u64.max_value() }
+        and every back in back_at { 0 <= back <= in_the_end }
 
       back_at[zone] = min(back_at[zone], max(time, ready))
     }
@@ -118,7 +121,7 @@ fn Choices.least_delay(self, damage: Damage, waits: [Int], order: [Size]) -> i12
 
   var delay = i128(0)
   for zone, importance in damage.importance {
-    invariant 0 <= delay <= damage.importance[..zone].sum() * u64.max_value()
+    invariant 0 <= delay <= damage.importance[..zone].sum() * in_the_end
 
     delay += importance * back_at[zone]
   }

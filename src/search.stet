@@ -1,15 +1,16 @@
 // Local search, for a mesh or for several crews, where no quick rule gives the best plan.
 //
-// Times here count from when the first crew is free, and `waits` has the time at which each crew
-// is, from the soonest up.
+// timing.stet says how times and `waits` are counted.
 
 part under_way, few_jobs
 
-import ./damage { Damage, Link }
+import ./damage { Damage }
 import ./merge { Sequence, has_each_zone, is_top_down }
-import ./proofs/sums { picked_sum, picks_fit }
 import ./sets { Sets }
-import ./tree { Exchange, Tree, spanning_tree_is_rooted }
+import ./timing {
+  are_links, are_times, are_waits, back_times, finish_times, in_the_end, shared_delay, start_times,
+}
+import ./tree { Exchange, Tree }
 
 // A tree, the order in which to start on its zones' links, and the total delay that comes of that.
 // It's overtaken if a job under way that isn't in the tree would bring a zone back sooner, and then
@@ -19,10 +20,6 @@ pub data Candidate { tree: Tree, zones: List<Size>, delay: i128, is_overtaken: B
 // The tree reaches every zone, and the order has them all.
 pub spec fn Candidate.is_whole(self, damage: Damage) -> Bool {
   @tree.spans(damage) and has_each_zone(@zones, damage.importance.size) and @delay >= 0
-}
-
-pub spec fn are_waits(waits: [Int]) -> Bool {
-  waits.size > 0 and every wait in waits { wait >= 0 }
 }
 
 // How many steps a search may take. The largest is as good as no limit.
@@ -340,60 +337,6 @@ fn in_order(damage: Damage, waits: [Int], take tree: Tree, take zones: List<Size
 
   (delay, is_overtaken) = shared_delay(damage, waits, tree, zones, tree.best_sequence(damage).zones)
   Candidate { tree, zones, delay, is_overtaken }
-}
-
-// The total delay when each zone's link in turn goes to the crew that's free first, and whether the
-// tree is then overtaken. If it isn't, that's what a schedule works out, but far quicker.
-// `top_down` has each zone after the one that it hangs from.
-fn shared_delay(
-  damage: Damage,
-  waits: [Int],
-  tree: Tree,
-  zones: [Size],
-  top_down: [Size],
-) -> (i128, Bool) {
-  proved require are_waits(waits), tree.spans(damage)
-  proved require has_each_zone(zones, damage.importance.size),
-    has_each_zone(top_down, damage.importance.size)
-  claim result.0 >= 0
-  claim never panics
-  claim terminates
-
-  proof spanning_tree_is_rooted(damage, tree)
-  spec (started, counted) = (zones.map(zone => Int(zone)), top_down.map(zone => Int(zone)))
-
-  // A u64 has room for a crew's wait and all the links' times.
-  var back_at = List.filled(damage.zone_count(), u64(0))
-  var free_at = Heap.of(waits.first_items(zones.size).map(wait => u64(wait)), (a, b) => a < b)
-  for at, zone in zones {
-    invariant free_at.size == min(waits.size, zones.size)
-    invariant every time in free_at.items() {
-      time <= Int.max_value() + picked_sum(tree.time, started[..at])
-    }
-
-    proof picks_fit(tree.time, started[..at])
-    proof picks_fit(tree.time, started[..at + 1])
-    back_at[zone] = u64(tree.time[zone])
-    if not damage.under_way.is_empty() and damage.links[tree.link[zone]].is_under_way { continue }
-    back_at[zone] += free_at.peek() else panic("a job has a crew")
-    free_at.replace_first(back_at[zone], (a, b) => a < b)
-  }
-
-  var delay = i128(0)
-  for at, zone in top_down {
-    invariant 0 <= delay <= picked_sum(damage.importance, counted[..at]) * u64.max_value()
-
-    proof picks_fit(damage.importance, counted[..at + 1])
-    back_at[zone] = max(back_at[zone], back_at[tree.parent[zone]])
-    delay += i128(damage.importance[zone]) * back_at[zone]
-  }
-
-  is_overtaken = damage.under_way.any(at => {
-    Link { from, to, time, .. } = damage.links[at]
-    max(min(back_at[from], back_at[to]), u64(time)) < max(back_at[from], back_at[to])
-  })
-
-  (delay, is_overtaken)
 }
 
 proof fn reordering_keeps_zones(before: [Size], after: [Size], zone_count: Int) {

@@ -13,6 +13,7 @@ import ./proofs/sums
 import ./rules
 import ./schedule { Schedule, schedule_after }
 import ./situation { Outset }
+import ./timing { are_times }
 
 // For each zone: the one that it hangs from, and the position and the repair time of the link
 // between them. The supplied zone has no link, and its entries are all 0.
@@ -103,8 +104,7 @@ pub fn Tree.grow(damage: Damage, percentage: Int) -> Tree {
 // The ways by which the supply first gets to each zone, given when each link works. Of links that
 // work at the same time, it takes one that's under way.
 pub fn Tree.first_ways(damage: Damage, works_from: [i128]) -> Tree {
-  proved require works_from.size == damage.links.size,
-    every time in works_from { 0 <= time <= 1 << 125 }
+  proved require works_from.size == damage.links.size, are_times(works_from)
   claim result.spans(damage)
   claim never panics
   claim terminates

@@ -3,18 +3,6 @@
 
 part of search
 
-// Both are later than any job finishes.
-const in_the_end: i128 = 1 << 124
-const never_repaired: i128 = 1 << 125
-
-spec fn are_times(times: [i128]) -> Bool {
-  every time in times { 0 <= time <= never_repaired }
-}
-
-spec fn are_links(damage: Damage, links: [Size]) -> Bool {
-  every link in links { link < damage.links.size }
-}
-
 // `ring` has the tree's links on the ring that this spare one closes. If one of them is under way,
 // a job on this link is an extra one, which has no place in the order yet. So it's tried at each
 // place where it would finish first.
@@ -31,11 +19,11 @@ fn Search.go_round_by(edit self, link: Size, ring: [Size]) -> Bool fails OutOfEf
     else return false
 
   jobs = @best.tree.new_jobs(@damage, @best.zones)
-  for at in 0..=jobs.size {
+  for at, start in start_times(@damage, @waits, jobs) {
+    @spend(@damage.links.size)
+    if start + @damage.links[link].time >= slowest { break }
     var more = copy jobs
     more.insert(at, link)
-    @spend(@damage.links.size)
-    if finish_times(@damage, @waits, more)[link] >= slowest { break }
     if @try_jobs(more) { return true }
   }
 
@@ -201,45 +189,4 @@ fn deadlines(damage: Damage, waits: [Int], kept: Candidate) -> List<i128> {
   }
 
   works_from
-}
-
-// For each zone, when the tree's links bring it back. `top_down` has each zone after the one that
-// it hangs from.
-fn back_times(damage: Damage, tree: Tree, top_down: [Size], works_from: [i128]) -> List<i128> {
-  proved require tree.spans(damage), has_each_zone(top_down, damage.importance.size)
-  proved require works_from.size == damage.links.size, are_times(works_from)
-  claim result.size == damage.importance.size and are_times(result)
-  claim never panics
-
-  var back_at = List.filled(damage.zone_count(), i128(0))
-  for zone in top_down {
-    back_at[zone] = max(back_at[tree.parent[zone]], works_from[tree.link[zone]])
-  }
-
-  back_at
-}
-
-// For each link, when it works if these are the new jobs. Any that come `after` them are given the
-// soonest time that they could have, as if each went to the crew that's free next.
-fn finish_times(damage: Damage, waits: [Int], jobs: [Size], after: [Size] = []) -> List<i128> {
-  proved require are_waits(waits), are_links(damage, jobs), are_links(damage, after)
-  claim result.size == damage.links.size and are_times(result)
-  claim never panics
-  claim terminates
-
-  var finish =
-    damage.links.map(link => if link.is_under_way { i128(link.time) } else { never_repaired })
-  var free_at = Heap.of(waits.first_items(jobs.size + 1).map(wait => i128(wait)), (a, b) => a < b)
-  for at, link in jobs {
-    invariant every time in free_at.items() { 0 <= time <= (at + 1) * Int.max_value() }
-
-    finish[link] = (free_at.peek() else panic("a job has a crew")) + damage.links[link].time
-    free_at.replace_first(finish[link], (a, b) => a < b)
-  }
-
-  for link in after {
-    finish[link] = (free_at.peek() else panic("a job has a crew")) + damage.links[link].time
-  }
-
-  finish
 }
