@@ -72,7 +72,7 @@ pub fn exchanged_in_place(
 
 // The candidate whose tree has the ways that the supply really takes, given these new jobs. That
 // leaves out any whose ends are joined by the time that it finishes. The others then only finish
-// sooner, so those are still the first ways.
+// sooner, so those are still the first ways, and it's never overtaken.
 pub fn by_first_ways(damage: Damage, waits: [Int], jobs: [Size]) -> Candidate {
   proved require are_waits(waits), are_links(damage, jobs)
   claim result.is_whole(damage)

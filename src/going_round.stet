@@ -3,6 +3,19 @@
 
 part of search
 
+// A spare link that needs a crew may be a new way round. One that's under way has been gone round
+// already, and might be better waited for.
+fn Search.change_ways_round(edit self) fails OutOfEffort {
+  claim never panics
+  claim terminates
+
+  @try_spare_links((edit search, link, exchanges) => {
+    ring = exchanges.map(exchange => search.best.tree.link[exchange.cut])
+    if search.damage.links[link].is_under_way { return search.wait_instead(ring) }
+    search.go_round_by(link, ring)
+  })
+}
+
 // `ring` has the tree's links on the ring that this spare one closes. If one of them is under way,
 // a job on this link is an extra one, which has no place in the order yet. So it's tried at each
 // place where it would finish first.
@@ -24,7 +37,8 @@ fn Search.go_round_by(edit self, link: Size, ring: [Size]) -> Bool fails OutOfEf
     if start + @damage.links[link].time >= slowest { break }
     var more = copy jobs
     more.insert(at, link)
-    if @try_jobs(more) { return true }
+    @spend(@damage.links.size)
+    if @keep_if_better(by_first_ways(@damage, @waits, more)) { return true }
   }
 
   false
@@ -44,23 +58,11 @@ fn Search.wait_instead(edit self, ring: [Size]) -> Bool fails OutOfEffort {
     for at in 0..@useful_links.size {
       other = @useful_links[at]
       if @damage.links[other].is_under_way or @best.tree.has(@damage, other) { continue }
-      if @try_jobs(jobs.map(job => if job == dropped { other } else { job })) { return true }
+      changed = jobs.map(job => if job == dropped { other } else { job })
+      @spend(@damage.links.size)
+      if @keep_if_better(by_first_ways(@damage, @waits, changed)) { return true }
     }
   }
 
   false
-}
-
-// Tries new jobs on these links, in this order.
-fn Search.try_jobs(edit self, jobs: [Size]) -> Bool fails OutOfEffort {
-  proved require are_links(@damage, jobs)
-  claim if succeeds {
-    if result { @best.delay < old @best.delay } else { identical(@best, old @best) }
-  }
-
-  claim never panics
-  claim terminates
-
-  @spend(@damage.links.size)
-  @keep_trimmed_if_better(by_first_ways(@damage, @waits, jobs))
 }

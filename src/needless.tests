@@ -18,6 +18,8 @@ test "one pass keeps just the jobs that are needed, and delays nobody who matter
     rng.shuffle(edit jobs)
 
     whole = by_first_ways(damage, waits, jobs)
+    expect not whole.is_overtaken
+
     before = whole.tree.schedule(network, outset, proof_only(left), damage, whole.zones)
     order = needed_in_turn(damage, waits, whole).map(link => damage.links[link].edge)
     after = Schedule.from(network, situation, order)

@@ -13,7 +13,7 @@ import ./needless { trimmed }
 import ./timing {
   are_links, are_times, are_waits, back_times, finish_times, in_the_end, shared_delay, start_times,
 }
-import ./tree { Tree }
+import ./tree { Exchange, Tree }
 
 // How many steps a search may take. The largest is as good as no limit.
 pub type Effort = Int where it >= 0
@@ -33,9 +33,8 @@ type Search {
 
 type OutOfEffort {}
 
-// The first two find a new order for each tree. `in_place` leaves the other jobs where they are,
-// and so does `ways_round`, which has the further changes that jobs under way allow.
-type Exchanges = no_slower | all | in_place | ways_round
+// The first two find a new order for each tree. `in_place` leaves the other jobs where they are.
+type Exchanges = no_slower | all | in_place
 
 type Move = swap | advance | put_off
 
@@ -110,36 +109,42 @@ fn Search.settle(edit self, take start: Tree) fails OutOfEffort {
   }
 }
 
-// Goes round the links, trying each in place of the others on its ring, until a whole round gains
-// nothing.
 fn Search.exchange_links(edit self, which: Exchanges) fails OutOfEffort {
   claim never panics
   claim terminates
 
+  @try_spare_links((edit search, link, exchanges) => search.bring_in(link, exchanges, which))
+}
+
+// Goes through the links that aren't in the best tree, until a whole round gains nothing. `gains`
+// is given each, with an exchange for every link on the ring that it closes.
+fn Search.try_spare_links(
+  edit self,
+  gains: fn(edit Search, Size, [Exchange]) -> Bool fails OutOfEffort,
+) fails OutOfEffort {
   count = @useful_links.size
   var at = 0, fruitless = 0
   while fruitless < count {
     decreases (@best.delay, count - fruitless)
 
-    fruitless = if @bring_in(@useful_links[at], which) { 0 } else { fruitless + 1 }
+    link = @useful_links[at]
     at = (at + 1) % count
+    fruitless += 1
+    if @best.tree.has(@damage, link) { continue }
+    (exchanges, steps) = @best.tree.exchanges_for(@damage, link)
+    @spend(steps)
+    if gains(edit self, link, exchanges) { fruitless = 0 }
   }
 }
 
-fn Search.bring_in(edit self, link: Size, which: Exchanges) -> Bool fails OutOfEffort {
+// Tries a spare link in place of each of the others on its ring, and stops at the first that gains.
+fn Search.bring_in(edit self, link: Size, exchanges: [Exchange], which: Exchanges) -> Bool
+    fails OutOfEffort {
   proved require link < @damage.links.size
+  proved require every exchange in exchanges { @best.tree.allows(@damage, exchange) }
   claim if succeeds and result { @best.delay < old @best.delay }
   claim never panics
   claim terminates
-
-  if @best.tree.has(@damage, link) { return false }
-  (exchanges, steps) = @best.tree.exchanges_for(@damage, link)
-  @spend(steps)
-  if which is :ways_round {
-    ring = exchanges.map(exchange => @best.tree.link[exchange.cut])
-    if @damage.links[link].is_under_way { return @wait_instead(ring) }
-    return @go_round_by(link, ring)
-  }
 
   for exchange in exchanges {
     invariant identical(@best, old @best)
@@ -171,7 +176,7 @@ fn Search.suit_crews(edit self) fails OutOfEffort {
     before = @best.delay
     @exchange_links(:in_place)
     @exchange_links(:all)
-    if not @damage.under_way.is_empty() { @exchange_links(:ways_round) }
+    if not @damage.under_way.is_empty() { @change_ways_round() }
     if @best.delay == before { return }
   }
 }
@@ -225,6 +230,7 @@ fn Search.try_move(edit self, move: Move, first: Size, last: Size, edit top_down
   }
 }
 
+// Every candidate that's tried ends here, and nothing else changes `best`.
 fn Search.keep_if_better(edit self, take tried: Candidate) -> Bool fails OutOfEffort {
   proved require tried.is_whole(@damage)
   claim if succeeds {
@@ -234,29 +240,22 @@ fn Search.keep_if_better(edit self, take tried: Candidate) -> Bool fails OutOfEf
   claim never panics
   claim terminates
 
-  if tried.is_overtaken { return @try_jobs(tried.tree.new_jobs(@damage, tried.zones)) }
-  @keep_trimmed_if_better(tried)
-}
-
-// Trimming each one that's kept means that no plan has a needless job, however soon effort runs
-// out.
-fn Search.keep_trimmed_if_better(edit self, take tried: Candidate) -> Bool fails OutOfEffort {
-  proved require tried.is_whole(@damage)
-  claim if succeeds {
-    if result { @best.delay < old @best.delay } else { identical(@best, old @best) }
+  // An overtaken one is judged by the ways that the supply would really take.
+  var rival = tried
+  if rival.is_overtaken {
+    @spend(@damage.links.size)
+    rival = by_first_ways(@damage, @waits, rival.tree.new_jobs(@damage, rival.zones))
   }
 
-  claim never panics
-  claim terminates
-
-  var kept = tried
-  if kept.delay < @best.delay and kept.tree.goes_round(@damage) {
+  // Trimming each one that's kept means that no plan has a needless job, however soon effort runs
+  // out.
+  if rival.delay < @best.delay and rival.tree.goes_round(@damage) {
     @spend(2 * @damage.links.size)
-    kept = trimmed(@damage, @waits, kept)
+    rival = trimmed(@damage, @waits, rival)
   }
 
-  if kept.delay >= @best.delay { return false }
-  @best = kept
+  if rival.delay >= @best.delay { return false }
+  @best = rival
   true
 }
 
