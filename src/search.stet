@@ -46,36 +46,61 @@ pub fn improve(damage: Damage, waits: [Int], effort: Effort) -> (Candidate, Bool
   claim terminates
 
   least_work = trimmed(damage, waits, candidate(damage, waits, Tree.grow(damage, 0)))
+  if best_with_free_crews(damage, waits, least_work) is some(best) { return (best, true) }
 
-  // With a free crew for each job, they all start at once, and a zone waits for the slowest link on
-  // its way. No tree does better on that than the one with the least work, unless it goes round a
-  // job under way.
-  free_crews = waits.count(wait => wait == 0)
-  if damage.under_way.is_empty() {
-    if free_crews >= least_work.zones.size { return (least_work, true) }
-  } else {
-    tree = Tree.first_ways(damage, damage.links.map(link => i128(link.time)))
-    if free_crews >= tree.new_jobs(damage, least_work.zones).size {
-      quickest = trimmed(damage, waits, candidate(damage, waits, tree))
-      return (if quickest.delay < least_work.delay { quickest } else { least_work }, true)
-    }
-  }
-
-  // On a large mesh, choosing the tree would use all the effort, so half is kept for moving jobs.
-  kept = if is_shared(damage, waits) { effort / 2 } else { 0 }
   useful_links = damage.quickest_links()
-  var search = Search { damage, waits, useful_links, best: least_work, effort: effort - kept }
-  var is_finished = true
-  if not damage.is_tree() {
-    search.choose_tree() catch _ { is_finished = false }
-  }
-
-  search.effort += kept
-  if is_shared(damage, waits) {
-    search.suit_crews() catch _ { is_finished = false }
-  }
-
+  var search = Search { damage, waits, useful_links, best: least_work, effort }
+  is_finished = search.run()
   (search.best, is_finished)
+}
+
+// With a free crew for each job, there's nothing to search for. They all start at once, and a zone
+// waits for the slowest link on its way. No tree does better on that than the one with the least
+// work, unless it goes round a job under way.
+fn best_with_free_crews(damage: Damage, waits: [Int], least_work: Candidate) -> Candidate? {
+  proved require are_waits(waits), least_work.is_whole(damage)
+  claim if result is some(best) { best.is_whole(damage) }
+  claim never panics
+  claim terminates
+
+  going_round: Tree? = if damage.under_way.is_empty() {
+    none
+  } else {
+    Tree.first_ways(damage, damage.links.map(link => i128(link.time)))
+  }
+
+  jobs = (going_round else least_work.tree).new_jobs(damage, least_work.zones)
+  if waits.count(wait => wait == 0) < jobs.size { return none }
+
+  if going_round is some(tree) {
+    rival = trimmed(damage, waits, candidate(damage, waits, tree))
+    if rival.delay < least_work.delay { return rival }
+  }
+
+  least_work
+}
+
+// Chooses the tree, and then suits it to the crews. Returns whether both had all the effort that
+// they wanted.
+fn Search.run(edit self) -> Bool {
+  claim never panics
+  claim terminates
+
+  // On a large mesh, choosing the tree would use all the effort, so half is set aside for the
+  // crews.
+  reserve = if is_shared(@damage, @waits) { @effort / 2 } else { 0 }
+  @effort -= reserve
+  var is_finished = true
+  if not @damage.is_tree() {
+    @choose_tree() catch _ { is_finished = false }
+  }
+
+  @effort += reserve
+  if is_shared(@damage, @waits) {
+    @suit_crews() catch _ { is_finished = false }
+  }
+
+  is_finished
 }
 
 fn Search.choose_tree(edit self) fails OutOfEffort {
