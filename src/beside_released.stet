@@ -6,20 +6,10 @@ part of optimal
 
 // Horn's rule is given the work as if the begun jobs were done. For the bound, each node that it
 // counts waits for its turn in that order, and any other is back as soon as it could be.
-pub fn best_beside_released(network: Network, outset: Outset) -> Schedule? {
+fn best_beside_released(network: Network, outset: Outset) -> Schedule? {
   proved require outset.suits(network), outset.on_duty.size == 1
   proved require rules.left_waiting(network, rules.every_edge(network)).is_empty()
-  claim if result is some(schedule) {
-    rules.is_sound(network, outset.free_at.size, schedule)
-      and rules.restores_all_in_reach(network, schedule)
-      and outset.is_kept_by(schedule.jobs)
-      and every rival: Schedule {
-        if goes_on_with_one_crew(network, outset, rival) {
-          schedule.total_delay <= rival.total_delay
-        }
-      }
-  }
-
+  claim if result is some(schedule) { is_best_for_one_crew(network, outset, schedule) }
   claim never panics
   claim terminates
 

@@ -3,7 +3,27 @@
 // A job too many does no harm at the end of an order, so it's enough to order all the useful links.
 // The needless ones are then left out, which delays no other.
 
-part of search
+import ./candidates { Candidate, by_first_ways }
+import ./damage { Damage }
+import ./needless { trimmed }
+import ./network { Network }
+import ./search { Effort, default_effort }
+import ./situation { Outset }
+import ./timing {
+  are_links, are_times, are_waits, back_times, finish_times, in_the_end, start_times,
+}
+import ./tree { Tree }
+
+// Rule 10 of NOTES.md promises these limits, on the broken edges that are yet to be begun and on
+// the jobs that are under way.
+const most_unbegun = 7
+const most_under_way = 100
+
+pub fn can_try_every_order(network: Network, outset: Outset, effort: Effort) -> Bool {
+  if effort < default_effort { return false }
+  unbegun = network.edges.count(edge => edge.repair_time is not none) - outset.begun.size
+  unbegun <= most_unbegun and outset.begun.count(job => job.finish > outset.now) <= most_under_way
+}
 
 // A link that needs a crew. A set of them is the sum of their bits.
 data Choice { link: Size, bit: Size }

@@ -23,21 +23,51 @@ import ./tree { Tree, back_by_deadline, spanning_tree_is_rooted }
 // A tree of zones in the network's own terms. All but `zone_of` have an entry for each zone.
 data Outline { zone_of: List<Size>, parent: List<Size>, edge: List<Int?>, time: List<Int> }
 
+// A schedule that no other can beat, if one can be had without a search. That takes one crew on
+// duty, and a tree.
+pub fn schedule_if_known(
+  network: Network,
+  outset: Outset,
+  left: Network,
+  damage: Damage,
+) -> Schedule? {
+  proved require outset.suits(network), outset.leaves(network, left)
+  proved require damage.describes(left), damage.has_importance_of(left)
+  proved require damage.has_under_way(outset.begun)
+  proved require rules.left_waiting(network, rules.every_edge(network)).is_empty()
+  claim if result is some(schedule) { is_best_for_one_crew(network, outset, schedule) }
+  claim if outset.is_alone() and damage.is_tree() { result is not none }
+  claim never panics
+  claim terminates
+
+  if outset.on_duty.size > 1 { return none }
+  if not outset.is_alone() { return best_beside_released(network, outset) }
+  if not damage.is_tree() { return none }
+
+  proof paths.same_reach(network, left)
+  best_schedule(network, outset, left, damage)
+}
+
+// The schedule keeps the rules, and the one crew on duty has no better way of going on.
+pub spec fn is_best_for_one_crew(network: Network, outset: Outset, schedule: Schedule) -> Bool {
+  outset.on_duty.size == 1
+    and rules.is_sound(network, outset.free_at.size, schedule)
+    and rules.restores_all_in_reach(network, schedule)
+    and outset.is_kept_by(schedule.jobs)
+    and every rival: Schedule {
+      if goes_on_with_one_crew(network, outset, rival) { schedule.total_delay <= rival.total_delay }
+    }
+}
+
 // One crew finishes its begun jobs before it starts another, so the best way to go on is the best
 // order for the work that's left. The merges' delay is a bound for that, and the test here carries
 // it over to the network. It's proved to pass.
-pub fn best_schedule(network: Network, outset: Outset, left: Network, damage: Damage) -> Schedule {
+fn best_schedule(network: Network, outset: Outset, left: Network, damage: Damage) -> Schedule {
   proved require outset.suits(network), outset.is_alone(), outset.leaves(network, left)
   proved require damage.is_tree(), damage.describes(left), damage.has_importance_of(left)
   proved require damage.has_under_way(outset.begun)
   proved require rules.left_waiting(left, rules.every_edge(left)).is_empty()
-  claim rules.is_sound(network, outset.free_at.size, result)
-    and rules.restores_all_in_reach(network, result)
-  claim outset.is_kept_by(result.jobs)
-  claim every rival: Schedule {
-    if goes_on_with_one_crew(network, outset, rival) { result.total_delay <= rival.total_delay }
-  }
-
+  claim is_best_for_one_crew(network, outset, result)
   claim never panics
   claim terminates
 

@@ -1,31 +1,26 @@
 // Chooses what to repair, and in what order.
 
+import ./candidates { Candidate }
 import ./crews { CrewCount }
 import ./damage { Damage }
+import ./few_jobs
 import ./network { Network }
 import ./optimal
 import ./proofs/paths
 import ./rules
 import ./schedule { CutOff, Schedule, goes_on_with_one_crew }
-import ./search { Effort }
+import ./search { Effort, default_effort }
 import ./situation { Outset, Situation, SituationError, crews_are_counted_alike }
 
 // What's known about how good a plan is.
 pub type Quality =
   // No schedule from the same situation has a smaller total delay.
   | optimal
-  // None of the small changes that the search tries makes it better.
+  // None of the small changes that the search tries makes it better. If so few jobs were left that
+  // every order was tried (few_jobs.stet), no order does better either.
   | locally_best
   // The search had more to try when its effort ran out.
   | out_of_effort
-
-// A few seconds' work at most, unless the network is very large.
-pub const default_effort = 20_000_000
-
-// With that effort, every order is tried if no more broken edges than this are yet to be begun, and
-// no more jobs than this are under way.
-const few_unbegun = 7
-const few_under_way = 100
 
 pub type Plan { pub readonly schedule: Schedule, pub readonly quality: Quality }
 
@@ -119,31 +114,35 @@ fn plan_after(network: Network, outset: Outset, left: Network, effort: Effort) -
 
   proof paths.same_reach(network, left)
   damage = Damage.of(left, outset.begun)
-
-  if outset.is_alone() and damage.is_tree() {
-    return Plan {
-      schedule: optimal.best_schedule(network, outset, left, damage),
-      quality: :optimal,
-    }
-  }
-
-  if outset.on_duty.size == 1
-      and not outset.is_alone()
-      and optimal.best_beside_released(network, outset) is some(schedule) {
+  if optimal.schedule_if_known(network, outset, left, damage) is some(schedule) {
     return Plan { schedule, quality: :optimal }
   }
 
-  waits = outset.waits()
-  (found, is_finished) = search.improve(damage, waits, effort)
-  tries_all = effort >= default_effort and has_few_jobs_left(network, outset)
-  best = if tries_all { search.best_of_all(damage, waits, found) } else { found }
+  (best, quality) = search_for_best(network, outset, damage, effort)
   Plan {
     schedule: best.tree.schedule(network, outset, proof_only(left), damage, best.zones),
-    quality: if is_finished or tries_all { :locally_best } else { :out_of_effort },
+    quality,
   }
 }
 
-fn has_few_jobs_left(network: Network, outset: Outset) -> Bool {
-  unbegun = network.edges.count(edge => edge.repair_time is not none) - outset.begun.size
-  unbegun <= few_unbegun and outset.begun.count(job => job.finish > outset.now) <= few_under_way
+// The search runs even if every order is then tried, since its plan rules most of them out, and is
+// the one that's kept if none beats it.
+fn search_for_best(
+  network: Network,
+  outset: Outset,
+  damage: Damage,
+  effort: Effort,
+) -> (Candidate, Quality) {
+  proved require outset.suits(network)
+  claim result.0.is_whole(damage) and result.1 is not :optimal
+  claim never panics
+  claim terminates
+
+  waits = outset.waits()
+  (found, is_finished) = search.improve(damage, waits, effort)
+  if few_jobs.can_try_every_order(network, outset, effort) {
+    return (few_jobs.best_of_all(damage, waits, found), :locally_best)
+  }
+
+  (found, if is_finished { :locally_best } else { :out_of_effort })
 }

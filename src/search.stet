@@ -2,7 +2,7 @@
 //
 // timing.stet says how times and `waits` are counted.
 
-part going_round, few_jobs
+part going_round
 
 import ./candidates {
   Candidate, by_first_ways, candidate, exchanged_in_place, is_shared, reordering_keeps_zones,
@@ -10,13 +10,14 @@ import ./candidates {
 import ./damage { Damage }
 import ./merge { has_each_zone }
 import ./needless { trimmed }
-import ./timing {
-  are_links, are_times, are_waits, back_times, finish_times, in_the_end, shared_delay, start_times,
-}
+import ./timing { are_links, are_waits, shared_delay, start_times }
 import ./tree { Exchange, Tree }
 
 // How many steps a search may take. The largest is as good as no limit.
 pub type Effort = Int where it >= 0
+
+// A few seconds' work at most, unless the network is very large.
+pub const default_effort = 20_000_000
 
 type Search {
   damage: read Damage,

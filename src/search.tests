@@ -5,6 +5,9 @@ import ./situation { Outset }
 import ../tests/grids
 import ../tests/samples { FewCrews, Mesh }
 
+// README.md gives this number. test/effort.stet checks what it buys.
+expect default_effort == 20_000_000
+
 test "the search judges a candidate as its schedule will" (
   mesh: Mesh,
   crews: FewCrews,
