@@ -2,9 +2,9 @@
 // first.
 
 import ./network { Network }
+import ./outset { Outset }
 import ./proofs/sums { picked_sum, picks_fit }
 import ./rules
-import ./situation { Outset }
 
 pub type CrewCount = Int where it >= 1
 

@@ -7,8 +7,8 @@ import ./candidates { Candidate, by_first_ways }
 import ./damage { Damage }
 import ./needless { trimmed }
 import ./network { Network }
+import ./outset { Outset }
 import ./search { Effort, default_effort }
-import ./situation { Outset }
 import ./timing {
   are_links, are_times, are_waits, back_times, finish_times, in_the_end, start_times,
 }

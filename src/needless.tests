@@ -1,6 +1,6 @@
 import random
+import ./outset { Outset }
 import ./schedule { Schedule }
-import ./situation { Outset }
 import ../tests/model
 import ../tests/samples
 

@@ -9,6 +9,7 @@ import ./merge {
   is_within_reach, weighted_delay, work_done,
 }
 import ./network { Network }
+import ./outset { Outset }
 import ./proofs/capacity
 import ./proofs/paths
 import ./restoration { restoration_times }
@@ -17,7 +18,6 @@ import ./schedule {
   Schedule, goes_on_with_one_crew, past_is_fixed, rest_is_sound, rest_is_workable, rest_of,
   weighted_sum,
 }
-import ./situation { Outset }
 import ./tree { Tree, back_by_deadline, spanning_tree_is_rooted }
 
 // A tree of zones in the network's own terms. All but `zone_of` have an entry for each zone.

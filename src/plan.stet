@@ -6,11 +6,12 @@ import ./damage { Damage }
 import ./few_jobs
 import ./network { Network }
 import ./optimal
+import ./outset { Outset, crews_are_counted_alike }
 import ./proofs/paths
 import ./rules
 import ./schedule { CutOff, Schedule, goes_on_with_one_crew }
 import ./search { Effort, default_effort }
-import ./situation { Outset, Situation, SituationError, crews_are_counted_alike }
+import ./situation { Situation, SituationError }
 
 // What's known about how good a plan is.
 pub type Quality =

@@ -4,10 +4,11 @@ part proofs/rest
 
 import ./crews { CrewCount, Job, OrderError, assign_jobs }
 import ./network { Network }
+import ./outset { Outset, listing_is_ignored }
 import ./proofs/paths
 import ./restoration { restoration_times }
 import ./rules { counts_as_restored, delay_of, has_supply, works_at }
-import ./situation { Outset, Situation, SituationError, listing_is_ignored }
+import ./situation { Situation, SituationError }
 
 pub type Schedule {
   // In the order that they start, with any begun ones first.

@@ -1,7 +1,7 @@
 import ./candidates { in_order }
 import ./crews { Job }
 import ./network { Edge, Network }
-import ./situation { Outset }
+import ./outset { Outset }
 import ../tests/grids
 import ../tests/samples { FewCrews, Mesh }
 

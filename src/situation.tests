@@ -1,4 +1,5 @@
 import ./network { Edge }
+import ./outset { Outset }
 import ../tests/samples
 
 // Edge 1 works, and edges 0, 2 and 3 take 6, 2 and 0 hours.

@@ -8,11 +8,11 @@ import ./merge {
   is_rooted_tree, is_top_down,
 }
 import ./network { Network }
+import ./outset { Outset }
 import ./proofs/paths
 import ./proofs/sums
 import ./rules
 import ./schedule { Schedule, schedule_after }
-import ./situation { Outset }
 import ./timing { are_times }
 
 // For each zone: the one that it hangs from, and the position and the repair time of the link
