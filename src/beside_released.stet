@@ -36,7 +36,7 @@ fn best_beside_released(network: Network, outset: Outset) -> Schedule? {
     importance = importance_by_zone(counted, damage.zone_of, damage.zone_count())
     sequence = best_sequence(importance, tree.parent, tree.time)
     schedule = tree.schedule(network, outset, proof_only(left), damage, sequence.zones)
-    sure = sure_times(outset.start(), soonest, counted)
+    sure = sure_times(outset.soonest_free_at(), soonest, counted)
     prove goes_on_with_one_crew(network, outset, schedule)
     prove are_no_later(sure, schedule.restored_at)
     proof delay_is_not_negative(network.importance, sure)
@@ -82,7 +82,7 @@ fn soonest_times(network: Network, outset: Outset, left: Network) -> List<Int?> 
   claim never panics
   claim terminates
 
-  start = outset.start()
+  start = outset.soonest_free_at()
   var jobs = copy outset.begun
   for number, edge in left.edges {
     invariant has_instant_jobs(outset, left, jobs, number)

@@ -32,7 +32,7 @@ pub fn assign_jobs(network: Network, outset: Outset, order: [Int]) -> List<Job> 
   spec whole = outset.begun_edges() + order
   claim if succeeds { rules.is_workable(network, result, outset.free_at.size) }
   claim if succeeds {
-    result.map(job => job.edge) == whole and outset.is_kept_by(result)
+    result.map(job => job.edge) == whole and outset.is_kept_in_order_by(result)
   }
 
   claim if succeeds and outset.on_duty.size == 1 { outset.goes_straight_on(result) }
@@ -50,7 +50,7 @@ pub fn assign_jobs(network: Network, outset: Outset, order: [Int]) -> List<Job> 
   var queue = Heap.of(outset.on_duty.map(crew => (free_at[crew], crew)), (a, b) => a < b)
   for at, edge in order {
     invariant jobs.map(job => job.edge) == whole[..outset.begun.size + at]
-    invariant outset.is_kept_by(jobs)
+    invariant outset.is_kept_in_order_by(jobs)
     invariant is_assigned.size == network.edges.size
       and every number, is_taken in is_assigned { is_taken == whole[..jobs.size].has(number) }
     invariant queue.size == outset.on_duty.size
@@ -62,7 +62,7 @@ pub fn assign_jobs(network: Network, outset: Outset, order: [Int]) -> List<Job> 
     invariant if outset.on_duty.size == 1 {
       outset.goes_straight_on(jobs)
         and free_at.get(outset.on_duty[0])
-          == if at == 0 { outset.lone_start() } else { jobs[jobs.size - 1].finish }
+          == if at == 0 { outset.only_crew_free_at() } else { jobs[jobs.size - 1].finish }
     }
 
     invariant free_at.size == outset.free_at.size

@@ -53,7 +53,7 @@ pub spec fn is_best_for_one_crew(network: Network, outset: Outset, schedule: Sch
   outset.on_duty.size == 1
     and rules.is_sound(network, outset.free_at.size, schedule)
     and rules.restores_all_in_reach(network, schedule)
-    and outset.is_kept_by(schedule.jobs)
+    and outset.is_kept_in_order_by(schedule.jobs)
     and every rival: Schedule {
       if goes_on_with_one_crew(network, outset, rival) { schedule.total_delay <= rival.total_delay }
     }

@@ -52,12 +52,12 @@ pub spec fn Outset.allows(self, job: Job) -> Bool {
 }
 
 // The begun jobs come first, and each of the others has a crew that's on duty and free.
-pub spec fn Outset.is_kept_by(self, jobs: [Job]) -> Bool {
+pub spec fn Outset.is_kept_in_order_by(self, jobs: [Job]) -> Bool {
   @begun.is_prefix_of(jobs) and every at in @begun.size..jobs.size { @allows(jobs[at]) }
 }
 
 // The same, but the begun jobs may be listed in any order.
-pub spec fn Outset.is_followed_by(self, jobs: [Job]) -> Bool {
+pub spec fn Outset.is_kept_in_any_order_by(self, jobs: [Job]) -> Bool {
   count = @begun.size
   count <= jobs.size
     and (every job in @begun { jobs[..count].has(job) })
@@ -77,15 +77,15 @@ pub spec fn Outset.leaves(self, network: Network, left: Network) -> Bool {
   }
 }
 
-// When the lowest crew on duty is free. If it's the only one, that's the start.
-pub spec fn Outset.lone_start(self) -> Int {
+// When the one crew on duty is free. The claims only use it where there's no other.
+pub spec fn Outset.only_crew_free_at(self) -> Int {
   if @on_duty.first() is some(crew) { @free_at.get(crew) else 0 } else { 0 }
 }
 
 // That crew does the new jobs without a pause, from when it's free.
 pub spec fn Outset.goes_straight_on(self, jobs: [Job]) -> Bool {
   every at in @begun.size..jobs.size {
-    jobs[at].start == if at == @begun.size { @lone_start() } else { jobs[at - 1].finish }
+    jobs[at].start == if at == @begun.size { @only_crew_free_at() } else { jobs[at - 1].finish }
   }
 }
 
@@ -122,8 +122,8 @@ pub fn Outset.of(network: Network, situation: Situation) -> Outset fails Situati
   Outset { now: situation.now, begun, free_at, on_duty }
 }
 
-// When the first crew on duty is free. The planner counts its times from then.
-pub fn Outset.start(self) -> Int {
+// When the first crew on duty is free. That's "the start", from which the planner counts its times.
+pub fn Outset.soonest_free_at(self) -> Int {
   proved require @on_duty.size > 0, every crew in @on_duty { 0 <= crew < @free_at.size }
   claim @on_duty.any(crew => @free_at[crew] == result)
     and @on_duty.all(crew => @free_at[crew] >= result)
@@ -144,7 +144,7 @@ pub fn Outset.waits(self) -> List<Int> {
   claim result.size == @on_duty.size and every wait in result { wait >= 0 }
   claim never panics
 
-  start = @start()
+  start = @soonest_free_at()
   @on_duty.map(crew => @free_at[crew] - start).sorted()
 }
 
@@ -156,13 +156,13 @@ pub fn Outset.work_left(self, network: Network) -> Network {
   claim never panics
   claim terminates
 
-  @work_left_at(network, @start())
+  @work_left_at(network, @soonest_free_at())
 }
 
 // The same at a later time, if no new job has been started.
 pub fn Outset.work_left_at(self, network: Network, time: Int) -> Network {
   proved require @suits(network), every job in @begun { job.start <= time }
-  proved require if @is_alone() { time >= @lone_start() }
+  proved require if @is_alone() { time >= @only_crew_free_at() }
   claim @leaves(network, result)
   claim every job in @begun {
     job.finish > time or result.edges[job.edge].repair_time is none

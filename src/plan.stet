@@ -79,7 +79,9 @@ pub fn Plan.from(network: Network, situation: Situation, effort: Effort = defaul
   outset = Outset.of(network, situation)
   proof crews_are_counted_alike(network, situation, outset)
   prove every rival: Schedule {
-    if rules.goes_on_from(network, situation, rival.jobs) { outset.is_followed_by(rival.jobs) }
+    if rules.goes_on_from(network, situation, rival.jobs) {
+      outset.is_kept_in_any_order_by(rival.jobs)
+    }
   }
 
   plan_after(network, outset, outset.work_left(network), effort)
@@ -92,7 +94,7 @@ fn plan_after(network: Network, outset: Outset, left: Network, effort: Effort) -
   claim if succeeds {
     rules.is_sound(network, outset.free_at.size, result.schedule)
       and rules.restores_all_in_reach(network, result.schedule)
-      and outset.is_kept_by(result.schedule.jobs)
+      and outset.is_kept_in_order_by(result.schedule.jobs)
   }
 
   claim if succeeds and result.quality is :optimal {

@@ -85,7 +85,7 @@ pub fn schedule_after(network: Network, outset: Outset, order: [Int]) -> Schedul
   spec whole = outset.begun_edges() + order
   claim if succeeds { rules.is_sound(network, outset.free_at.size, result) }
   claim if succeeds {
-    result.jobs.map(job => job.edge) == whole and outset.is_kept_by(result.jobs)
+    result.jobs.map(job => job.edge) == whole and outset.is_kept_in_order_by(result.jobs)
   }
 
   claim if succeeds and outset.on_duty.size == 1 { outset.goes_straight_on(result.jobs) }

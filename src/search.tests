@@ -37,7 +37,7 @@ test "the search judges a replan as its schedule will, wherever its effort runs 
     var delay = 0
     for node, time in schedule.restored_at {
       delay += network.importance[node]
-        * max((time else panic("it's connected")) - outset.start(), 0)
+        * max((time else panic("it's connected")) - outset.soonest_free_at(), 0)
     }
 
     expect best.delay == delay

@@ -292,7 +292,8 @@ pub fn Tree.schedule(
   proved require damage.describes(left), damage.has_under_way(outset.begun)
   proved require @spans(damage), has_each_zone(zones, @parent.size)
   proved require rules.left_waiting(left, rules.every_edge(left)).is_empty()
-  claim rules.is_sound(network, outset.free_at.size, result) and outset.is_kept_by(result.jobs)
+  claim rules.is_sound(network, outset.free_at.size, result)
+    and outset.is_kept_in_order_by(result.jobs)
   claim rules.restores_all_in_reach(network, result)
   claim if outset.is_alone() {
     outset.goes_straight_on(result.jobs)

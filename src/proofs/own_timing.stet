@@ -65,7 +65,7 @@ proof fn rest_does_in_order(
   require outset.suits(network), outset.is_alone(), outset.leaves(network, left)
   require rules.is_sound(network, outset.free_at.size, schedule),
     rules.restores_all_in_reach(network, schedule)
-  require outset.is_kept_by(schedule.jobs), outset.goes_straight_on(schedule.jobs)
+  require outset.is_kept_in_order_by(schedule.jobs), outset.goes_straight_on(schedule.jobs)
   require schedule.jobs.map(job => job.edge)
     == outset.begun_edges() + zones.map(zone => tree.edge_into(damage, zone))
   claim goes_on_with_one_crew(network, outset, schedule)

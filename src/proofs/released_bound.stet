@@ -36,7 +36,7 @@ spec fn has_instant_jobs(outset: Outset, left: Network, jobs: [Job], count: Int)
     and (every at in outset.begun.size..jobs.size {
       0 <= jobs[at].edge < count and left.edges[jobs[at].edge].repair_time is not none
     })
-    and every edge in 0..count { rules.works_at(left, jobs, edge, outset.lone_start()) }
+    and every edge in 0..count { rules.works_at(left, jobs, edge, outset.only_crew_free_at()) }
 }
 
 proof fn instant_jobs_are_soonest(
@@ -70,7 +70,7 @@ proof fn rest_is_never_early(network: Network, outset: Outset, left: Network, ri
   rest_is_workable(network, outset, left, rival)
   prove every at in count..rival.jobs.size {
     rest.jobs[at - count].edge == rival.jobs[at].edge
-      and rest.jobs[at - count].finish == rival.jobs[at].finish - outset.lone_start()
+      and rest.jobs[at - count].finish == rival.jobs[at].finish - outset.only_crew_free_at()
   }
 
   prove every node, restored in rest.restored_at {
@@ -132,7 +132,10 @@ proof fn parts_add_up(
 ) {
   require goes_on_with_one_crew(network, outset, rival), is_selection(counted, network.importance)
   require are_no_later(sure, rival.restored_at)
-  require every node, time in sure { counted[node] == 0 or (time else 0) <= outset.lone_start() }
+  require every node, time in sure {
+    counted[node] == 0 or (time else 0) <= outset.only_crew_free_at()
+  }
+
   claim delay_for(network.importance, sure)
       + delay_for(counted, rest_of(network, outset, rival).restored_at)
     <= rival.total_delay

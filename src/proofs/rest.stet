@@ -11,7 +11,7 @@ spec fn since(start: Int, time: Int) -> Int {
 }
 
 pub spec fn rest_of(network: Network, outset: Outset, schedule: Schedule) -> Schedule {
-  start = outset.lone_start()
+  start = outset.only_crew_free_at()
   jobs = schedule.jobs[min(outset.begun.size, schedule.jobs.size)..].map(job => Job {
     edge: job.edge,
     crew: 0,
@@ -43,7 +43,7 @@ pub spec fn goes_on_with_one_crew(network: Network, outset: Outset, schedule: Sc
   outset.suits(network)
     and outset.on_duty.size == 1
     and rules.is_sound(network, outset.free_at.size, schedule)
-    and outset.is_followed_by(schedule.jobs)
+    and outset.is_kept_in_any_order_by(schedule.jobs)
 }
 
 pub proof fn rest_is_sound(network: Network, outset: Outset, left: Network, schedule: Schedule) {
@@ -51,7 +51,7 @@ pub proof fn rest_is_sound(network: Network, outset: Outset, left: Network, sche
   require outset.is_alone()
   claim rules.is_sound(left, 1, rest_of(network, outset, schedule))
 
-  (start, rest) = (outset.lone_start(), rest_of(network, outset, schedule))
+  (start, rest) = (outset.only_crew_free_at(), rest_of(network, outset, schedule))
   rest_is_workable(network, outset, left, schedule)
   prove every node in 0..network.importance.size {
     every time: Int {
@@ -86,7 +86,9 @@ proof fn rest_works_alike(
   then: Int,
 ) {
   require goes_on_with_one_crew(network, outset, schedule), outset.leaves(network, left)
-  require outset.is_alone(), time >= 0, then == min(outset.lone_start() + time, Int.max_value())
+  require outset.is_alone(),
+    time >= 0,
+    then == min(outset.only_crew_free_at() + time, Int.max_value())
   claim every edge in 0..network.edges.size {
     works_at(network, schedule.jobs, edge, then)
       == works_at(left, rest_of(network, outset, schedule).jobs, edge, time)
@@ -95,7 +97,7 @@ proof fn rest_works_alike(
   (count, rest) = (outset.begun.size, rest_of(network, outset, schedule))
   prove every at in count..schedule.jobs.size {
     rest.jobs[at - count].edge == schedule.jobs[at].edge
-      and rest.jobs[at - count].finish == schedule.jobs[at].finish - outset.lone_start()
+      and rest.jobs[at - count].finish == schedule.jobs[at].finish - outset.only_crew_free_at()
   }
 }
 
@@ -128,7 +130,7 @@ pub proof fn past_is_fixed(network: Network, outset: Outset, own: Schedule, riva
   claim own.total_delay - rest_of(network, outset, own).total_delay
     <= rival.total_delay - rest_of(network, outset, rival).total_delay
 
-  start = outset.lone_start()
+  start = outset.only_crew_free_at()
   prove every node, restored in rival.restored_at {
     if restored is some(time) and time < start { counts_as_restored(own.restored_at, node, time) }
   } by {
@@ -147,7 +149,7 @@ pub proof fn past_is_fixed(network: Network, outset: Outset, own: Schedule, riva
 }
 
 proof fn past_works_alike(network: Network, outset: Outset, schedule: Schedule, time: Int) {
-  require goes_on_with_one_crew(network, outset, schedule), time < outset.lone_start()
+  require goes_on_with_one_crew(network, outset, schedule), time < outset.only_crew_free_at()
   claim every edge in 0..network.edges.size {
     works_at(network, schedule.jobs, edge, time) == works_at(network, outset.begun, edge, time)
   }
@@ -160,14 +162,14 @@ proof fn past_adds_up(
   rival: Schedule,
   nodes: Int,
 ) {
-  require outset.lone_start() >= 0, 0 <= nodes <= network.importance.size
+  require outset.only_crew_free_at() >= 0, 0 <= nodes <= network.importance.size
   require own.restored_at.size == network.importance.size,
     rival.restored_at.size == network.importance.size
   require every node, weight in network.importance {
     weight == 0
       or (own.restored_at[node] is some(ours)
         and rival.restored_at[node] is some(theirs)
-        and min(ours, outset.lone_start()) <= theirs)
+        and min(ours, outset.only_crew_free_at()) <= theirs)
   }
 
   claim delay_up_to(network, own.restored_at, nodes)
@@ -183,12 +185,12 @@ proof fn past_adds_up(
 }
 
 proof fn past_of_node(network: Network, outset: Outset, schedule: Schedule, node: Int) {
-  require outset.lone_start() >= 0, 0 <= node < network.importance.size
+  require outset.only_crew_free_at() >= 0, 0 <= node < network.importance.size
   require schedule.restored_at.size == network.importance.size
 
   spec (whole, rest) = (schedule.restored_at, rest_of(network, outset, schedule).restored_at)
   claim delay_up_to(network, whole, node + 1) - delay_up_to(network, rest, node + 1)
     == delay_up_to(network, whole, node)
       - delay_up_to(network, rest, node)
-      + network.importance[node] * min(whole[node] else 0, outset.lone_start())
+      + network.importance[node] * min(whole[node] else 0, outset.only_crew_free_at())
 }
