@@ -1,6 +1,6 @@
 // The schedule for one crew on a tree, which no other can beat.
 
-part beside_released, proofs/released_bound, proofs/own_timing, proofs/rival_timing
+part beside_released, proofs/outline, proofs/released_bound, proofs/own_timing, proofs/rival_timing
 
 import ./crews { Job }
 import ./damage { Damage, enough_links, importance_by_zone, importance_in, supplied, way_in }
@@ -19,9 +19,6 @@ import ./schedule {
   weighted_sum,
 }
 import ./tree { Tree, back_by_deadline, spanning_tree_is_rooted }
-
-// A tree of zones in the network's own terms. All but `zone_of` have an entry for each zone.
-data Outline { zone_of: List<Size>, parent: List<Size>, edge: List<Int?>, time: List<Int> }
 
 // A schedule that no other can beat, if one can be had without a search. That takes one crew on
 // duty, and a tree.
@@ -60,8 +57,7 @@ pub spec fn is_best_for_one_crew(network: Network, outset: Outset, schedule: Sch
 }
 
 // One crew finishes its begun jobs before it starts another, so the best way to go on is the best
-// order for the work that's left. The merges' delay is a bound for that, and the test here carries
-// it over to the network. It's proved to pass.
+// order for the work that's left. The merges' delay is a bound for that, and its schedule meets it.
 fn best_schedule(network: Network, outset: Outset, left: Network, damage: Damage) -> Schedule {
   proved require outset.suits(network), outset.is_alone(), outset.leaves(network, left)
   proved require damage.is_tree(), damage.describes(left), damage.has_importance_of(left)
@@ -72,12 +68,9 @@ fn best_schedule(network: Network, outset: Outset, left: Network, damage: Damage
   claim terminates
 
   tree = Tree.grow(damage, 0)
-  outline = Outline.of(damage, tree)
-  proof tree_is_only_way(left, damage, tree, outline)
-  if not outline.is_only_way_through(left) { panic("the tree has every edge between zones") }
-
+  proof tree_is_only_way(left, damage, tree)
   proof spanning_tree_is_rooted(damage, tree)
-  sequence = best_sequence(damage.importance, outline.parent, outline.time)
+  sequence = best_sequence(damage.importance, tree.parent, tree.time)
   schedule = tree.schedule(network, outset, proof_only(left), damage, sequence.zones)
 
   spec rest = rest_of(network, outset, schedule)
@@ -98,7 +91,7 @@ fn best_schedule(network: Network, outset: Outset, left: Network, damage: Damage
     rest_is_sound(network, outset, left, rival)
     no_rival_is_better(
       left,
-      outline,
+      outline_of(damage, tree),
       left.importance,
       damage.importance,
       sequence.delay,
@@ -108,41 +101,4 @@ fn best_schedule(network: Network, outset: Outset, left: Network, damage: Damage
   }
 
   schedule
-}
-
-fn Outline.of(damage: Damage, tree: Tree) -> Outline {
-  proved require tree.spans(damage)
-  claim result.outlines(damage, tree)
-  claim never panics
-
-  edge = List<Int?>.filled_by(damage.zone_count(), zone => {
-    if zone == supplied { none } else { damage.links[tree.link[zone]].edge }
-  })
-
-  Outline { zone_of: damage.zone_of, parent: tree.parent, edge, time: tree.time }
-}
-
-// Whether supply can only get into each zone by its one broken edge, from the zone that it hangs
-// from.
-fn Outline.is_only_way_through(self, network: Network) -> Bool {
-  count = @edge.size
-  count > 0
-    and @parent.size == count
-    and @time.size == count
-    and @time[supplied] == 0
-    and @zone_of.size == network.node_count()
-    and @zone_of.all(zone => zone < count)
-    and network.sources.all(source => @zone_of[source] == supplied)
-    and (every zone in 1..count { @parent[zone] < zone and @hangs_by_its_edge(network, zone) })
-    and every number, edge in network.edges {
-      @zone_of[edge.from] == @zone_of[edge.to]
-        or @edge[max(@zone_of[edge.from], @zone_of[edge.to])] == number
-    }
-}
-
-fn Outline.hangs_by_its_edge(self, network: Network, zone: Size) -> Bool {
-  number = @edge[zone] else return false
-  edge = network.edges.get(number) else return false
-  (from, to) = (@zone_of[edge.from], @zone_of[edge.to])
-  edge.repair_time == @time[zone] and max(from, to) == zone and min(from, to) == @parent[zone]
 }

@@ -1,43 +1,7 @@
-// Why best_schedule meets the merges' bound: a tree's outline has every way between its zones, and
-// its schedule brings each node back by the time that the merges gave its zone.
+// Why best_schedule meets the merges' bound: its schedule brings each node back by the time that
+// the merges gave its zone.
 
 part of optimal
-
-spec fn Outline.outlines(self, damage: Damage, tree: Tree) -> Bool {
-  @zone_of == damage.zone_of
-    and @parent == tree.parent
-    and @time == tree.time
-    and @edge.size == damage.importance.size
-    and every zone in 1..@edge.size {
-      @edge[zone] is some(edge) and edge == tree.edge_into(damage, zone)
-    }
-}
-
-proof fn tree_is_only_way(network: Network, damage: Damage, tree: Tree, outline: Outline) {
-  require damage.is_tree(),
-    damage.describes(network),
-    tree.spans(damage),
-    outline.outlines(damage, tree)
-  claim outline.is_only_way_through(network)
-
-  count = damage.importance.size
-  enough_links(damage.links, count)
-  prove every zone in 1..count {
-    tree.parent[zone] < zone and tree.link[zone] == way_in(damage.links, zone)
-  } by {
-    hangs_by_way_in(damage, tree, zone)
-  }
-}
-
-// A zone that hung from a later one would take that one's only way in.
-proof fn hangs_by_way_in(damage: Damage, tree: Tree, zone: Int) {
-  require tree.spans(damage), 0 < zone < damage.importance.size
-  require every at, link in damage.links { way_in(damage.links, max(link.from, link.to)) == at }
-  claim tree.parent[zone] < zone and tree.link[zone] == way_in(damage.links, zone)
-  decreases damage.importance.size - zone
-
-  if tree.parent[zone] > zone { hangs_by_way_in(damage, tree, tree.parent[zone]) }
-}
 
 // The schedule is one crew's, for these zones' links in this order.
 spec fn does_in_order(

@@ -117,8 +117,8 @@ proof fn rest_meets_bound(
 
   claim delay <= delay_for(counted, rest_of(network, outset, rival).restored_at)
 
-  outline = Outline.of(damage, tree)
-  tree_is_only_way(left, damage, tree, outline)
+  outline = outline_of(damage, tree)
+  tree_is_only_way(left, damage, tree)
   rest_is_never_early(network, outset, left, rival)
   no_rival_is_better(left, outline, counted, importance, delay, rest_of(network, outset, rival))
 }

@@ -54,8 +54,7 @@ proof fn no_rival_is_better(
 // been.
 spec fn finish_of(outline: Outline, jobs: [Job], zone: Int) -> Int {
   if zone == supplied { return 0 }
-  if outline.edge.get(zone) is some(some(edge))
-      and jobs.find_where(job => job.edge == edge) is some(at) {
+  if outline.edge.get(zone) is some(edge) and jobs.find_where(job => job.edge == edge) is some(at) {
     return jobs[at].finish
   }
 
