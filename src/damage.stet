@@ -15,7 +15,7 @@ pub const supplied = 0
 
 // A broken edge between two different zones. One that's under way needs no crew, and works once its
 // time has passed.
-pub data Link { edge: Int, from: Size, to: Size, time: Int, is_under_way: Bool = false }
+pub data Link { edge: Int, from: Size, to: Size, time: Int, is_under_way: Bool }
 
 pub fn Link.other_end(self, zone: Size) -> Size {
   if @from == zone { @to } else { @from }
@@ -46,7 +46,7 @@ pub type Damage {
   claim lists_links_by_zone(@importance.size, @links, @links_at)
 
 // `network` is the work that's left, so a begun job whose edge is broken there is under way.
-pub fn Damage.of(network: Network, begun: [Job] = []) -> Damage fails CutOff {
+pub fn Damage.of(network: Network, begun: [Job]) -> Damage fails CutOff {
   proved require every job in begun { 0 <= job.edge < network.edges.size }
   claim if succeeds { result.has_under_way(begun) }
   claim if succeeds {

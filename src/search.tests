@@ -14,7 +14,7 @@ test "the search judges a candidate as its schedule will" (
   effort: u16,
 ) {
   network = mesh.network()
-  damage = Damage.of(network)
+  damage = Damage.of(network, [])
   (best, _) = improve(damage, at_once(crews), effort)
   outset = Outset.first(network, crews)
   expect best.tree.schedule(network, outset, proof_only(network), damage, best.zones).total_delay
@@ -68,7 +68,7 @@ test "moves are still judged rightly after one has made a way round needless" {
 
 test "once the search has finished, no exchange of links helps several crews" {
   (crews, seed) = (each(2, 3), each(0..200))
-  damage = Damage.of(grids.square(seed, 4))
+  damage = Damage.of(grids.square(seed, 4), [])
   (best, is_finished) = improve(damage, at_once(crews), 1_000_000)
   expect is_finished
   for link in 0..damage.links.size {
@@ -81,7 +81,7 @@ test "once the search has finished, no exchange of links helps several crews" {
 }
 
 test "an exchange in place changes one job's link, and moves no job" {
-  damage = Damage.of(grids.square(each(0..5), 4))
+  damage = Damage.of(grids.square(each(0..5), 4), [])
   before = candidate(damage, at_once(3), Tree.grow(damage, 0))
   for link in 0..damage.links.size {
     if before.tree.has(damage, link) { continue }
@@ -100,7 +100,7 @@ test "an exchange in place changes one job's link, and moves no job" {
 // Given more effort, exchanges would catch up and hide a start that was left out.
 test "the first effort goes on five starts, from least work to shortest paths" {
   (crews, seed) = (each(1, 3), each(0..10))
-  damage = Damage.of(grids.square(seed, 8))
+  damage = Damage.of(grids.square(seed, 8), [])
   var starts = search_from(damage, crews, Tree.grow(damage, 0), 100_000)
   for percentage in [0, 10, 25, 50, 100] { starts.settle(Tree.grow(damage, percentage)) }
 
@@ -110,7 +110,7 @@ test "the first effort goes on five starts, from least work to shortest paths" {
 }
 
 test "settling improves a start, until the best tree for its order gains nothing" {
-  damage = Damage.of(grids.square(each(0..10), 8))
+  damage = Damage.of(grids.square(each(0..10), 8), [])
   var search = search_from(damage, 1, Tree.grow(damage, 100), 100_000)
   start = search.best.delay
   search.settle(Tree.grow(damage, 100))
@@ -120,7 +120,7 @@ test "settling improves a start, until the best tree for its order gains nothing
 }
 
 test "jobs are still moved when choosing the tree could use all the effort" {
-  damage = Damage.of(grids.square(each(0..5), 8))
+  damage = Damage.of(grids.square(each(0..5), 8), [])
   var greedy = search_from(damage, 3, Tree.grow(damage, 0), 20_000)
   expect greedy.choose_tree() fails OutOfEffort {}
 
@@ -130,7 +130,7 @@ test "jobs are still moved when choosing the tree could use all the effort" {
 
 test "the effort that's given is all used, and no more" {
   (crews, ties) = each((1, 6), (2, 0), (2, 1))
-  damage = Damage.of(samples.storm(1, 12, ties))
+  damage = Damage.of(samples.storm(1, 12, ties), [])
   var search = search_from(damage, crews, Tree.grow(damage, 0), 1_000_000)
   if ties > 0 { search.choose_tree() }
   if crews > 1 { search.suit_crews() }

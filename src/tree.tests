@@ -9,7 +9,7 @@ fn ring() -> Damage {
     Edge.broken(3, 2, 3),
     Edge.broken(3, 4, 1),
   ]
-  Damage.of(Network.new([0, 1, 1, 1, 1], edges, [0]))
+  Damage.of(Network.new([0, 1, 1, 1, 1], edges, [0]), [])
 }
 
 test "a tree grows for the least work, or for the shortest paths" {
