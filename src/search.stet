@@ -70,8 +70,9 @@ fn best_with_free_crews(damage: Damage, waits: [Int], least_work: Candidate) -> 
     Tree.first_ways(damage, damage.links.map(link => i128(link.time)))
   }
 
-  jobs = (going_round else least_work.tree).new_jobs(damage, least_work.zones)
-  if waits.count(wait => wait == 0) < jobs.size { return none }
+  quickest = going_round else least_work.tree
+  new_jobs = least_work.zones.size - damage.under_way.count(link => quickest.has(damage, link))
+  if waits.count(wait => wait == 0) < new_jobs { return none }
 
   if going_round is some(tree) {
     rival = trimmed(damage, waits, candidate(damage, waits, tree))
