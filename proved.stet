@@ -103,22 +103,7 @@ pub proof fn every_effort_is_accepted(
     == (Plan.from(network, situation, 0) fails _)
 }
 
-// Rule 5 from a situation, in terms of the package's own calls.
-pub proof fn no_way_of_going_on_does_better(
-  network: Network,
-  situation: Situation,
-  effort: Effort,
-  order: [Int],
-) {
-  require rules.is_forest(network), situation.arrivals.size == 1
-  claim if Schedule.from(network, situation, order) returns rival {
-    Plan.from(network, situation, effort) returns plan
-      and plan.quality is :optimal
-      and plan.schedule.total_delay <= rival.total_delay
-  }
-}
-
-// Rule 5 for the crew that's left, however many have gone home and whatever they did first.
+// Rule 5 from a situation, for an only crew or the last one left, whatever the others did first.
 pub proof fn the_last_crew_does_as_well_as_it_could(
   network: Network,
   situation: Situation,
