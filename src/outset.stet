@@ -117,14 +117,12 @@ pub fn Outset.of(network: Network, situation: Situation) -> Outset fails Situati
 
   (begun, on_duty) = check_situation(network, situation)
   var free_at = situation.arrivals.map(arrival => max(arrival, situation.now))
-  for at, job in begun {
+  for job in begun {
     invariant free_at.size == situation.arrivals.size and every crew, free in free_at {
       free == max(situation.arrivals[crew], situation.now)
         or (free > max(situation.arrivals[crew], situation.now)
           and any done in begun { done.crew == crew and done.finish == free })
     }
-
-    invariant every done in 0..at { begun[done].finish <= free_at[begun[done].crew] }
 
     free_at[job.crew] = max(free_at[job.crew], job.finish)
   }

@@ -120,8 +120,6 @@ fn check_each_job(network: Network, situation: Situation) fails SituationError {
       if found is some(first) { first < at and situation.begun[first].edge == number }
     }
 
-    invariant every done in 0..at { begun_at[situation.begun[done].edge] is not none }
-
     edge = network.edges.get(job.edge) else fail :edge_unknown(job)
     if edge.repair_time is none { fail :edge_not_broken(job) }
     if begun_at[job.edge] is some(first) { fail :begun_twice(situation.begun[first], job) }

@@ -294,7 +294,6 @@ proof fn layout_after_merge(
   prove every other in 0..count { after.is_behind_parent(parent, other) }
 
   prove every other in 0..count { after.has_totals(importance, time, other) } by {
-    prove before.has_totals(importance, time, other) and before.is_in_line(time, other)
     totals_after_merge(importance, head, after.layout.head, host, zone, other, count)
     totals_after_merge(time, head, after.layout.head, host, zone, other, count)
   }

@@ -137,9 +137,8 @@ pub proof fn past_is_fixed(network: Network, outset: Outset, own: Schedule, riva
     if restored is some(time) and time < start {
       prove counts_as_restored(rival.restored_at, node, time)
 
-      // So far, both have only finished begun jobs.
+      // So far, any way of going on has only finished begun jobs.
       past_works_alike(network, outset, own, time)
-      past_works_alike(network, outset, rival, time)
       paths.same_supply(network, own.jobs, time, network, rival.jobs, time, node)
     }
   }

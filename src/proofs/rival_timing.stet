@@ -140,9 +140,6 @@ proof fn no_node_is_sooner(
   }
 
   times = outline.zone_of.map(zone => back_at.get(zone))
-  prove every edge in 0..network.edges.size {
-    paths.is_settled_edge(network, rival.jobs, times, edge)
-  }
 
   prove every node, restored in rival.restored_at {
     if restored is some(time) { rules.counts_as_restored(times, node, time) }
