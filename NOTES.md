@@ -21,9 +21,10 @@ Rules 1 to 4 are about begun and new jobs together.
 ## Other rules
 - A source may be listed twice, an edge may join a node to itself, and several edges may join the same nodes.
 - Edges have no capacity, and any source can supply any number of nodes.
-- Of several broken edges that aren't begun between the same two parts of the network, a plan only ever repairs the quickest.
 - Crews are all equally fast, and never share or interrupt a job. Without a situation, they're all free at 0. Of crews that are free at once and aren't released, the lowest number gets the next job.
+- A crew may be released before it arrives. The released crews may be listed in any order, and listing one twice is the same as once.
 - A fault in the list of released crews is only reported if the situation has no other, even in a released crew's arrival or jobs. Of several unknown numbers in the list, the first is named.
 - A begun job of no time may be at the start or the finish of another of its crew's, in either order. In the middle of one, it overlaps.
+- A job that's added to a plan's order overtakes a job under way if its ends would be neither joined nor both supplied without it. That counts the working edges, all the plan's new jobs, and the begun jobs that have finished by the time that it would. One that closes a ring with a job under way, but finishes no sooner, doesn't overtake it.
 - The same input gives the same plan on any machine, since effort counts steps and not seconds.
 - More effort never gives one crew a worse plan, but a released crew that's still at work makes it several.
