@@ -33,8 +33,10 @@ fn Search.go_round_by(edit self, link: Size, ring: [Size]) -> Bool fails OutOfEf
 
   jobs = @best.tree.new_jobs(@damage, @best.zones)
   for at, start in start_times(@damage, @waits, jobs) {
+    // Looking at a place costs as much again as trying it. A change to that would change plans.
     @spend(@damage.links.size)
     if start + @damage.links[link].time >= slowest { break }
+
     var more = copy jobs
     more.insert(at, link)
     @spend(@damage.links.size)

@@ -88,8 +88,7 @@ fn Search.run(edit self) -> Bool {
   claim never panics
   claim terminates
 
-  // On a large mesh, choosing the tree would use all the effort, so half is set aside for the
-  // crews.
+  // On a large mesh, choosing the tree would use all the effort, so half is set aside.
   reserve = if is_shared(@damage, @waits) { @effort / 2 } else { 0 }
   @effort -= reserve
   var is_finished = true
@@ -257,7 +256,7 @@ fn Search.try_move(edit self, move: Move, first: Size, last: Size, edit top_down
   }
 }
 
-// Every candidate that's tried ends here, and nothing else changes `best`.
+// Any candidate that might be better is handed to this, and nothing else changes `best`.
 fn Search.keep_if_better(edit self, take tried: Candidate) -> Bool fails OutOfEffort {
   proved require tried.is_whole(@damage)
   claim if succeeds {
